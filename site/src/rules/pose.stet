@@ -1,0 +1,71 @@
+// How a cheese lies on its board. Its rind is always kept by its own faces, so a turn changes only
+// the pose, and can't move anything that's growing.
+import ./cube { Face, Point, Spot, across, are_touching, down, opposite }
+
+pub type Turn = spin_left | spin_right | tip | flip
+
+// Which of the cheese's own faces look up, and toward the visitor.
+pub data Pose { top: Face = :top, front: Face = :front }
+  where front != top and front != opposite(top)
+
+// Which of the cheese's own faces is on this side of it now.
+pub fn Pose.face_at(self, side: Face) -> Face {
+  match side {
+    :top => @top
+    :bottom => opposite(@top)
+    :front => @front
+    :back => opposite(@front)
+    :right => @right()
+    :left => opposite(@right())
+  }
+}
+
+// A face's own grid has `across` on the right when `down` is down, and this turns that picture.
+fn Pose.right(self) -> Face {
+  if @top == opposite(down(@front)) { return across(@front) }
+  if @top == down(@front) { return opposite(across(@front)) }
+  if @top == across(@front) { down(@front) } else { opposite(down(@front)) }
+}
+
+// The side that one of the cheese's own faces is on now.
+pub fn Pose.side_of(self, face: Face) -> Face {
+  claim @face_at(result) == face
+
+  Face.all.first_where(side => @face_at(side) == face) else panic("every face is on some side")
+}
+
+// The face that's against the board.
+pub fn Pose.underside(self) -> Face { @face_at(:bottom) }
+
+pub fn Pose.after(self, turn: Turn) -> Pose {
+  claim result.underside() == match turn {
+    :spin_left | :spin_right => @underside()
+    :tip => @front
+    :flip => @top
+  }
+
+  match turn {
+    :spin_left => Pose { top: @top, front: @face_at(:right) }
+    :spin_right => Pose { top: @top, front: @face_at(:left) }
+    :tip => Pose { top: @face_at(:back), front: @top }
+    :flip => Pose { top: @face_at(:bottom), front: @face_at(:back) }
+  }
+}
+
+// Where a spot is in the cellar, with y upward and z toward the visitor.
+pub fn Pose.position_of(self, spot: Spot) -> Point {
+  center = spot.center()
+  Point { x: center.toward(@right()), y: center.toward(@top), z: center.toward(@front) }
+}
+
+// However a cheese has been turned, a step leads to a spot that it touches in the cellar, and to
+// every such spot.
+pub proof fn neighbors_survive_turning(pose: Pose, a: Spot, b: Spot) {
+  claim are_touching(pose.position_of(a), pose.position_of(b))
+    == (b == a.step(:north) or b == a.step(:east) or b == a.step(:south) or b == a.step(:west))
+
+  prove are_touching(pose.position_of(a), pose.position_of(b))
+    == are_touching(a.center(), b.center())
+
+  if are_touching(a.center(), b.center()) { cube.steps_reach_every_neighbor(a, b) }
+}
