@@ -1,0 +1,118 @@
+// One patch of rind, and what half a day does to it.
+import ./kinds { Climate, Kind, Level, Life, full, is_suited, level }
+
+// The face against the board is never drier than this.
+pub const damp = 800
+
+// A fresh curd is this sour, and an idle rind drifts back to it.
+pub const curd_acidity = 900
+
+// A neighbor with this much of a kind always sends some over. With luck, less will do.
+pub const established = 450
+
+// A dormant `spore` wakes whenever the patch suits it. `grain` is a lasting unevenness of the curd,
+// by which some patches hold more water than others.
+pub data Patch { climate: Climate, life: Life = Life {}, spore: Kind? = none, grain: Level = 500 }
+
+// What a patch can feel of the world. `nearby` has the most of each kind on a patch that touches
+// it, and `height` is how far it is above the board.
+pub data Surroundings { nearby: Life, has_air: Bool, height: Level, luck: Level }
+
+pub spec fn can_grow(kind: Kind, climate: Climate, has_air: Bool) -> Bool {
+  is_suited(kind, climate) and (has_air or kind == :yeast)
+}
+
+pub fn Patch.later(self, around: Surroundings) -> Patch {
+  claim every kind: Kind { result.life.of(kind) == @next_amount(kind, around) }
+  claim if not around.has_air { result.climate.moisture >= damp }
+
+  var life = Life {}
+  for index, kind in Kind.all {
+    invariant every done: Kind {
+      if Int(done) < index { life.of(done) == @next_amount(done, around) }
+    }
+
+    life.set(kind, @next_amount(kind, around))
+  }
+
+  Patch { ..self, life, climate: @next_climate(around) }
+}
+
+fn Patch.next_climate(self, around: Surroundings) -> Climate {
+  // Only life in the open air sweetens a rind.
+  claim if not around.has_air or @life == Life {} {
+    result.acidity >= min(@climate.acidity, curd_acidity)
+  }
+
+  sweetening = if around.has_air { (7 * @life.of(:yeast) + 3 * @life.cover()) / 100 } else { 0 }
+  souring = (curd_acidity - @climate.acidity) / 25
+  Climate {
+    moisture: @next_moisture(around),
+    salt: @climate.salt - @climate.salt / 120,
+    acidity: level(@climate.acidity + souring - sweetening),
+  }
+}
+
+fn Patch.next_moisture(self, around: Surroundings) -> Level {
+  now = @climate.moisture
+  if not around.has_air { return max(damp, now + (full - now) / 4) }
+
+  // The board wets the foot of each side, and a smear keeps its own patch moist.
+  settled = 330 + @grain * 3 / 10 + max(0, 250 - around.height) + @life.of(:orange) / 12
+  level(now + (settled - now) / 20)
+}
+
+pub fn Patch.next_amount(self, kind: Kind, around: Surroundings) -> Level {
+  spec before = @life.of(kind)
+  spec is_welcome = can_grow(kind, @climate, around.has_air)
+
+  // Where a patch doesn't suit a kind, it dwindles until it's gone.
+  claim if not is_welcome { result < before or result == 0 }
+
+  // Nothing comes from nowhere, though yeast settles from the air.
+  claim if before == 0 and result > 0 {
+    around.nearby.of(kind) > 0 or @spore == kind or (kind == :yeast and around.has_air)
+  }
+
+  // A thriving neighbor always spreads to an open patch that suits it. Mites need a meal as well.
+  claim if is_welcome
+      and kind != :mites
+      and before == 0
+      and @life.cover() == 0
+      and around.nearby.of(kind) >= established {
+    result > 0
+  }
+
+  amount = @life.of(kind)
+  comfort = kind.comfort(@climate)
+  if comfort < 0 { return dwindled(amount, hardship: -comfort) }
+  if kind.needs_air() and not around.has_air { return dwindled(amount, hardship: 100) }
+
+  room = @room_for(kind, comfort).clamp(-300, full)
+  founders = amount + if room > 0 { @arrivals(kind, around) } else { 0 }
+  eaten = if kind.is_mold() { amount * @life.of(:mites) / 2200 } else { 0 }
+  level(amount + founders * room * kind.vigor / (100 * full) - eaten)
+}
+
+fn dwindled(amount: Level, hardship: Int = 0) -> Level {
+  claim result < amount or result == 0
+
+  level(amount - 2 - amount * (20 + hardship.clamp(0, 300) / 2) / full)
+}
+
+// The kind that a patch suits best can fill the most of it, and so slowly crowds out its rivals.
+fn Patch.room_for(self, kind: Kind, comfort: Int) -> Int {
+  capacity = 700 + 2 * min(comfort, 150)
+  match kind {
+    :yeast => capacity - @life.of(:yeast) - @life.cover() * 3 / 4
+    :mites => @life.molds() * 3 / 2 - 250 - @life.of(:mites)
+    else => capacity - @life.cover()
+  }
+}
+
+fn Patch.arrivals(self, kind: Kind, around: Surroundings) -> Int {
+  nearby = around.nearby.of(kind)
+  spreading = if nearby >= 120 + around.luck * (established - 120) / full { nearby / 3 } else { 0 }
+  is_settling = kind == :yeast and around.has_air and around.luck < 40
+  spreading + if is_settling or @spore == kind { 150 } else { 0 }
+}
