@@ -44,8 +44,8 @@ fn Patch.next_climate(self, around: Surroundings) -> Climate {
     result.acidity >= min(@climate.acidity, curd_acidity)
   }
 
-  sweetening = if around.has_air { (7 * @life.of(:yeast) + 3 * @life.cover()) / 100 } else { 0 }
-  souring = (curd_acidity - @climate.acidity) / 25
+  sweetening = if around.has_air { (9 * @life.of(:yeast) + 3 * @life.cover()) / 100 } else { 0 }
+  souring = (curd_acidity - @climate.acidity) / 22
   Climate {
     moisture: @next_moisture(around),
     salt: @climate.salt - @climate.salt / 120,
@@ -113,6 +113,6 @@ fn Patch.room_for(self, kind: Kind, comfort: Int) -> Int {
 fn Patch.arrivals(self, kind: Kind, around: Surroundings) -> Int {
   nearby = around.nearby.of(kind)
   spreading = if nearby >= 120 + around.luck * (established - 120) / full { nearby / 3 } else { 0 }
-  is_settling = kind == :yeast and around.has_air and around.luck < 40
+  is_settling = kind == :yeast and around.has_air and around.luck < 90
   spreading + if is_settling or @spore == kind { 150 } else { 0 }
 }

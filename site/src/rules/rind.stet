@@ -1,0 +1,112 @@
+// The whole skin of a cheese, and how life spreads over it.
+import ./cube { Heading, Spot, SpotIndex, are_touching, spot_at, spot_count, spots_across }
+import ./kinds { Kind, Level, Life, full, level }
+import ./luck
+import ./patch { Patch, Surroundings, can_grow, damp, established }
+import ./pose { Pose, neighbors_survive_turning }
+
+// It has a patch for each spot, by the spot's index.
+pub data Rind { patches: List<Patch> } where patches.size == spot_count
+
+pub fn Rind.at(self, spot: Spot) -> read Patch { @patches[spot.index()] }
+
+pub fn Rind.amount(self, kind: Kind, spot: Spot) -> Level { @at(spot).life.of(kind) }
+
+// The rind after half a day.
+pub fn Rind.later(self, pose: Pose, seed: u32) -> Rind {
+  claim every index in 0..spot_count {
+    result.patches[index] == @patches[index].later(@surroundings(index, pose, seed))
+  }
+
+  Rind {
+    patches: List.filled_by(
+      spot_count,
+      index => @patches[index].later(@surroundings(index, pose, seed)),
+    ),
+  }
+}
+
+fn Rind.surroundings(self, index: SpotIndex, pose: Pose, seed: u32) -> Surroundings {
+  spot = spot_at(index)
+  Surroundings {
+    nearby: @life_beside(spot),
+    has_air: spot.face != pose.underside(),
+    height: level((pose.position_of(spot).y + spots_across) * full / (2 * spots_across)),
+    luck: luck.draw(seed, index),
+  }
+}
+
+fn Rind.life_beside(self, spot: Spot) -> Life {
+  claim every kind: Kind {
+    result.of(kind) == max(
+      max(@amount(kind, spot.step(:north)), @amount(kind, spot.step(:south))),
+      max(@amount(kind, spot.step(:east)), @amount(kind, spot.step(:west))),
+    )
+  }
+
+  most_of(
+    most_of(@at(spot.step(:north)).life, @at(spot.step(:south)).life),
+    most_of(@at(spot.step(:east)).life, @at(spot.step(:west)).life),
+  )
+}
+
+fn most_of(a: Life, b: Life) -> Life {
+  claim every kind: Kind { result.of(kind) == max(a.of(kind), b.of(kind)) }
+
+  var most = Life {}
+  for index in 0..6 {
+    invariant every done in 0..index { most.amounts[done] == max(a.amounts[done], b.amounts[done]) }
+
+    most.amounts[index] = max(a.amounts[index], b.amounts[index])
+  }
+
+  most
+}
+
+// Growth never jumps. However the cheese lies, a newcomer is yeast from the air, a spore that was
+// already there, or has come from a patch that touches this one in the cellar.
+pub proof fn growth_never_jumps(rind: Rind, pose: Pose, seed: u32, spot: Spot, kind: Kind) {
+  require rind.amount(kind, spot) == 0 and rind.later(pose, seed).amount(kind, spot) > 0
+  claim kind == :yeast or rind.at(spot).spore == kind or any other: Spot {
+    are_touching(pose.position_of(spot), pose.position_of(other)) and rind.amount(kind, other) > 0
+  }
+
+  prove rind.later(pose, seed).amount(kind, spot)
+    == rind.at(spot).next_amount(kind, rind.surroundings(spot.index(), pose, seed))
+
+  neighbors_survive_turning(pose, spot, spot.step(:north))
+  neighbors_survive_turning(pose, spot, spot.step(:east))
+  neighbors_survive_turning(pose, spot, spot.step(:south))
+  neighbors_survive_turning(pose, spot, spot.step(:west))
+}
+
+// No edge stops growth. However the cheese lies, a thriving kind takes hold on each open patch that
+// touches it in the cellar and suits it.
+pub proof fn growth_crosses_every_border(
+  rind: Rind,
+  pose: Pose,
+  seed: u32,
+  from: Spot,
+  to: Spot,
+  kind: Kind,
+) {
+  require are_touching(pose.position_of(to), pose.position_of(from))
+  require kind != :mites and rind.amount(kind, from) >= established
+  require rind.amount(kind, to) == 0 and rind.at(to).life.cover() == 0
+  require can_grow(kind, rind.at(to).climate, to.face != pose.underside())
+  claim rind.later(pose, seed).amount(kind, to) > 0
+
+  neighbors_survive_turning(pose, to, from)
+}
+
+// A kind gains only where that patch's own moisture, salt and acidity suit it, and dwindles
+// everywhere else. Against the board it's damp, and all but yeast dwindle.
+pub proof fn each_patch_decides(rind: Rind, pose: Pose, seed: u32, spot: Spot, kind: Kind) {
+  spec after = rind.later(pose, seed)
+  spec is_on_board = pose.position_of(spot).y == -spots_across
+  claim if not can_grow(kind, rind.at(spot).climate, not is_on_board) {
+    after.amount(kind, spot) < rind.amount(kind, spot) or after.amount(kind, spot) == 0
+  }
+
+  claim if is_on_board { after.at(spot).climate.moisture >= damp }
+}

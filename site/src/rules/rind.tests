@@ -1,0 +1,56 @@
+import ./cube { Face }
+import ./kinds { Climate }
+import ./recipes { Recipe }
+
+// A rind that suits white fuzz everywhere, with a single colony of it.
+fn colony_at(spot: Spot) -> Rind {
+  var patches =
+    List.filled(spot_count, Patch { climate: Climate { moisture: 500, salt: 200, acidity: 300 } })
+  patches[spot.index()].life.set(:white, 900)
+  Rind { patches }
+}
+
+fn spots_with(rind: Rind, kind: Kind) -> List<Spot> {
+  List.filled_by(spot_count, index => spot_at(index)).filter(spot => rind.amount(kind, spot) > 0)
+}
+
+test "a colony in a corner spreads to both faces beside it" {
+  rind = colony_at(Spot { face: :top, column: 14, row: 0 }).later(Pose {}, 1)
+  expect spots_with(rind, :white) == [
+    Spot { face: :top, column: 13, row: 0 },
+    Spot { face: :top, column: 14, row: 0 },
+    Spot { face: :top, column: 14, row: 1 },
+    Spot { face: :right, column: 14, row: 0 },
+    Spot { face: :back, column: 0, row: 0 },
+  ]
+}
+
+test "a colony doesn't spread onto whichever face is against the board" {
+  start = colony_at(Spot { face: :top, column: 14, row: 0 })
+  lying_on_back = Pose { top: :front, front: :top }
+  faces = spots_with(start.later(lying_on_back, 1), :white).map(spot => spot.face)
+  expect faces == [Face.top, :top, :top, :right]
+}
+
+fn aged(recipe: Recipe, seed: u32, days: Int) -> Rind {
+  var rind = recipe.fresh_rind(seed)
+  for round in 0..2 * days { rind = rind.later(Pose {}, luck.branch(seed, 100 + round)) }
+  rind
+}
+
+fn ruled_by(rind: Rind, kind: Kind) -> Int {
+  rind.patches.count(patch => patch.life.ruler() == kind)
+}
+
+test "yeast settles first, and then each cheese's own culture takes over" {
+  for (recipe, culture) in [(Recipe.blanche, Kind.white), (:marigold, :orange), (:indigo, :blue)] {
+    young = aged(recipe, 5, 3)
+    expect ruled_by(young, :yeast) > spot_count / 2 and spots_with(young, culture).is_empty()
+    expect ruled_by(aged(recipe, 5, 18), culture) > spot_count / 2
+  }
+}
+
+test "mites come late, once there's mold to graze" {
+  expect spots_with(aged(:foundling, 5, 7), :mites).is_empty()
+  expect ruled_by(aged(:foundling, 5, 28), :mites) > 100
+}
