@@ -1,4 +1,5 @@
 // The surface of a cube, as six square grids of spots that are joined along their edges.
+import json { Json }
 
 // It's odd, so that a spot lies at the middle of each face.
 pub const spots_across = 15
@@ -12,6 +13,7 @@ pub type SpotIndex = Int where 0 <= it < spot_count
 
 // A face also stands for the direction that it looks in.
 pub type Face = top | front | right | back | left | bottom
+pub Face is Json
 pub type Heading = north | east | south | west
 
 // The way that a face's columns count, as it's seen from outside.
@@ -54,6 +56,7 @@ pub fn Point.toward(self, face: Face) -> Int {
 }
 
 pub data Spot { face: Face, column: Line, row: Line }
+pub Spot is Json
 
 pub fn Spot.center(self) -> Point {
   Point { x: @toward(:right), y: @toward(:top), z: @toward(:front) }

@@ -1,0 +1,39 @@
+import ./cube { spot_at, spot_count }
+import ./kinds { Climate, Life }
+
+fn reached(reach: Reach) -> List<Spot> {
+  List
+    .filled_by(spot_count, index => spot_at(index))
+    .filter(spot => reach.strength_at(spot, :bottom) > 0)
+}
+
+test "a dab covers a round of 21 patches" {
+  expect reached(:around(cube.middle_of(:top))).size == 21
+}
+
+test "a dab wraps over an edge, but not under the cheese" {
+  high = reached(:around(Spot { face: :front, column: 7, row: 0 }))
+  expect high.count(spot => spot.face == :front) == 13
+    and high.count(spot => spot.face == :top) == 8
+
+  low = reached(:around(Spot { face: :front, column: 7, row: 14 }))
+  expect low.size == 13 and low.all(spot => spot.face == :front)
+}
+
+const moldy = Patch {
+  climate: Climate { moisture: 500, salt: 200, acidity: 300 },
+  life: Life { amounts: [300, 900, 300, 600, 300, 150] },
+}
+
+test "salt makes a patch saltier and drier" {
+  var patch = moldy
+  salt(edit patch, 100)
+  expect patch.climate == Climate { moisture: 400, salt: 400, acidity: 300 }
+}
+
+test "the cloth wets a patch, and spares only the yeast and the smear" {
+  var patch = moldy
+  wash(edit patch, 100)
+  expect patch.climate == Climate { moisture: 750, salt: 340, acidity: 300 }
+  expect patch.life.amounts == [300, 300, 300, 200, 100, 50]
+}
