@@ -1,0 +1,105 @@
+// One cheese: its rind, its paste, and how it lies.
+import ./brush { Brush }
+import ./cube { Face, Spot, SpotIndex, spot_at, spot_count }
+import ./kinds { Kind, Level }
+import ./luck
+import ./paste { Care, Paste, last_day }
+import ./patch { Patch, damp }
+import ./pose { Pose }
+import ./recipes { Recipe }
+import ./rind { Rind }
+import ./tools { Reach, Strength, Tool }
+
+// `care` is what has been done to each patch in this visit.
+pub data Cheese {
+  recipe: Recipe,
+  seed: u32,
+  rind: Rind,
+  care: List<Care>,
+  paste: Paste,
+  pose: Pose = Pose {},
+  is_cut: Bool = false,
+} where care.size == spot_count
+
+pub fn Cheese.new(recipe: Recipe, seed: u32) -> Cheese {
+  Cheese {
+    recipe,
+    seed,
+    rind: recipe.fresh_rind(seed),
+    care: List.filled(spot_count, Care {}),
+    paste: Paste.fresh(),
+  }
+}
+
+// In days.
+pub fn Cheese.age(self) -> Int { @paste.rings.size }
+
+pub fn Cheese.amount(self, kind: Kind, index: SpotIndex) -> Level {
+  @rind.patches[index].life.of(kind)
+}
+
+pub fn Cheese.pass_day(edit self) {
+  require @age() < last_day
+  claim @age() == old @age() + 1 and @pose == old @pose and @is_cut == old @is_cut
+  claim every day in 0..old @age() { @paste.rings[day] == old @paste.rings[day] }
+  claim every index in 0..spot_count {
+    layer = @paste.rings[old @age()].layers[index]
+    layer.care == old @care[index]
+      and layer.ruler == @rind.patches[index].life.ruler()
+      and layer.was_on_board == (spot_at(index).face == @pose.underside())
+  }
+
+  // The face against the board is damp, and nothing that needs air has gained on it.
+  claim every index in 0..spot_count {
+    if spot_at(index).face == @pose.underside() {
+      @rind.patches[index].climate.moisture >= damp and every kind: Kind {
+        kind == :yeast or @amount(kind, index) <= old @amount(kind, index)
+      }
+    }
+  }
+
+  day_seed = luck.branch(@seed, 100 + @age())
+  at_noon = @rind.later(@pose, luck.branch(day_seed, 0))
+  @rind = at_noon.later(@pose, luck.branch(day_seed, 1))
+  @paste.ripen(@rind, @care, @pose.underside())
+  @care = List.filled(spot_count, Care {})
+}
+
+pub spec fn is_reached(cheese: Cheese, reach: Reach, index: SpotIndex) -> Bool {
+  reach.strength_at(spot_at(index), cheese.pose.underside()) > 0
+}
+
+pub fn Cheese.tend(edit self, tool: Tool, reach: Reach, edit brush: Brush) {
+  claim identical(self, Cheese { ..old self, rind: @rind, care: @care })
+  claim every index in 0..spot_count {
+    is_reached(old self, reach, index) or @rind.patches[index] == old @rind.patches[index]
+  }
+
+  // The brush picks up only what lives on the patches that it reaches.
+  claim every kind: Kind {
+    if brush.carries(kind) and not old brush.carries(kind) {
+      tool == :brush and any index in 0..spot_count {
+        is_reached(old self, reach, index) and old @amount(kind, index) > 0
+      }
+    }
+  }
+
+  // No tool adds a resident, except that the brush leaves its passengers.
+  claim every index in 0..spot_count {
+    every kind: Kind {
+      if @amount(kind, index) > old @amount(kind, index) { tool == :brush and brush.carries(kind) }
+    }
+  }
+
+  for index in 0..spot_count {
+    strength = reach.strength_at(spot_at(index), @pose.underside())
+    if strength == 0 { continue }
+    @care[index].note(tool)
+    edit patch = @rind.patches[index]
+    match tool {
+      :salt => tools.salt(edit patch, strength)
+      :cloth => tools.wash(edit patch, strength)
+      :brush => brush.sweep(edit patch.life, strength)
+    }
+  }
+}

@@ -1,0 +1,43 @@
+fn aged(recipe: Recipe, days: Int) -> Cheese {
+  var cheese = Cheese(recipe, 5)
+  for _ in 0..days { cheese.pass_day() }
+  cheese
+}
+
+fn middle(face: Face) -> SpotIndex { cube.middle_of(face).index() }
+
+test "the face against the board stays damp, sour and bare, and recovers once it's turned up" {
+  var cheese = aged(:blanche, 14)
+  under = copy cheese.rind.patches[middle(:bottom)]
+  expect under.climate.moisture > 950 and under.climate.acidity == 900 and under.life.cover() == 0
+
+  cheese.pose = cheese.pose.after(:flip)
+  for _ in 0..14 { cheese.pass_day() }
+  expect cheese.rind.patches[middle(:bottom)].life.ruler() is some(:white | :fur)
+  expect cheese.rind.patches[middle(:top)].life.cover() < 100
+}
+
+test "ripening creeps in faster under a living face than under the one on the board" {
+  cheese = aged(:blanche, 20)
+  expect cheese.paste.depth_under(middle(:bottom)) == 160
+  expect cheese.paste.depth_under(middle(:top)) > 250
+}
+
+test "the layers under a patch tell what was done to it on each day" {
+  var cheese = aged(:blanche, 1), brush = Brush.clean()
+  cheese.tend(:salt, :around(cube.middle_of(:top)), edit brush)
+  cheese.pass_day()
+  cheese.tend(:cloth, :all_over, edit brush)
+  cheese.pass_day()
+  cheese.pose = cheese.pose.after(:flip)
+  cheese.tend(:brush, :all_over, edit brush)
+  cheese.pass_day()
+
+  top = cheese.paste.rings.map(ring => ring.layers[middle(:top)])
+  expect top.map(layer => layer.care)
+    == [Care {}, Care { was_salted: true }, Care { was_washed: true }, Care {}]
+  expect top.map(layer => layer.was_on_board) == [false, false, false, true]
+
+  bottom = cheese.paste.rings.map(ring => ring.layers[middle(:bottom)])
+  expect bottom.map(layer => layer.care) == [Care {}, Care {}, Care {}, Care { was_brushed: true }]
+}

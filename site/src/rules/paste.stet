@@ -1,0 +1,85 @@
+// The inside of a cheese. Each day, every patch ripens one more layer beneath itself, so the layers
+// lie like a tree's rings, with the first day at the rind and the latest nearest the heart.
+import ./cube { Face, SpotIndex, spot_at, spot_count }
+import ./kinds { Kind, Life, full }
+import ./rind { Rind }
+import ./tools { Tool }
+
+// A batch ripens for six weeks at most.
+pub const last_day = 42
+
+// Depths are in thousandths of the way from the rind to the heart.
+pub type Thickness = Int where 8 <= it <= 23
+
+// What was done to one patch in one visit.
+pub data Care { was_salted: Bool = false, was_washed: Bool = false, was_brushed: Bool = false }
+
+pub fn Care.note(edit self, tool: Tool) {
+  match tool {
+    :salt => @was_salted = true
+    :cloth => @was_washed = true
+    :brush => @was_brushed = true
+  }
+}
+
+pub data Layer { ruler: Kind?, care: Care, was_on_board: Bool, thickness: Thickness }
+
+// One day's layers, by spot.
+pub data Ring { layers: List<Layer> } where layers.size == spot_count
+
+pub type Paste { pub readonly rings: List<Ring> } where rings.size <= last_day
+
+pub fn Paste.fresh() -> Paste { Paste { rings: [] } }
+
+pub fn Paste.ripen(edit self, rind: Rind, care: [Care], underside: Face) {
+  require @rings.size < last_day and care.size == spot_count
+
+  // History is only ever added to.
+  claim @rings.size == old @rings.size + 1
+  claim every day in 0..old @rings.size { @rings[day] == old @rings[day] }
+  claim every index in 0..spot_count {
+    layer = @rings[old @rings.size].layers[index]
+    layer.ruler == rind.patches[index].life.ruler()
+      and layer.care == care[index]
+      and layer.was_on_board == (spot_at(index).face == underside)
+  }
+
+  layers = List.filled_by(spot_count, index => Layer {
+    ruler: rind.patches[index].life.ruler(),
+    care: care[index],
+    was_on_board: spot_at(index).face == underside,
+    thickness: if spot_at(index).face == underside {
+      8
+    } else {
+      ripening(rind.patches[index].life)
+    },
+  })
+
+  @rings.push(Ring { layers })
+}
+
+// The livelier a patch is, the faster the paste softens under it.
+fn ripening(life: Life) -> Thickness {
+  work = 4 * life.of(:yeast)
+    + 16 * life.of(:white)
+    + 18 * life.of(:orange)
+    + 11 * life.of(:blue)
+    + 13 * life.of(:fur)
+    + 5 * life.of(:mites)
+  min(8 + work / full, 23)
+}
+
+// How far ripening has crept in under a spot.
+pub fn Paste.depth_under(self, index: SpotIndex) -> Int {
+  // It never reaches the heart, so every day's layer has room.
+  claim 8 * @rings.size <= result < full
+
+  var depth = 0
+  for day, ring in @rings {
+    invariant 8 * day <= depth <= 23 * day
+
+    depth += ring.layers[index].thickness
+  }
+
+  depth
+}
