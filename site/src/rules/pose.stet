@@ -1,8 +1,10 @@
 // How a cheese lies on its board. Its rind is always kept by its own faces, so a turn changes only
 // the pose, and can't move anything that's growing.
+import json { Json }
 import ./cube { Face, Point, Spot, across, are_touching, down, opposite }
 
 pub type Turn = spin_left | spin_right | tip | flip
+pub Turn is Json
 
 // Which of the cheese's own faces look up, and toward the visitor.
 pub data Pose { top: Face = :top, front: Face = :front }

@@ -1,0 +1,117 @@
+// The shelf of cheeses and the one brush. Everything that changes them is a Deed.
+import json { Json }
+import ./brush { Brush }
+import ./cheese { Cheese, is_reached }
+import ./cube { spot_count }
+import ./kinds { Kind }
+import ./luck
+import ./paste { last_day }
+import ./pose { Turn }
+import ./recipes { Recipe }
+import ./tools { Reach, Tool }
+
+pub type Deed =
+  | turn(Recipe, Turn)
+  | tend(Recipe, Tool, Reach)
+  | cut(Recipe)
+  | rinse_brush
+  | wait_a_day
+
+pub Deed is Json
+
+// A cellar is saved as its history, from which it grows again exactly as it was.
+pub data Logbook { seed: u32, deeds: List<Deed> = [] }
+pub Logbook is Json
+
+pub type Cellar {
+  pub readonly day: Int,
+  pub readonly cheeses: List<Cheese>,
+  pub readonly brush: Brush,
+} where cheeses.size == 4
+  // A whole cheese has a layer for every day that it has been here.
+  claim 0 <= @day <= last_day
+  claim every cheese in @cheeses { cheese.is_cut or cheese.age() == @day }
+
+pub fn Cellar.new(seed: u32) -> Cellar {
+  claim every kind: Kind { not result.brush.carries(kind) }
+
+  cheeses = List.filled_by(4, place => Cheese(Recipe.all[place], luck.branch(seed, place)))
+  Cellar { day: 0, cheeses, brush: Brush.clean() }
+}
+
+pub fn Logbook.replay(self) -> Cellar {
+  var cellar = Cellar(@seed)
+  for deed in @deeds { cellar.apply(deed) }
+  cellar
+}
+
+pub fn Cellar.cheese(self, recipe: Recipe) -> read Cheese { @cheeses[Int(recipe)] }
+
+pub fn Cellar.allows(self, deed: Deed) -> Bool {
+  match deed {
+    :turn(recipe, _) | :tend(recipe, _, _) | :cut(recipe) => not @cheese(recipe).is_cut
+    :rinse_brush => true
+    :wait_a_day => @day < last_day and @cheeses.any(cheese => not cheese.is_cut)
+  }
+}
+
+// Whether this deed would put the brush on a patch where that kind lives.
+spec fn brushes_against(cellar: Cellar, deed: Deed, kind: Kind) -> Bool {
+  :tend(recipe, :brush, reach) = deed else return false
+  cheese = cellar.cheese(recipe)
+  any index in 0..spot_count {
+    is_reached(cheese, reach, index) and cheese.amount(kind, index) > 0
+  }
+}
+
+// A deed that isn't allowed does nothing.
+pub fn Cellar.apply(edit self, deed: Deed) {
+  // The brush gains a passenger only by touching it, and a rinse leaves it none.
+  claim every kind: Kind {
+    if @brush.carries(kind) {
+      deed != :rinse_brush and (old @brush.carries(kind) or brushes_against(old self, deed, kind))
+    }
+  }
+
+  // During a visit, a patch gains a resident only from the brush's passengers.
+  claim every place in 0..4 {
+    every index in 0..spot_count {
+      every kind: Kind {
+        if @cheeses[place].amount(kind, index) > old @cheeses[place].amount(kind, index) {
+          deed == :wait_a_day or (deed is :tend(_, :brush, _) and @brush.carries(kind))
+        }
+      }
+    }
+  }
+
+  // Turning a cheese moves nothing on it.
+  claim if deed is :turn(_, _) {
+    every place in 0..4 { @cheeses[place].rind == old @cheeses[place].rind }
+  }
+
+  // No layer is ever rewritten, and a cheese that has been cut stays as it is.
+  claim every place, before in old @cheeses {
+    @cheeses[place].age() >= before.age() and every day in 0..before.age() {
+      @cheeses[place].paste.rings[day] == before.paste.rings[day]
+    }
+  }
+
+  claim every place, before in old @cheeses {
+    if before.is_cut { @cheeses[place] == before }
+  }
+
+  if not @allows(deed) { return }
+  match deed {
+    :turn(recipe, turn) => @cheeses[Int(recipe)].pose = @cheese(recipe).pose.after(turn)
+    :tend(recipe, tool, reach) => @cheeses[Int(recipe)].tend(tool, reach, edit @brush)
+    :cut(recipe) => @cheeses[Int(recipe)].is_cut = true
+    :rinse_brush => @brush = Brush.clean()
+    :wait_a_day => {
+      for edit cheese in @cheeses {
+        if not cheese.is_cut { cheese.pass_day() }
+      }
+
+      @day += 1
+    }
+  }
+}
