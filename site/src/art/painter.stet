@@ -1,0 +1,76 @@
+// Paints a cheese a pixel at a time. The page runs this module as Wasm.
+import shading { Rgb, Rgba, Vec3, rgb, rgba, saturate, smoothstep, transparent, vec2, vec3 }
+import ./camera { Camera, Ray, gap_to_rind, normal_at, place_of, view_width }
+import ./look { Look, look_at }
+import ./surface { Surface, rind_surface }
+
+// A square picture, with four bytes for each pixel. It's clear but for the cheese and its shadow.
+export fn portrait(looks: [Look], camera: Camera, size: Size) -> List<u8> {
+  var pixels = List<u8>(), relief = Relief(size, pixel_width: view_width / F32(size))
+  for y in 0..size {
+    for x in 0..size {
+      ray = camera.ray(vec2(F32(x) + 0.5, F32(y) + 0.5) / F32(size))
+      point = ray.meet_rind() else {
+        relief.skip(x)
+        put(edit pixels, shadow(camera, ray))
+        continue
+      }
+
+      surface = rind_surface(look_at(looks, place_of(point)), point)
+      normal = camera.view.local(normal_at(point)) + relief.tilt(x, surface.height)
+      put(edit pixels, (lit(surface, normal) * daylight(point.dot(camera.room.up))).opaque())
+    }
+  }
+
+  pixels
+}
+
+fn put(edit pixels: List<u8>, color: Rgba) {
+  for channel in [color.r, color.g, color.b, color.a] {
+    pixels.push(u8((channel * 255 + 0.5).to_int_clamped(0, 255)))
+  }
+}
+
+// The heights of the pixels above and to the left, from which a bump's slope is found.
+type Relief { heights: List<F32?>, pixel_width: F32 }
+
+fn Relief.new(width: Size, pixel_width: F32 = 1) -> Relief {
+  Relief { heights: List.filled(width, none), pixel_width }
+}
+
+fn Relief.skip(edit self, x: Size) { @heights[x] = none }
+
+fn Relief.tilt(edit self, x: Size, height: F32) -> Vec3 {
+  above = @heights[x] else height
+  before = if x == 0 { height } else { @heights[x - 1] else height }
+  @heights[x] = height
+  (vec3(before - height, height - above, 0) / @pixel_width).map(slope => slope.clamp(-0.9, 0.9))
+}
+
+// A warm lamp hangs above and to the left, and a little cool light comes from the door.
+const to_lamp = vec3(-0.42, 0.70, 0.58)
+const to_door = vec3(0.86, 0.10, 0.50)
+const to_glint = vec3(-0.26, 0.40, 0.88)
+
+fn lit(surface: Surface, tilted: Vec3) -> Rgb {
+  normal = tilted.normalize_or_zero()
+  lamp = saturate(normal.dot(to_lamp) * 0.75 + 0.3)
+  light = rgb(0.40, 0.34, 0.28)
+    + rgb(0.66, 0.68, 0.68) * lamp
+    + rgb(0.12, 0.14, 0.18) * saturate(normal.dot(to_door))
+  glint = smoothstep(0.90, 1, normal.dot(to_glint))
+  surface.color * light + rgb(1, 0.96, 0.88) * (glint * glint * surface.gloss * 0.3)
+}
+
+// Less light gets down to the foot of the cheese.
+fn daylight(height: F32) -> F32 {
+  0.72 + 0.2 * smoothstep(-1.05, -0.7, height) + 0.08 * smoothstep(-1, 1, height)
+}
+
+fn shadow(camera: Camera, ray: Ray) -> Rgba {
+  up = camera.room.up
+  on_board = ray.at((-1 - ray.from.dot(up)) / min(ray.along.dot(up), -0.001))
+  contact = smoothstep(0.25, 0, gap_to_rind(on_board))
+  cast = smoothstep(0.4, -0.15, gap_to_rind(on_board + up * 0.5 - camera.room.right * 0.25))
+  rgba(0.06, 0.03, 0.01, saturate(contact * 0.4 + cast * 0.5))
+}
