@@ -1,5 +1,47 @@
 @import "stet/look";
 
-@palette { color: #e0a040; gray: warm }
+@palette { color: #e8a94a; gray: warm }
 
-:root { color-scheme: dark }
+/* A cellar is dark, whatever the device prefers. */
+:root {
+  color-scheme: dark;
+  --font-heading: "Iowan Old Style", "Palatino Linotype", Palatino, Georgia, "Liberation Serif", serif;
+  --panel: #211913;
+  --parchment: #f5e8cd;
+}
+
+body { background: #140e0a }
+
+.cellar {
+  display: grid;
+  grid-template: auto minmax(0, 1fr) / minmax(0, 1fr);
+  gap: 0.75rem;
+  max-width: 110rem;
+  height: 100dvh;
+  min-height: 40rem;
+  margin-inline: auto;
+  padding: 0.75rem 1rem 1rem;
+}
+
+.cellar > header { display: flex; flex-wrap: wrap; align-items: center; gap: 0.5rem 1rem }
+h1 { margin: 0 auto 0 0; color: var(--parchment); font-size: 1.7rem; font-weight: normal }
+
+.calendar { --gap: 0.4rem }
+.day { margin-inline-end: 0.5rem; color: var(--muted-foreground); font-variant-numeric: tabular-nums }
+.day strong { color: var(--parchment); font: 1.3rem var(--font-heading) }
+
+main {
+  display: grid;
+  grid-template: minmax(0, 1fr) / clamp(8rem, 13vw, 13rem) minmax(0, 1fr) 21rem;
+  gap: 0.75rem;
+}
+
+.bench { display: grid; grid-template: minmax(0, 1fr) / minmax(0, 1fr); gap: 0.6rem }
+
+@media (width < 62rem) {
+  .cellar { height: auto; padding: 0.6rem }
+  main { grid-template: none / minmax(0, 1fr) }
+  .bench { grid-template-rows: none }
+  .calendar { flex-grow: 1 }
+  .day { margin-inline-end: auto }
+}

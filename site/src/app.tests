@@ -1,7 +1,22 @@
-import test_tabs { css, open_tab }
+import test_tabs { css, open_tab, wait }
+import ./helpers { day_shown, leave_for, open_cellar }
 
-test "a day passes" with test_tabs {
-  tab = open_tab("/")
-  tab.click("Come back tomorrow")
-  expect tab.texts(css("h1")) == ["Day 1"]
+with test_tabs
+
+test "each button leaves the cellar for as long as it says" {
+  tab = open_cellar()
+  expect day_shown(tab) == "Day 0 of 42"
+  leave_for(tab, "Wait a day")
+  expect day_shown(tab) == "Day 1 of 42"
+  leave_for(tab, "3 days")
+  expect day_shown(tab) == "Day 4 of 42"
+  leave_for(tab, "A week")
+  expect day_shown(tab) == "Day 11 of 42"
+}
+
+test "a cheese from the shelf comes down to the bench" {
+  tab = open_cellar()
+  tab.click("Indigo")
+  expect tab.texts(css(".stage h2")) == ["Indigo"]
+  expect tab.texts(css(".berth[aria-pressed=true]")) == ["Indigo"]
 }

@@ -32,6 +32,10 @@ pub fn looks_of(cheese: Cheese) -> List<Look> {
   )
 }
 
+pub fn blend(from: [Look], to: [Look], progress: F32) -> List<Look> {
+  List.filled_by(to.size, i => from[i] + (to[i] - from[i]) * progress)
+}
+
 fn look_of(patch: Patch, care: Care, age: Int) -> Look {
   Look {
     yeast: share(patch.life.of(:yeast)),

@@ -48,7 +48,7 @@ fn Relief.tilt(edit self, x: Size, height: F32) -> Vec3 {
 }
 
 // A warm lamp hangs above and to the left, and a little cool light comes from the door.
-const to_lamp = vec3(-0.42, 0.70, 0.58)
+const to_lamp = vec3(-0.48, 0.54, 0.69)
 const to_door = vec3(0.86, 0.10, 0.50)
 const to_glint = vec3(-0.26, 0.40, 0.88)
 
@@ -64,7 +64,7 @@ fn lit(surface: Surface, tilted: Vec3) -> Rgb {
 
 // Less light gets down to the foot of the cheese.
 fn daylight(height: F32) -> F32 {
-  0.72 + 0.2 * smoothstep(-1.05, -0.7, height) + 0.08 * smoothstep(-1, 1, height)
+  0.74 + 0.22 * smoothstep(-1.05, -0.7, height) + 0.04 * smoothstep(-1, 1, height)
 }
 
 fn shadow(camera: Camera, ray: Ray) -> Rgba {

@@ -1,0 +1,29 @@
+.stage {
+  position: relative;
+  min-height: 0;
+  container-type: size;
+  overflow: hidden;
+  border-radius: var(--radius);
+}
+
+canvas { position: absolute; inset: 0; width: 100%; height: 100% }
+.vault { object-fit: cover }
+
+hgroup { position: absolute; top: 0.9rem; left: 1.1rem; right: 1.1rem; text-shadow: 0 1px 6px #000 }
+h2 { font-size: 1.6rem; font-style: italic; font-weight: normal }
+hgroup p { margin: 0; color: #d8c6ab }
+
+/* The board, the cheese and whatever is drawn over it share this square. */
+.easel {
+  position: absolute;
+  top: 50%;
+  left: 50%;
+  width: min(108cqw, 98cqh);
+  aspect-ratio: 1;
+  translate: -50% -50%;
+}
+
+@media (width < 62rem) {
+  .stage { height: min(118vw, 34rem) }
+  .easel { top: 55% }
+}
