@@ -1,5 +1,6 @@
 // The cheese that's down on the workbench, and how it's being shown.
 import ./art/camera { Camera }
+import ./art/easel { Sitting }
 import ./art/look { Look, looks_of }
 import ./keeper
 import ./rules/recipes { Recipe }
@@ -14,11 +15,13 @@ var dawn: F32 = 1
 
 live looks_today = looks_of(@cheese)
 
-pub live looks = if @yesterday is some(before) {
+live looks = if @yesterday is some(before) {
   look.blend(before, @looks_today, @dawn)
 } else {
   @looks_today
 }
+
+pub live sitting = Sitting { looks: @looks, camera: @camera }
 
 pub fn choose(recipe: Recipe) {
   @chosen = recipe

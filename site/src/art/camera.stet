@@ -31,6 +31,8 @@ pub fn direction_of(face: Face) -> Vec3 {
   }
 }
 
+pub inline fn unit(direction: Vec3) -> Vec3 { direction * (1 / direction.length()) }
+
 // A position on a face's grid, in patches from its top left corner.
 pub data Place { face: Face, column: F32, row: F32 }
 
@@ -75,7 +77,7 @@ pub fn Place.point(self) -> Vec3 {
 // It's negative inside the cheese.
 pub fn gap_to_rind(point: Vec3) -> F32 { past_core(point).length() - rounding }
 
-pub fn normal_at(point: Vec3) -> Vec3 { past_core(point).normalize_or_zero() }
+pub fn normal_at(point: Vec3) -> Vec3 { unit(past_core(point)) }
 
 // The rind is everywhere that's `rounding` away from a smaller, sharp cube.
 fn past_core(point: Vec3) -> Vec3 { point - point.map(x => x.clamp(rounding - 1, 1 - rounding)) }
@@ -123,7 +125,7 @@ pub fn Ray.at(self, length: F32) -> Vec3 { @from + @along * length }
 pub fn Camera.ray(self, at: Vec2) -> Ray {
   eye = @view.out * distance
   target = @view.right * ((at.x - 0.5) * view_width) + @view.up * ((0.5 - at.y) * view_width + aim)
-  Ray { from: eye, along: (target - eye).normalize_or_zero() }
+  Ray { from: eye, along: unit(target - eye) }
 }
 
 pub fn Camera.project(self, point: Vec3) -> Vec2 {
@@ -134,7 +136,7 @@ pub fn Camera.project(self, point: Vec3) -> Vec2 {
 
 // How squarely a point of the rind faces the camera. It's negative for one that's hidden.
 pub fn Camera.facing(self, point: Vec3) -> F32 {
-  normal_at(point).dot((@view.out * distance - point).normalize_or_zero())
+  normal_at(point).dot(unit(@view.out * distance - point))
 }
 
 // Where the ray first meets the rind, from `start` onward.

@@ -1,6 +1,6 @@
 // Paints a cheese a pixel at a time. The page runs this module as Wasm.
 import shading { Rgb, Rgba, Vec3, rgb, rgba, saturate, smoothstep, transparent, vec2, vec3 }
-import ./camera { Camera, Ray, gap_to_rind, normal_at, place_of, view_width }
+import ./camera { Camera, Ray, gap_to_rind, normal_at, place_of, unit, view_width }
 import ./look { Look, look_at }
 import ./surface { Surface, rind_surface }
 
@@ -12,23 +12,19 @@ export fn portrait(looks: [Look], camera: Camera, size: Size) -> List<u8> {
       ray = camera.ray(vec2(F32(x) + 0.5, F32(y) + 0.5) / F32(size))
       point = ray.meet_rind() else {
         relief.skip(x)
-        put(edit pixels, shadow(camera, ray))
+        pixels.put_le32(shadow(camera, ray).to_bytes())
         continue
       }
 
       surface = rind_surface(look_at(looks, place_of(point)), point)
       normal = camera.view.local(normal_at(point)) + relief.tilt(x, surface.height)
-      put(edit pixels, (lit(surface, normal) * daylight(point.dot(camera.room.up))).opaque())
+      pixels.put_le32(
+        (lit(surface, normal) * daylight(point.dot(camera.room.up))).opaque().to_bytes()
+      )
     }
   }
 
   pixels
-}
-
-fn put(edit pixels: List<u8>, color: Rgba) {
-  for channel in [color.r, color.g, color.b, color.a] {
-    pixels.push(u8((channel * 255 + 0.5).to_int_clamped(0, 255)))
-  }
 }
 
 // The heights of the pixels above and to the left, from which a bump's slope is found.
@@ -53,7 +49,7 @@ const to_door = vec3(0.86, 0.10, 0.50)
 const to_glint = vec3(-0.26, 0.40, 0.88)
 
 fn lit(surface: Surface, tilted: Vec3) -> Rgb {
-  normal = tilted.normalize_or_zero()
+  normal = unit(tilted)
   lamp = saturate(normal.dot(to_lamp) * 0.75 + 0.3)
   light = rgb(0.40, 0.34, 0.28)
     + rgb(0.66, 0.68, 0.68) * lamp
@@ -70,6 +66,7 @@ fn daylight(height: F32) -> F32 {
 fn shadow(camera: Camera, ray: Ray) -> Rgba {
   up = camera.room.up
   on_board = ray.at((-1 - ray.from.dot(up)) / min(ray.along.dot(up), -0.001))
+  if on_board.length_squared() > 5 { return transparent }
   contact = smoothstep(0.25, 0, gap_to_rind(on_board))
   cast = smoothstep(0.4, -0.15, gap_to_rind(on_board + up * 0.5 - camera.room.right * 0.25))
   rgba(0.06, 0.03, 0.01, saturate(contact * 0.4 + cast * 0.5))

@@ -5,23 +5,11 @@ import shading { vec3 }
 import ../rules/luck
 import ../rules/pose { Pose }
 import ./camera { Camera }
-
-pub type Pen = CanvasRenderingContext2D
+import ./easel { Pen }
 
 // A number from 0 to 1 that's the same each time for these arguments.
 pub fn scatter(item: Int, aspect: Int) -> F64 {
   F64(luck.draw(luck.branch(7, aspect), item)) / 1000
-}
-
-// Shows a picture from the painter. Setting a canvas's size is what makes it sharp or rough.
-pub fn show_pixels(pen: Pen, pixels: [u8], width: Size) {
-  image = ImageData(pixels, width)
-  if pen.canvas.width != width {
-    pen.canvas.width = width
-    pen.canvas.height = image.height
-  }
-
-  pen.put_image_data(image, 0, 0)
 }
 
 pub const vault_width = 1200

@@ -1,6 +1,6 @@
 // What a rind is like at one point. The residents are laid over the curd one after another, each
 // with a texture of its own. Colors are mixed as they're shown, in sRGB.
-import shading { Rgb, Vec3, abs, mix, rgb, saturate, sin, smoothstep }
+import shading { Rgb, Vec3, fract, mix, rgb, saturate, smoothstep }
 import ./look { Look }
 import ./noise { noise }
 
@@ -20,28 +20,35 @@ pub fn grain_at(point: Vec3) -> Grain {
   }
 }
 
+// Less than this of anything doesn't show, and skipping it saves much of the painter's time.
+const trace: F32 = 0.03
+
 pub fn rind_surface(look: Look, point: Vec3) -> Surface {
   grain = grain_at(point)
+  (ragged, downy) = (mix(grain.medium, grain.fine, 0.35), mix(grain.medium, grain.dust, 0.4))
   var surface = curd(look, grain)
-  if look.yeast > 0.01 {
-    surface.cover(yeast(look, point, grain), spread(look.yeast * 0.8, grain.medium, 0.25))
+  if look.yeast > trace {
+    surface.cover(yeast(look, point, grain), spread(look.yeast * 0.7, ragged, 0.3))
   }
 
-  surface.cover(smear(look, grain), spread(look.orange, grain.fine * 0.4 + grain.medium * 0.6, 0.3))
-  surface.cover(
-    cats_fur(look, grain),
-    spread(look.fur, grain.dust * 0.6 + grain.medium * 0.4, 0.25),
-  )
-  surface.cover(
-    white_fuzz(look, grain),
-    spread(look.white, grain.dust * 0.3 + grain.medium * 0.7, 0.22),
-  )
-  surface.cover(
-    blue_mold(look, grain),
-    spread(look.blue, 1 - grain.fine * 0.3 - grain.medium * 0.7, 0.12),
-  )
-  if look.mites > 0.01 { surface.graze(look.mites, noise(point, 17), grain) }
-  surface.finish(look, grain)
+  if look.orange > trace {
+    surface.cover(smear(look, grain), spread(look.orange, ragged, 0.3))
+  }
+
+  if look.fur > trace {
+    surface.cover(cats_fur(look, grain), spread(look.fur, downy, 0.25))
+  }
+
+  if look.white > trace {
+    surface.cover(white_fuzz(look, grain), spread(look.white, downy, 0.25))
+  }
+
+  if look.blue > trace {
+    surface.cover(blue_mold(look, grain), spread(look.blue, 1 - ragged, 0.12))
+  }
+
+  if look.mites > trace { surface.graze(look.mites, noise(point, 17), grain) }
+  if look.brine + look.crystals > trace { surface.finish(look, grain) }
   surface
 }
 
@@ -65,7 +72,8 @@ fn curd(look: Look, grain: Grain) -> Surface {
 
 // Yeast puckers the rind into a buttery maze.
 fn yeast(look: Look, point: Vec3, grain: Grain) -> Surface {
-  fold = abs(sin(noise(point, 7) * 13 + grain.medium * 2.5))
+  wave = fract(noise(point, 7) * 4 + grain.medium * 0.8)
+  fold = 4 * wave * (1 - wave)
   Surface {
     color: rgb(0.93, 0.80, 0.50).mix(rgb(0.99, 0.92, 0.70), fold * 0.7 + grain.broad * 0.3),
     height: 0.022 * grain.broad + 0.008 * fold * look.yeast + 0.004,

@@ -2,13 +2,12 @@
 import browser
 import ../art/camera { Camera }
 import ../art/look { looks_of }
-import ../art/painter
-import ../art/scenery { Pen, show_pixels }
+import ../art/easel { Pen, Sitting, paint_aside }
 import ../bench
 import ../keeper
 import ../rules/recipes { Recipe }
 
-const picture_size = 300
+const picture_size = 280
 
 pub view Shelf() {
   <div class="shelf" role="group" aria-label="The shelf">
@@ -19,13 +18,14 @@ pub view Shelf() {
 view Berth(recipe: Recipe) {
   var pen: Pen? = none
   live cheese = keeper.cellar.cheese(recipe)
-  live looks = looks_of(@cheese)
-  live camera = Camera(@cheese.pose)
+  live sitting = Sitting { looks: looks_of(@cheese), camera: Camera(@cheese.pose) }
 
-  task paint {
-    restart on @pen, @looks, @camera
+  // It waits a moment, so that a brush stroke costs one picture and not dozens.
+  task keep_painted {
+    restart on @pen, @sitting
 
-    show_pixels(@pen else return, painter.portrait(@looks, @camera, picture_size), picture_size)
+    await sleep(100ms)
+    await paint_aside(@pen else return, @sitting, picture_size)
   }
 
   <button

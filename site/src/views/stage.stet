@@ -1,11 +1,11 @@
 // The chosen cheese, on its board under the vault.
 import browser
-import ../art/painter
-import ../art/scenery { Pen, show_pixels, vault_height, vault_width }
+import ../art/easel { Pen, paint_aside, paint_now }
+import ../art/scenery { vault_height, vault_width }
 import ../bench
 
 // A picture is rough while it's changing, and is painted again in full once it's still.
-const rough_size = 440
+const rough_size = 360
 const fine_size = 1100
 
 pub view Stage() {
@@ -36,16 +36,13 @@ pub view Stage() {
 view Portrait() {
   var pen: Pen? = none
 
-  fn paint(size: Size) {
-    show_pixels(@pen else return, painter.portrait(bench.looks, bench.camera, size), size)
-  }
-
   task keep_painted {
-    restart on @pen, bench.looks, bench.camera
+    restart on @pen, bench.sitting
 
-    paint(rough_size)
-    await sleep(200ms)
-    paint(fine_size)
+    (context, sitting) = (@pen else return, bench.sitting)
+    paint_now(context, sitting, rough_size)
+    await sleep(120ms)
+    await paint_aside(context, sitting, fine_size)
   }
 
   <canvas

@@ -1,0 +1,34 @@
+// Gets the painter's pictures onto a canvas.
+import browser
+import worker
+import ./camera { Camera }
+import ./look { Look }
+import ./painter
+
+pub type Pen = CanvasRenderingContext2D
+
+// All that a cheese's picture depends on.
+pub data Sitting { looks: List<Look>, camera: Camera }
+
+fn Sitting.pixels(self, size: Size) -> List<u8> { painter.portrait(@looks, @camera, size) }
+
+pub fn paint_now(pen: Pen, sitting: Sitting, size: Size) {
+  show_pixels(pen, sitting.pixels(size), size)
+}
+
+// A large picture would hold up the page, so this paints it on another core if it can.
+pub fn paint_aside(pen: Pen, sitting: Sitting, size: Size) {
+  pixels = await worker.run(() => sitting.pixels(size)) else sitting.pixels(size)
+  show_pixels(pen, pixels, size)
+}
+
+// The style sheet stretches the canvas, so its own size only sets how sharp it is.
+pub fn show_pixels(pen: Pen, pixels: [u8], width: Size) {
+  image = ImageData(pixels, width)
+  if pen.canvas.width != width or pen.canvas.height != image.height {
+    pen.canvas.width = width
+    pen.canvas.height = image.height
+  }
+
+  pen.put_image_data(image, 0, 0)
+}
