@@ -8,14 +8,14 @@ pub const damp = 800
 pub const curd_acidity = 900
 
 // A neighbor with this much of a kind always sends some over. With luck, less will do.
-pub const established = 450
+pub const thriving = 640
 
 // A dormant `spore` wakes whenever the patch suits it. `grain` is a lasting unevenness of the curd,
 // by which some patches hold more water than others.
 pub data Patch { climate: Climate, life: Life = Life {}, spore: Kind? = none, grain: Level = 500 }
 
-// What a patch can feel of the world. `nearby` has the most of each kind on a patch that touches
-// it, and `height` is how far it is above the board.
+// What a patch can feel of the world. `nearby` has the average of each kind on the four patches
+// that touch it, and `height` is how far it is above the board.
 pub data Surroundings { nearby: Life, has_air: Bool, height: Level, luck: Level }
 
 pub spec fn can_grow(kind: Kind, climate: Climate, has_air: Bool) -> Bool {
@@ -79,7 +79,7 @@ pub fn Patch.next_amount(self, kind: Kind, around: Surroundings) -> Level {
       and kind != :mites
       and before == 0
       and @life.cover() == 0
-      and around.nearby.of(kind) >= established {
+      and around.nearby.of(kind) >= thriving / 4 {
     result > 0
   }
 
@@ -112,7 +112,12 @@ fn Patch.room_for(self, kind: Kind, comfort: Int) -> Int {
 
 fn Patch.arrivals(self, kind: Kind, around: Surroundings) -> Int {
   nearby = around.nearby.of(kind)
-  spreading = if nearby >= 120 + around.luck * (established - 120) / full { nearby / 3 } else { 0 }
+  spreading = if nearby >= 30 + around.luck * (thriving / 4 - 30) / full {
+    nearby * 3 / 4
+  } else {
+    0
+  }
+
   is_settling = kind == :yeast and around.has_air and around.luck < 90
   spreading + if is_settling or @spore == kind { 150 } else { 0 }
 }

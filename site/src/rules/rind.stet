@@ -2,7 +2,7 @@
 import ./cube { Heading, Spot, SpotIndex, are_touching, spot_at, spot_count, spots_across }
 import ./kinds { Kind, Level, Life, full, level }
 import ./luck
-import ./patch { Patch, Surroundings, can_grow, damp, established }
+import ./patch { Patch, Surroundings, can_grow, damp, thriving }
 import ./pose { Pose, neighbors_survive_turning }
 
 // It has a patch for each spot, by the spot's index.
@@ -36,31 +36,26 @@ fn Rind.surroundings(self, index: SpotIndex, pose: Pose, seed: u32) -> Surroundi
   }
 }
 
+// The average of the four patches that touch a spot, rounded up.
 fn Rind.life_beside(self, spot: Spot) -> Life {
   claim every kind: Kind {
-    result.of(kind) == max(
-      max(@amount(kind, spot.step(:north)), @amount(kind, spot.step(:south))),
-      max(@amount(kind, spot.step(:east)), @amount(kind, spot.step(:west))),
-    )
+    result.of(kind)
+      == (
+        @amount(kind, spot.step(:north)) + @amount(kind, spot.step(:south))
+          + @amount(kind, spot.step(:east)) + @amount(kind, spot.step(:west)) + 3
+      ) / 4
   }
 
-  most_of(
-    most_of(@at(spot.step(:north)).life, @at(spot.step(:south)).life),
-    most_of(@at(spot.step(:east)).life, @at(spot.step(:west)).life),
-  )
-}
-
-fn most_of(a: Life, b: Life) -> Life {
-  claim every kind: Kind { result.of(kind) == max(a.of(kind), b.of(kind)) }
-
-  var most = Life {}
-  for index in 0..6 {
-    invariant every done in 0..index { most.amounts[done] == max(a.amounts[done], b.amounts[done]) }
-
-    most.amounts[index] = max(a.amounts[index], b.amounts[index])
+  north = @at(spot.step(:north)).life
+  south = @at(spot.step(:south)).life
+  east = @at(spot.step(:east)).life
+  west = @at(spot.step(:west)).life
+  var average = Life {}
+  for kind in Kind.all {
+    average.set(kind, (north.of(kind) + south.of(kind) + east.of(kind) + west.of(kind) + 3) / 4)
   }
 
-  most
+  average
 }
 
 // Growth never jumps. However the cheese lies, a newcomer is yeast from the air, a spore that was
@@ -91,7 +86,7 @@ pub proof fn growth_crosses_every_border(
   kind: Kind,
 ) {
   require are_touching(pose.position_of(to), pose.position_of(from))
-  require kind != :mites and rind.amount(kind, from) >= established
+  require kind != :mites and rind.amount(kind, from) >= thriving
   require rind.amount(kind, to) == 0 and rind.at(to).life.cover() == 0
   require can_grow(kind, rind.at(to).climate, to.face != pose.underside())
   claim rind.later(pose, seed).amount(kind, to) > 0
