@@ -1,5 +1,6 @@
 // The Living Rind: a make-believe cellar, with four cheeses to turn, wash and brush.
 import site
+import widgets/tooltips
 import ./views/calendar { Calendar }
 import ./views/shelf { Shelf }
 import ./views/stage { Stage }
@@ -16,5 +17,6 @@ view Page() {
       <Shelf/>
       <div class="bench"><Stage/></div>
     </main>
+    <tooltips.Tooltips/>
   </div>
 }

@@ -1,13 +1,23 @@
 // The cheese that's down on the workbench, and how it's being shown.
-import ./art/camera { Camera }
+import shading { smoothstep }
+import ./art/camera { Camera, quarter_turn, resting_yaw }
 import ./art/easel { Sitting }
 import ./art/look { Look, looks_of }
 import ./keeper
+import ./rules/pose { Turn }
 import ./rules/recipes { Recipe }
 
 pub var chosen = Recipe.blanche
 pub live cheese = keeper.cellar.cheese(@chosen)
-pub live camera = Camera(@cheese.pose)
+
+// How far the board is spun. Whichever side is nearest to the visitor counts as the front.
+pub var yaw = resting_yaw
+
+// A turn takes effect at once, and these are what's left of its animation.
+var swing: F32 = 0
+var roll: F32 = 0
+
+pub live camera = Camera(@cheese.pose, yaw: @yaw + @swing, roll: @roll)
 
 // While days go by, the picture fades from yesterday's rind to today's.
 var yesterday: List<Look>? = none
@@ -26,6 +36,38 @@ pub live sitting = Sitting { looks: @looks, camera: @camera }
 pub fn choose(recipe: Recipe) {
   @chosen = recipe
   @yesterday = none
+  turn_cheese.stop()
+  @swing = 0
+  @roll = 0
+}
+
+// The quarter turns of swing and of roll that take a cheese back to where it lay before.
+table undoing(turn: Turn) -> (F32, F32) {
+  :spin_left  => (-1, 0)
+  :spin_right => (1, 0)
+  :tip        => (0, 1)
+  :flip       => (0, 2)
+}
+
+pub action turn_cheese(turn: Turn) {
+  restart if running
+
+  if not keeper.cellar.allows(:turn(@chosen, turn)) { return }
+  keeper.perform(:turn(@chosen, turn))
+  (swings, rolls) = undoing(turn)
+  await glide(if turn == :flip { 800ms } else { 500ms }, progress => {
+    left_to_go = smoothstep(1, 0, progress) * quarter_turn
+    @swing = swings * left_to_go
+    @roll = rolls * left_to_go
+  })
+}
+
+pub fn spin_by(angle: F32) {
+  @yaw += angle
+  while @yaw.abs() > quarter_turn / 2 {
+    keeper.perform(:turn(@chosen, if @yaw > 0 { :spin_left } else { :spin_right }))
+    @yaw -= quarter_turn * @yaw.sign()
+  }
 }
 
 pub action pass_days(count: Int) {
@@ -34,7 +76,6 @@ pub action pass_days(count: Int) {
   for _ in 0..count {
     if not keeper.cellar.allows(:wait_a_day) { break }
     @yesterday = @looks_today
-    @dawn = 0
     keeper.perform(:wait_a_day)
     await glide(if count == 1 { 700ms } else { 350ms }, progress => @dawn = progress)
   }
@@ -46,6 +87,7 @@ pub fn prefers_stillness() -> Bool { Window.matches_media("(prefers-reduced-moti
 
 // Calls `show` at each frame, with a progress that ends at 1.
 fn glide(time: Duration, show: fn(F32)) {
+  show(0)
   start = await Window.next_frame()
   while not prefers_stillness() {
     progress = (await Window.next_frame() - start) / F64(time.ms())

@@ -1,4 +1,4 @@
-import test_tabs { BrowserTab, css, open_blank_tab, wait }
+import test_tabs { BrowserTab, TestColor, css, open_blank_tab, wait }
 
 // Opens the page without its animations, so that each step takes effect at once.
 pub fn open_cellar() -> BrowserTab {
@@ -15,3 +15,36 @@ pub fn leave_for(tab: BrowserTab, button: Str) {
 }
 
 pub fn day_shown(tab: BrowserTab) -> Text { tab.texts(css(".day")).join("") }
+
+// Moves the pointer to a point of the cheese's picture, which runs from 0 to 1 each way.
+pub fn point_at(tab: BrowserTab, x: F64, y: F64) {
+  size = tab.bounding_box(css(".easel")).width
+  tab.point_at(css(".easel"), x * size, y * size)
+}
+
+pub fn drag(tab: BrowserTab, from: (F64, F64), to: (F64, F64)) {
+  point_at(tab, from.0, from.1)
+  tab.pointer_down()
+  point_at(tab, to.0, to.1)
+  tab.pointer_up()
+}
+
+// The colors at nine points around one of a canvas, once its picture has settled.
+pub fn colors_near(
+  tab: BrowserTab,
+  canvas: Str,
+  x: F64,
+  y: F64,
+  spacing: F64 = 0.03,
+) -> List<TestColor> {
+  wait(300ms)
+  box = tab.bounding_box(css(canvas))
+  List.filled_by(9, i => {
+    (across, down) = (F64(i % 3 - 1) * spacing, F64(i / 3 - 1) * spacing)
+    tab.color_at(css(canvas), (x + across) * box.width, (y + down) * box.height)
+  })
+}
+
+pub fn is_orange(color: TestColor) -> Bool { color.a == 255 and color.r > color.g + 50 }
+
+pub fn is_blue(color: TestColor) -> Bool { color.a == 255 and color.b > color.r + 5 }

@@ -21,6 +21,17 @@ hgroup p { margin: 0; color: #d8c6ab }
   width: min(108cqw, 98cqh);
   aspect-ratio: 1;
   translate: -50% -50%;
+  cursor: grab;
+  touch-action: none;
+  user-select: none;
+}
+
+.controls {
+  position: absolute;
+  bottom: 0.6rem;
+  left: 0.6rem;
+  display: flex;
+  gap: 0.3rem;
 }
 
 @media (width < 62rem) {

@@ -1,8 +1,10 @@
 // The chosen cheese, on its board under the vault.
 import browser
+import icons { Icon }
 import ../art/easel { Pen, paint_aside, paint_now }
 import ../art/scenery { vault_height, vault_width }
 import ../bench
+import ../hand
 
 // A picture is rough while it's changing, and is painted again in full once it's still.
 const rough_size = 360
@@ -21,7 +23,13 @@ pub view Stage() {
       <h2>{bench.chosen.title}</h2>
       <p>{bench.chosen.story}</p>
     </hgroup>
-    <div class="easel">
+    <div
+      class="easel"
+      on.pointerdown={hand.press(event)}
+      on.pointermove={hand.move(event)}
+      on.pointerup={hand.lift(event)}
+      on.pointercancel={hand.lift(event)}
+    >
       <canvas
         width={fine_size}
         height={fine_size}
@@ -30,7 +38,35 @@ pub view Stage() {
       ></canvas>
       <Portrait/>
     </div>
+    <Turns/>
   </section>
+}
+
+view Turns() {
+  <div class="controls" role="group" aria-label="Turn the cheese">
+    <button
+      class="icon"
+      aria-label="Spin left"
+      data-tip="Spin left"
+      on.click={bench.turn_cheese(:spin_left)}
+    >
+      <Icon name={icons.chevron_left}/>
+    </button>
+    <button data-tip="Roll the front face onto the board" on.click={bench.turn_cheese(:tip)}>
+      <Icon name={icons.corner_right_down}/>"Tip"
+    </button>
+    <button data-tip="Turn it upside down" on.click={bench.turn_cheese(:flip)}>
+      <Icon name={icons.arrow_up_down}/>"Flip"
+    </button>
+    <button
+      class="icon"
+      aria-label="Spin right"
+      data-tip="Spin right"
+      on.click={bench.turn_cheese(:spin_right)}
+    >
+      <Icon name={icons.chevron_right}/>
+    </button>
+  </div>
 }
 
 view Portrait() {

@@ -1,0 +1,43 @@
+import test_tabs { BrowserTab, TestColor, css, wait }
+import ../helpers { colors_near, drag, is_orange, leave_for, open_cellar, point_at }
+
+with test_tabs
+
+fn ripe_marigold() -> BrowserTab {
+  tab = open_cellar()
+  tab.click("Marigold")
+  leave_for(tab, "A week")
+  leave_for(tab, "A week")
+  tab
+}
+
+fn top_colors(tab: BrowserTab) -> List<TestColor> { colors_near(tab, "#portrait", 0.5, 0.2) }
+
+fn shelf_colors(tab: BrowserTab) -> List<TestColor> {
+  colors_near(tab, "[aria-label=Marigold] canvas", 0.5, 0.55, spacing: 0.1)
+}
+
+test "a cheese starts plain white" {
+  tab = open_cellar()
+  expect top_colors(tab).all(color => color.r > 220 and color.g > 215 and color.b > 195)
+}
+
+test "flipping shows the face that lay on the board, where no smear has grown" {
+  tab = ripe_marigold()
+  before = top_colors(tab)
+  expect before.count(color => is_orange(color)) >= 3
+  tab.click("Flip")
+  expect not top_colors(tab).any(color => is_orange(color))
+  tab.click("Tip")
+  tab.click("Tip")
+  expect top_colors(tab) == before
+}
+
+test "a drag to the left spins the cheese as the button does" {
+  tab = ripe_marigold()
+  before = shelf_colors(tab)
+  drag(tab, (0.7, 0.5), (0.3, 0.5))
+  expect shelf_colors(tab) != before
+  tab.click("Spin right")
+  expect shelf_colors(tab) == before
+}
