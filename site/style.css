@@ -38,6 +38,10 @@ main {
 
 .bench { display: grid; grid-template: minmax(0, 1fr) / minmax(0, 1fr); gap: 0.6rem }
 
+/* A kind's name, after a dot of its color. */
+.kind { display: inline-flex; align-items: center; gap: 0.3em; color: var(--foreground); white-space: nowrap }
+.kind i { width: 0.7em; height: 0.7em; border-radius: 50% }
+
 @media (width < 62rem) {
   .cellar { height: auto; padding: 0.6rem }
   main { grid-template: none / minmax(0, 1fr) }

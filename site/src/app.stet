@@ -4,6 +4,7 @@ import widgets/tooltips
 import ./views/calendar { Calendar }
 import ./views/shelf { Shelf }
 import ./views/stage { Stage }
+import ./views/toolbar { Toolbar }
 
 const config = site.Config { base: "./", wasm: ["site/src/art/painter"] }
 
@@ -15,7 +16,7 @@ view Page() {
     </header>
     <main>
       <Shelf/>
-      <div class="bench"><Stage/></div>
+      <div class="bench"><Stage/><Toolbar/></div>
     </main>
     <tooltips.Tooltips/>
   </div>

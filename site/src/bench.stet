@@ -4,7 +4,7 @@ import ./art/camera { Camera, quarter_turn, resting_yaw }
 import ./art/easel { Sitting }
 import ./art/look { Look, looks_of }
 import ./keeper
-import ./rules/pose { Turn }
+import ./rules/pose { Pose, Turn }
 import ./rules/recipes { Recipe }
 
 pub var chosen = Recipe.blanche
@@ -18,6 +18,10 @@ var swing: F32 = 0
 var roll: F32 = 0
 
 pub live camera = Camera(@cheese.pose, yaw: @yaw + @swing, roll: @roll)
+
+// This sees the cheese by the sides that its faces are on now, as the visitor's hand does.
+pub live visitor = Camera(Pose {}, yaw: @yaw)
+pub live is_settling = @swing != 0 or @roll != 0
 
 // While days go by, the picture fades from yesterday's rind to today's.
 var yesterday: List<Look>? = none

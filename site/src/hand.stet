@@ -1,30 +1,82 @@
-// What the visitor's pointer is doing on the workbench.
+// What the visitor is holding, and what their pointer is doing on the workbench.
 import shading { Vec2, vec2 }
 import ./bench
+import ./keeper
+import ./rules/cube { Spot }
+import ./rules/tools { Reach, Tool }
 
-// A drag follows one pointer, and ignores any other that comes down meanwhile.
-data Drag { pointer: Int, last: Vec2 }
+// With no tool in hand, the visitor is just looking.
+pub var tool: Tool? = none
+
+// The spot that the hand is over, named by the side that it's on now. So it keeps its place in the
+// picture when the cheese is turned.
+pub var aim = cube.middle_of(:front)
+
+pub fn pick_up(choice: Tool?) { @tool = choice }
+
+pub fn use_all_over() { use_tool(:all_over) }
+
+fn use_at_aim() { use_tool(:around(bench.cheese.pose.own_spot(@aim))) }
+
+fn use_tool(reach: Reach) {
+  keeper.perform(:tend(bench.chosen, @tool else return, reach))
+}
+
+// A drag follows one pointer, and ignores any other that comes down meanwhile. It's a stroke if it
+// began on the cheese with a tool in hand, and otherwise it spins the board.
+data Drag { pointer: Int, last: Vec2, is_stroke: Bool }
 
 var drag: Drag? = none
 
 // A drag across the whole picture spins the board by this angle.
 const spin_per_width: F32 = 4
 
+// A stroke is followed in steps of this much of the picture, so that a quick one leaves no gaps.
+const stride: F32 = 0.01
+
 fn position_of(event: PointerEvent) -> Vec2 {
   vec2(F32(event.x / event.width), F32(event.y / event.height))
 }
 
+fn spot_under(at: Vec2) -> Spot? {
+  if bench.is_settling { none } else { bench.visitor.spot_under(at) }
+}
+
 pub fn press(event: PointerEvent) {
   if event.button != 0 or @drag is some(other) and other.pointer != event.id { return }
-  @drag = Drag { pointer: event.id, last: position_of(event) }
+  at = position_of(event)
+  spot = spot_under(at)
+  @drag = Drag { pointer: event.id, last: at, is_stroke: @tool is not none and spot is not none }
+  @aim = spot else return
+  use_at_aim()
 }
 
 pub fn move(event: PointerEvent) {
-  held = @drag else return
-  if held.pointer != event.id { return }
   at = position_of(event)
-  bench.spin_by((held.last.x - at.x) * spin_per_width)
+  held = @drag else {
+    @aim = spot_under(at) else return
+    return
+  }
+
+  if held.pointer != event.id { return }
+  if held.is_stroke {
+    stroke(held.last, at)
+  } else {
+    bench.spin_by((held.last.x - at.x) * spin_per_width)
+  }
+
   @drag = Drag { ..held, last: at }
+}
+
+// It dabs once for each spot that it enters.
+fn stroke(from: Vec2, to: Vec2) {
+  steps = ((to - from).length() / stride).ceil().to_int_clamped(1, 300)
+  for step in 1..=steps {
+    spot = spot_under(from.mix(to, F32(step) / F32(steps))) else continue
+    if spot == @aim { continue }
+    @aim = spot
+    use_at_aim()
+  }
 }
 
 pub fn lift(event: PointerEvent) {

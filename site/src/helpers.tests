@@ -47,4 +47,5 @@ pub fn colors_near(
 
 pub fn is_orange(color: TestColor) -> Bool { color.a == 255 and color.r > color.g + 50 }
 
-pub fn is_blue(color: TestColor) -> Bool { color.a == 255 and color.b > color.r + 5 }
+// Under the warm lamp, only blue mold has more green in it than red.
+pub fn is_blue(color: TestColor) -> Bool { color.a == 255 and color.g > color.r }

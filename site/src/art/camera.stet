@@ -65,11 +65,13 @@ pub fn middle_of(spot: Spot) -> Place {
   Place { face: spot.face, column: F32(spot.column) + 0.5, row: F32(spot.row) + 0.5 }
 }
 
-// The point of the rind that's at this place.
+// The point of the rind that's at this place. A place beyond its face's edge is folded over it.
 pub fn Place.point(self) -> Vec3 {
-  var point = direction_of(@face)
-    + direction_of(across(@face)) * (@column * 2 / F32(spots_across) - 1)
-    + direction_of(down(@face)) * (@row * 2 / F32(spots_across) - 1)
+  flat = vec2(@column, @row) * 2 / F32(spots_across) - 1
+  on_face = flat.map(x => x.clamp(-1, 1))
+  var point = direction_of(@face) * (1 - (flat - on_face).length())
+    + direction_of(across(@face)) * on_face.x
+    + direction_of(down(@face)) * on_face.y
   for _ in 0..3 { point *= 1 - gap_to_rind(point) / point.length() }
   point
 }

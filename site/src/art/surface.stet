@@ -139,7 +139,7 @@ fn Surface.graze(edit self, mites: F32, pits: F32, grain: Grain) {
 // Salt and brine lie on top until the next day.
 fn Surface.finish(edit self, look: Look, grain: Grain) {
   @cover(Surface { color: @color * rgb(0.95, 0.91, 0.83), height: @height, gloss: 1.4 }, look.brine)
-  crystal = smoothstep(0.98, 1.02, grain.dust * 0.55 + grain.fine * 0.45 + look.crystals * 0.33)
+  crystal = smoothstep(0.98, 1.02, grain.dust * 0.2 + grain.fine * 0.8 + look.crystals * 0.31)
     * saturate(look.crystals * 4)
-  @cover(Surface { color: rgb(1.1, 1.1, 1.12), height: @height + 0.008, gloss: 1 }, crystal)
+  @cover(Surface { color: rgb(1.04, 1.1, 1.2), height: @height + 0.014, gloss: 1 }, crystal)
 }

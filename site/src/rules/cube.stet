@@ -98,7 +98,8 @@ fn Spot.over_edge(self, face: Face) -> Spot {
   Spot { face, column: line_at(@toward(across(face))), row: line_at(@toward(down(face))) }
 }
 
-fn line_at(half_spots: Int) -> Line { ((half_spots + spots_across) / 2).clamp(0, last_line) }
+// The row or column that lies this far from the middle of a face.
+pub fn line_at(half_spots: Int) -> Line { ((half_spots + spots_across) / 2).clamp(0, last_line) }
 
 // No border is missed, so growth can cross every part of every edge, in both directions.
 pub proof fn steps_reach_every_neighbor(a: Spot, b: Spot) {

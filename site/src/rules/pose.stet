@@ -1,7 +1,7 @@
 // How a cheese lies on its board. Its rind is always kept by its own faces, so a turn changes only
 // the pose, and can't move anything that's growing.
 import json { Json }
-import ./cube { Face, Point, Spot, across, are_touching, down, opposite }
+import ./cube { Face, Point, Spot, across, are_touching, down, line_at, opposite }
 
 pub type Turn = spin_left | spin_right | tip | flip
 pub Turn is Json
@@ -58,6 +58,18 @@ pub fn Pose.after(self, turn: Turn) -> Pose {
 pub fn Pose.position_of(self, spot: Spot) -> Point {
   center = spot.center()
   Point { x: center.toward(@right()), y: center.toward(@top), z: center.toward(@front) }
+}
+
+// Which of the cheese's own spots lies where `seen` would be if it had never been turned.
+pub fn Pose.own_spot(self, seen: Spot) -> Spot {
+  claim @position_of(result) == seen.center()
+
+  face = @face_at(seen.face)
+  Spot {
+    face,
+    column: line_at(seen.center().toward(@side_of(across(face)))),
+    row: line_at(seen.center().toward(@side_of(down(face)))),
+  }
 }
 
 // However a cheese has been turned, a step leads to a spot that it touches in the cellar, and to

@@ -6,7 +6,7 @@
   border-radius: var(--radius);
 }
 
-canvas { position: absolute; inset: 0; width: 100%; height: 100% }
+.easel :global(canvas), .vault { position: absolute; inset: 0; width: 100%; height: 100% }
 .vault { object-fit: cover }
 
 hgroup { position: absolute; top: 0.9rem; left: 1.1rem; right: 1.1rem; text-shadow: 0 1px 6px #000 }
@@ -25,6 +25,8 @@ hgroup p { margin: 0; color: #d8c6ab }
   touch-action: none;
   user-select: none;
 }
+
+.easel.is-armed { cursor: crosshair }
 
 .controls {
   position: absolute;

@@ -5,6 +5,7 @@ import ../art/easel { Pen, paint_aside, paint_now }
 import ../art/scenery { vault_height, vault_width }
 import ../bench
 import ../hand
+import ./marks { Marks }
 
 // A picture is rough while it's changing, and is painted again in full once it's still.
 const rough_size = 360
@@ -25,6 +26,7 @@ pub view Stage() {
     </hgroup>
     <div
       class="easel"
+      class.is-armed={hand.tool is not none}
       on.pointerdown={hand.press(event)}
       on.pointermove={hand.move(event)}
       on.pointerup={hand.lift(event)}
@@ -37,6 +39,7 @@ pub view Stage() {
         on.mount={scenery.draw_board(element.get_context("2d") else return)}
       ></canvas>
       <Portrait/>
+      <Marks/>
     </div>
     <Turns/>
   </section>
