@@ -38,6 +38,10 @@ main {
 
 .bench { display: grid; grid-template: minmax(0, 1fr) / minmax(0, 1fr); gap: 0.6rem }
 
+aside { display: flex; flex-direction: column; gap: 0.6rem; overflow-y: auto; font-size: 0.85rem }
+aside > section { padding: 0.7rem 0.8rem; border-radius: var(--radius); background: var(--panel) }
+aside h2 { margin: 0; color: var(--parchment); font-size: 1.1rem; font-weight: normal }
+
 /* A kind's name, after a dot of its color. */
 .kind { display: inline-flex; align-items: center; gap: 0.3em; color: var(--foreground); white-space: nowrap }
 .kind i { width: 0.7em; height: 0.7em; border-radius: 50% }

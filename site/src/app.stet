@@ -2,6 +2,7 @@
 import site
 import widgets/tooltips
 import ./views/calendar { Calendar }
+import ./views/lens { Lens }
 import ./views/shelf { Shelf }
 import ./views/stage { Stage }
 import ./views/toolbar { Toolbar }
@@ -17,6 +18,7 @@ view Page() {
     <main>
       <Shelf/>
       <div class="bench"><Stage/><Toolbar/></div>
+      <aside aria-label="A closer look"><Lens/></aside>
     </main>
     <tooltips.Tooltips/>
   </div>

@@ -4,6 +4,7 @@ import ./art/camera { Camera, quarter_turn, resting_yaw }
 import ./art/easel { Sitting }
 import ./art/look { Look, looks_of }
 import ./keeper
+import ./motion { glide }
 import ./rules/pose { Pose, Turn }
 import ./rules/recipes { Recipe }
 
@@ -85,19 +86,4 @@ pub action pass_days(count: Int) {
   }
 
   @yesterday = none
-}
-
-pub fn prefers_stillness() -> Bool { Window.matches_media("(prefers-reduced-motion: reduce)") }
-
-// Calls `show` at each frame, with a progress that ends at 1.
-fn glide(time: Duration, show: fn(F32)) {
-  show(0)
-  start = await Window.next_frame()
-  while not prefers_stillness() {
-    progress = (await Window.next_frame() - start) / F64(time.ms())
-    if progress >= 1 { break }
-    show(F32(progress))
-  }
-
-  show(1)
 }

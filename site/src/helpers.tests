@@ -49,3 +49,12 @@ pub fn is_orange(color: TestColor) -> Bool { color.a == 255 and color.r > color.
 
 // Under the warm lamp, only blue mold has more green in it than red.
 pub fn is_blue(color: TestColor) -> Bool { color.a == 255 and color.g > color.r }
+
+// The lens's moisture, salt and acidity, as percentages.
+pub fn gauges(tab: BrowserTab) -> List<Int> {
+  tab.texts(css(".gauge b")).map(text => percentage(text))
+}
+
+pub fn percentage(text: Str) -> Int {
+  text.strip_suffix("%")?.to_int() else panic("{text} isn't a percentage")
+}

@@ -6,6 +6,9 @@ pub type Level = Int where 0 <= it <= full
 
 pub fn level(amount: Int) -> Level { amount.clamp(0, full) }
 
+// It rounds up, so that a trace isn't shown as nothing.
+pub fn percent(amount: Level) -> Int { amount.ceil_div(10) }
+
 pub data Climate { moisture: Level, salt: Level, acidity: Level }
 
 pub data Span { low: Level, high: Level }
@@ -59,6 +62,9 @@ pub fn Life.of(self, kind: Kind) -> Level { @amounts[Int(kind)] }
 pub fn Life.set(edit self, kind: Kind, amount: Level) { @amounts[Int(kind)] = amount }
 
 pub fn Life.molds(self) -> Int { @of(:white) + @of(:blue) + @of(:fur) }
+
+// How many mites the molds can feed.
+pub fn Life.grazing(self) -> Int { @molds() * 3 / 2 - 250 }
 
 // The molds and the smear compete for room. Yeast lives under them, and mites on top.
 pub fn Life.cover(self) -> Int { @molds() + @of(:orange) }

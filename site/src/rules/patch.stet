@@ -105,7 +105,7 @@ fn Patch.room_for(self, kind: Kind, comfort: Int) -> Int {
   capacity = 700 + 2 * min(comfort, 150)
   match kind {
     :yeast => capacity - @life.of(:yeast) - @life.cover() * 3 / 4
-    :mites => @life.molds() * 3 / 2 - 250 - @life.of(:mites)
+    :mites => @life.grazing() - @life.of(:mites)
     else => capacity - @life.cover()
   }
 }

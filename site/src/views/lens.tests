@@ -1,0 +1,56 @@
+import test_tabs { css }
+import ../helpers { gauges, leave_for, open_cellar, point_at }
+
+with test_tabs
+
+test "the lens says which side the pointer is on" {
+  tab = open_cellar()
+  point_at(tab, 0.5, 0.2)
+  expect tab.texts(css(".lens h2")) == ["A patch on top"]
+  point_at(tab, 0.75, 0.5)
+  expect tab.texts(css(".lens h2")) == ["A patch on the right"]
+}
+
+test "a fresh curd is bare, and too sour for all but yeast" {
+  tab = open_cellar()
+  expect gauges(tab)[2] == 90
+  expect tab.texts(css(".residents .amount")) == List.filled(6, "none")
+  expect tab.texts(css(".outlook"))
+    == ["likes it here", "too sour", "too sour", "too sour", "too sour", "too sour"]
+}
+
+test "salt and the cloth move the gauges, on this cheese alone" {
+  tab = open_cellar()
+  leave_for(tab, "A week")
+  before = gauges(tab)
+  tab.click("Marigold")
+  neighbor = gauges(tab)
+
+  tab.click("Blanche")
+  tab.click("Salt")
+  tab.click("Salt all over")
+  expect gauges(tab) == [before[0] - 10, before[1] + 20, before[2]]
+  tab.click("Wash")
+  tab.click("Wash all over")
+  expect gauges(tab)[0] == before[0] + 15
+
+  tab.click("Marigold")
+  expect gauges(tab) == neighbor
+}
+
+test "a click salts the patch that the lens is on, and a turn carries it away" {
+  tab = open_cellar()
+  tab.click("Tip")
+  tab.click("Salt")
+  point_at(tab, 0.5, 0.2)
+  before = gauges(tab)
+  tab.pointer_down()
+  tab.pointer_up()
+  salted = gauges(tab)
+  expect salted == [before[0] - 4, before[1] + 8, 90]
+
+  tab.click("Flip")
+  expect gauges(tab) != salted
+  tab.click("Flip")
+  expect gauges(tab) == salted
+}
