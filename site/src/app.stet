@@ -3,6 +3,7 @@ import site
 import widgets/tooltips
 import ./views/calendar { Calendar }
 import ./views/lens { Lens }
+import ./views/map { SixFaces }
 import ./views/shelf { Shelf }
 import ./views/stage { Stage }
 import ./views/toolbar { Toolbar }
@@ -18,7 +19,7 @@ view Page() {
     <main>
       <Shelf/>
       <div class="bench"><Stage/><Toolbar/></div>
-      <aside aria-label="A closer look"><Lens/></aside>
+      <aside aria-label="A closer look"><Lens/><SixFaces/></aside>
     </main>
     <tooltips.Tooltips/>
   </div>

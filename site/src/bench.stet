@@ -3,12 +3,14 @@ import shading { smoothstep }
 import ./art/camera { Camera, quarter_turn, resting_yaw }
 import ./art/easel { Sitting }
 import ./art/look { Look, looks_of }
+import ./art/overlay { Overlay }
 import ./keeper
 import ./motion { glide }
 import ./rules/pose { Pose, Turn }
 import ./rules/recipes { Recipe }
 
 pub var chosen = Recipe.blanche
+pub var overlay = Overlay.rind
 pub live cheese = keeper.cellar.cheese(@chosen)
 
 // How far the board is spun. Whichever side is nearest to the visitor counts as the front.
@@ -28,7 +30,7 @@ pub live is_settling = @swing != 0 or @roll != 0
 var yesterday: List<Look>? = none
 var dawn: F32 = 1
 
-live looks_today = looks_of(@cheese)
+pub live looks_today = looks_of(@cheese)
 
 live looks = if @yesterday is some(before) {
   look.blend(before, @looks_today, @dawn)
@@ -36,7 +38,9 @@ live looks = if @yesterday is some(before) {
   @looks_today
 }
 
-pub live sitting = Sitting { looks: @looks, camera: @camera }
+pub live sitting = Sitting { looks: @looks, camera: @camera, overlay: @overlay }
+
+pub fn show(choice: Overlay) { @overlay = choice }
 
 pub fn choose(recipe: Recipe) {
   @chosen = recipe

@@ -14,6 +14,8 @@ pub var aim = cube.middle_of(:front)
 
 pub fn pick_up(choice: Tool?) { @tool = choice }
 
+pub fn aim_at(spot: Spot) { @aim = spot }
+
 pub fn use_all_over() { use_tool(:all_over) }
 
 fn use_at_aim() { use_tool(:around(bench.cheese.pose.own_spot(@aim))) }

@@ -111,6 +111,11 @@ pub fn Frame.local(self, direction: Vec3) -> Vec3 {
   vec3(direction.dot(@right), direction.dot(@up), direction.dot(@out))
 }
 
+// The reverse of `local`.
+pub fn Frame.absolute(self, local: Vec3) -> Vec3 {
+  @right * local.x + @up * local.y + @out * local.z
+}
+
 // `room` is how the cellar lies around the cheese, and `view` is how it's looked at.
 pub data Camera { room: Frame, view: Frame }
 

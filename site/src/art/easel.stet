@@ -1,16 +1,21 @@
 // Gets the painter's pictures onto a canvas.
 import browser
 import worker
+import ../rules/pose { Pose }
 import ./camera { Camera }
 import ./look { Look }
+import ./net { net_columns }
+import ./overlay { Overlay }
 import ./painter
 
 pub type Pen = CanvasRenderingContext2D
 
 // All that a cheese's picture depends on.
-pub data Sitting { looks: List<Look>, camera: Camera }
+pub data Sitting { looks: List<Look>, camera: Camera, overlay: Overlay = :rind }
 
-fn Sitting.pixels(self, size: Size) -> List<u8> { painter.portrait(@looks, @camera, size) }
+fn Sitting.pixels(self, size: Size) -> List<u8> {
+  painter.portrait(@looks, @overlay, @camera, size)
+}
 
 pub fn paint_now(pen: Pen, sitting: Sitting, size: Size) {
   show_pixels(pen, sitting.pixels(size), size)
@@ -22,8 +27,16 @@ pub fn paint_aside(pen: Pen, sitting: Sitting, size: Size) {
   show_pixels(pen, pixels, size)
 }
 
+const net_face_size = 120
+
+pub fn paint_net(pen: Pen, looks: List<Look>, overlay: Overlay, pose: Pose) {
+  pixels = await worker.run(() => painter.unfolded(looks, overlay, pose, net_face_size))
+    else painter.unfolded(looks, overlay, pose, net_face_size)
+  show_pixels(pen, pixels, net_columns * net_face_size)
+}
+
 // The style sheet stretches the canvas, so its own size only sets how sharp it is.
-pub fn show_pixels(pen: Pen, pixels: [u8], width: Size) {
+fn show_pixels(pen: Pen, pixels: [u8], width: Size) {
   image = ImageData(pixels, width)
   if pen.canvas.width != width or pen.canvas.height != image.height {
     pen.canvas.width = width

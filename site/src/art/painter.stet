@@ -1,11 +1,14 @@
 // Paints a cheese a pixel at a time. The page runs this module as Wasm.
 import shading { Rgb, Rgba, Vec3, rgb, rgba, saturate, smoothstep, transparent, vec2, vec3 }
-import ./camera { Camera, Ray, gap_to_rind, normal_at, place_of, unit, view_width }
+import ../rules/pose { Pose }
+import ./camera { Camera, Ray, frame_of, gap_to_rind, normal_at, place_of, unit, view_width }
 import ./look { Look, look_at }
-import ./surface { Surface, rind_surface }
+import ./net { net_columns, net_rows, place_on_net }
+import ./overlay { Overlay }
+import ./surface { Surface }
 
 // A square picture, with four bytes for each pixel. It's clear but for the cheese and its shadow.
-export fn portrait(looks: [Look], camera: Camera, size: Size) -> List<u8> {
+export fn portrait(looks: [Look], overlay: Overlay, camera: Camera, size: Size) -> List<u8> {
   var pixels = List<u8>(), relief = Relief(size, pixel_width: view_width / F32(size))
   for y in 0..size {
     for x in 0..size {
@@ -16,10 +19,35 @@ export fn portrait(looks: [Look], camera: Camera, size: Size) -> List<u8> {
         continue
       }
 
-      surface = rind_surface(look_at(looks, place_of(point)), point)
+      surface = overlay.surface(look_at(looks, place_of(point)), point)
       normal = camera.view.local(normal_at(point)) + relief.tilt(x, surface.height)
       pixels.put_le32(
         (lit(surface, normal) * daylight(point.dot(camera.room.up))).opaque().to_bytes()
+      )
+    }
+  }
+
+  pixels
+}
+
+// The six faces laid flat, each `face_size` pixels wide, with a clear line between them.
+export fn unfolded(looks: [Look], overlay: Overlay, pose: Pose, face_size: Size) -> List<u8> {
+  frame = frame_of(pose)
+  var pixels = List<u8>(), relief = Relief(net_columns * face_size, pixel_width: 2 / F32(face_size))
+  for y in 0..net_rows * face_size {
+    for x in 0..net_columns * face_size {
+      is_fold = x % face_size == 0 or y % face_size == 0
+      place = if is_fold { none } else { place_on_net(vec2(F32(x), F32(y)) / F32(face_size)) }
+      seen = place else {
+        relief.skip(x)
+        pixels.put_le32(0)
+        continue
+      }
+
+      point = frame.absolute(seen.point())
+      surface = overlay.surface(look_at(looks, place_of(point)), point)
+      pixels.put_le32(
+        lit(surface, vec3(0, 0, 1) + relief.tilt(x, surface.height)).opaque().to_bytes()
       )
     }
   }
