@@ -31,6 +31,7 @@ pub fn rind_surface(look: Look, point: Vec3) -> Surface {
     surface.cover(yeast(look, point, grain), spread(look.yeast * 0.7, ragged, 0.3))
   }
 
+  surface.soak(look.moisture, grain)
   if look.orange > trace {
     surface.cover(smear(look, grain), spread(look.orange, ragged, 0.3))
   }
@@ -59,12 +60,11 @@ fn spread(amount: F32, roughness: F32, softness: F32) -> F32 {
   smoothstep(0.2 - softness / 2, 0.2 + softness, amount * (0.3 + 1.4 * roughness))
 }
 
-// A bare curd yellows with age, and goes gray where it's both old and sodden.
+// A bare curd yellows with age.
 fn curd(look: Look, grain: Grain) -> Surface {
   aged = rgb(0.99, 0.975, 0.93).mix(rgb(0.90, 0.77, 0.52), saturate(look.age * (1.6 + grain.broad)))
-  sodden = smoothstep(0.86, 1, look.moisture)
   Surface {
-    color: aged.mix(rgb(0.80, 0.77, 0.64), sodden * (0.35 + 0.5 * grain.medium)),
+    color: aged,
     height: 0.022 * grain.broad + 0.005 * grain.medium + 0.0012 * grain.fine,
     gloss: smoothstep(0.55, 1, look.moisture) * 0.6,
   }
@@ -79,6 +79,13 @@ fn yeast(look: Look, point: Vec3, grain: Grain) -> Surface {
     height: 0.022 * grain.broad + 0.008 * fold * look.yeast + 0.004,
     gloss: 0.3 * look.moisture,
   }
+}
+
+// A face that has lain on the board is gray and slick.
+fn Surface.soak(edit self, moisture: F32, grain: Grain) {
+  sodden = smoothstep(0.88, 1, moisture)
+  @color = @color.mix(rgb(0.74, 0.72, 0.60), sodden * (0.45 + 0.4 * grain.broad))
+  @gloss += sodden
 }
 
 fn smear(look: Look, grain: Grain) -> Surface {

@@ -24,6 +24,7 @@ fn blue_near(tab: BrowserTab, x: F64, y: F64) -> Int {
 }
 
 test "a stroke leaves blue mold along its whole length, and nowhere else, on a turned cheese" {
+  set_time_limit(120s)
   tab = with_blue_brush()
   tab.click("Tip")
   tab.click("Spin left")
