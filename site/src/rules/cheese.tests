@@ -41,3 +41,13 @@ test "the layers under a patch tell what was done to it on each day" {
   bottom = cheese.paste.rings.map(ring => ring.layers[middle(:bottom)])
   expect bottom.map(layer => layer.care) == [Care {}, Care {}, Care {}, Care { was_brushed: true }]
 }
+
+test "a bloom survives two days on the board" {
+  var cheese = aged(:blanche, 20)
+  for turn in 0..2 {
+    cheese.pose = cheese.pose.after(:flip)
+    for _ in 0..2 + 4 * turn { cheese.pass_day() }
+  }
+
+  expect cheese.amount(:white, middle(:top)) > 500
+}

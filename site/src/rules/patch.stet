@@ -45,7 +45,7 @@ fn Patch.next_climate(self, around: Surroundings) -> Climate {
   }
 
   sweetening = if around.has_air { (9 * @life.of(:yeast) + 3 * @life.cover()) / 100 } else { 0 }
-  souring = (curd_acidity - @climate.acidity) / 22
+  souring = (curd_acidity - @climate.acidity) / if around.has_air { 22 } else { 60 }
   Climate {
     moisture: @next_moisture(around),
     salt: @climate.salt - @climate.salt / 120,
@@ -59,7 +59,8 @@ fn Patch.next_moisture(self, around: Surroundings) -> Level {
 
   // The board wets the foot of each side, and a smear keeps its own patch moist.
   settled = 330 + @grain * 3 / 10 + max(0, 250 - around.height) + @life.of(:orange) / 12
-  level(now + (settled - now) / 20)
+  dripping = max(0, now - damp) / 3
+  level(now + (settled - now) / 20 - dripping)
 }
 
 pub fn Patch.next_amount(self, kind: Kind, around: Surroundings) -> Level {
@@ -84,9 +85,9 @@ pub fn Patch.next_amount(self, kind: Kind, around: Surroundings) -> Level {
   }
 
   amount = @life.of(kind)
+  if kind.needs_air() and not around.has_air { return dwindled(amount, hardship: 120) }
   comfort = kind.comfort(@climate)
   if comfort < 0 { return dwindled(amount, hardship: -comfort) }
-  if kind.needs_air() and not around.has_air { return dwindled(amount, hardship: 100) }
 
   room = @room_for(kind, comfort).clamp(-300, full)
   founders = amount + if room > 0 { @arrivals(kind, around) } else { 0 }
