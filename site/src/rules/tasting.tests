@@ -1,0 +1,58 @@
+import ./cellar { Deed, Logbook }
+import ./diary { diary }
+import ./recipes { Recipe }
+
+fn cheese_after(recipe: Recipe, deeds: [Deed]) -> Cheese {
+  Logbook { seed: 5, deeds }.replay().cheese(recipe)
+}
+
+fn days(count: Size) -> List<Deed> { List.filled(count, Deed.wait_a_day) }
+
+test "a cheese that's cut on the first day is a fresh curd, with an empty diary" {
+  cheese = cheese_after(:blanche, [])
+  expect taste(cheese) == Tasting {
+    style: "A fresh curd",
+    notes: ["It tastes of milk and lemon.", "It's chalky and sharp right through."],
+    ripeness: 0,
+  }
+
+  expect diary(cheese.paste).is_empty()
+}
+
+test "each recipe grows into its own style" {
+  cellar = Logbook { seed: 5, deeds: days(21) }.replay()
+  expect cellar.cheeses[..3].map(cheese => taste(cheese).style)
+    == ["A bloomy rind", "A washed rind", "A blue coat"]
+  expect taste(cheese_after(:indigo, days(4))).style == "A young, wrinkled rind"
+}
+
+test "a cheese ripens evenly only if it's turned" {
+  expect taste(cheese_after(:blanche, days(28))).notes[2].starts_with("It's lopsided")
+
+  var deeds = List<Deed>()
+  for _ in 0..9 { deeds += days(3) + [Deed.turn(:blanche, :tip)] }
+
+  expect taste(cheese_after(:blanche, deeds)).notes[2]
+    == "It has ripened evenly from all six faces."
+}
+
+test "heavy salting can be tasted" {
+  deeds = List.filled(4, Deed.tend(:blanche, :salt, :all_over))
+  expect taste(cheese_after(:blanche, deeds)).notes.has("It's fiercely salty.")
+}
+
+test "the diary has each visit on its own day, and leaves out spins and other cheeses" {
+  deeds = [
+    Deed.turn(:indigo, :flip), :wait_a_day, :turn(:indigo, :spin_left),
+    :tend(:blanche, :salt, :all_over),
+  ]
+    + days(1)
+    + [
+      Deed.tend(:indigo, :brush, :around(cube.middle_of(:left))),
+      :tend(:indigo, :cloth, :all_over),
+    ]
+    + days(1)
+    + [Deed.turn(:indigo, :tip), :tend(:indigo, :salt, :all_over), :wait_a_day]
+  expect diary(cheese_after(:indigo, deeds).paste).map(entry => "{entry.day}: {entry.sentences()}")
+    == ["0: Turned.", "1: Yeast appeared.", "2: Washed. Brushed.", "3: Turned. Salted."]
+}
