@@ -1,9 +1,9 @@
 // The cheese that's down on the workbench, and how it's being shown.
-import shading { smoothstep }
-import ./art/camera { Camera, quarter_turn, resting_yaw }
-import ./art/easel { Sitting }
+import shading { mix, smoothstep }
+import ./art/camera { Camera, Knife, quarter_turn, resting_yaw }
 import ./art/look { Look, looks_of }
 import ./art/overlay { Overlay }
+import ./art/painter { Cut, Sitting, cut_of }
 import ./keeper
 import ./motion { glide }
 import ./rules/pose { Pose, Turn }
@@ -38,7 +38,20 @@ live looks = if @yesterday is some(before) {
   @looks_today
 }
 
-pub live sitting = Sitting { looks: @looks, camera: @camera, overlay: @overlay }
+// How far in front of a cut cheese's center the slice is, as a percentage of the way to the rind.
+pub var slice_at = 0
+
+live halved = cut_of(@cheese)
+
+pub live cut =
+  @halved.map(half => Cut { ..half, knife: Knife { ..half.knife, offset: F32(@slice_at) / 100 } })
+
+pub live sitting = Sitting {
+  looks: @looks,
+  camera: @camera,
+  overlay: if @cheese.is_cut { :rind } else { @overlay },
+  cut: @cut,
+}
 
 pub fn show(choice: Overlay) { @overlay = choice }
 
@@ -46,6 +59,9 @@ pub fn choose(recipe: Recipe) {
   @chosen = recipe
   @yesterday = none
   turn_cheese.stop()
+  cut_open.stop()
+  @slice_at = 0
+  @yaw = if keeper.cellar.cheese(recipe).is_cut { slicing_yaw } else { resting_yaw }
   @swing = 0
   @roll = 0
 }
@@ -73,10 +89,32 @@ pub action turn_cheese(turn: Turn) {
 
 pub fn spin_by(angle: F32) {
   @yaw += angle
+
+  // A cut face stays toward the visitor.
+  if @cheese.is_cut { @yaw = @yaw.clamp(-0.7, 0.7) }
   while @yaw.abs() > quarter_turn / 2 {
     keeper.perform(:turn(@chosen, if @yaw > 0 { :spin_left } else { :spin_right }))
     @yaw -= quarter_turn * @yaw.sign()
   }
+}
+
+const slicing_yaw: F32 = 0.2
+
+// The knife shaves its way in from the front, through each day of that face in turn.
+pub action cut_open() {
+  restart if running
+
+  keeper.perform(:cut(@chosen))
+  from = @yaw
+  await glide(2.5s, progress => {
+    @yaw = mix(from, slicing_yaw, smoothstep(0, 0.3, progress))
+    @slice_at = (smoothstep(1, 0, progress) * 100).to_int_clamped(0, 100)
+  })
+}
+
+pub fn slice(offset: Int) {
+  cut_open.stop()
+  @slice_at = offset
 }
 
 pub action pass_days(count: Int) {

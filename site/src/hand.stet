@@ -41,7 +41,7 @@ fn position_of(event: PointerEvent) -> Vec2 {
 }
 
 fn spot_under(at: Vec2) -> Spot? {
-  if bench.is_settling { none } else { bench.visitor.spot_under(at) }
+  if bench.is_settling or bench.cheese.is_cut { none } else { bench.visitor.spot_under(at) }
 }
 
 pub fn press(event: PointerEvent) {

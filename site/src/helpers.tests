@@ -58,3 +58,9 @@ pub fn gauges(tab: BrowserTab) -> List<Int> {
 pub fn percentage(text: Str) -> Int {
   text.strip_suffix("%")?.to_int() else panic("{text} isn't a percentage")
 }
+
+pub fn cut_open(tab: BrowserTab) {
+  tab.click("Cut")
+  tab.click("Cut her open")
+  wait(100ms)
+}

@@ -147,7 +147,7 @@ pub fn Camera.facing(self, point: Vec3) -> F32 {
 }
 
 // Where the ray first meets the rind, from `start` onward.
-pub fn Ray.meet_rind(self, start: F32 = 0) -> Vec3? {
+fn Ray.meet_rind(self, start: F32 = 0) -> Vec3? {
   (enters, leaves) = @through_box()
   var length = max(start, enters)
   for _ in 0..40 {
@@ -166,6 +166,22 @@ fn Ray.through_box(self) -> (F32, F32) {
   near = -@from * stride - stride.abs()
   far = -@from * stride + stride.abs()
   (max(near.x, max(near.y, near.z)), min(far.x, min(far.y, far.z)))
+}
+
+// A plane, with everything on the side that it's `facing` cut away.
+pub data Knife { facing: Vec3, offset: F32 }
+
+pub type Hit = rind(Vec3) | paste(Vec3) | nothing
+
+// The ray has to come from the side that's cut away.
+pub fn Ray.hit(self, knife: Knife?) -> Hit {
+  var start: F32 = 0
+  if knife is some(blade) {
+    start = (blade.offset - @from.dot(blade.facing)) / min(@along.dot(blade.facing), -0.001)
+    if gap_to_rind(@at(start)) < 0 { return :paste(@at(start)) }
+  }
+
+  :rind(@meet_rind(start) else return :nothing)
 }
 
 pub fn Camera.spot_under(self, at: Vec2) -> Spot? { place_of(try @ray(at).meet_rind()).spot() }

@@ -6,32 +6,25 @@ import ./camera { Camera }
 import ./look { Look }
 import ./net { net_columns }
 import ./overlay { Overlay }
-import ./painter
+import ./painter { Sitting, portrait, unfolded }
 
 pub type Pen = CanvasRenderingContext2D
 
-// All that a cheese's picture depends on.
-pub data Sitting { looks: List<Look>, camera: Camera, overlay: Overlay = :rind }
-
-fn Sitting.pixels(self, size: Size) -> List<u8> {
-  painter.portrait(@looks, @overlay, @camera, size)
-}
-
 pub fn paint_now(pen: Pen, sitting: Sitting, size: Size) {
-  show_pixels(pen, sitting.pixels(size), size)
+  show_pixels(pen, portrait(sitting, size), size)
 }
 
 // A large picture would hold up the page, so this paints it on another core if it can.
 pub fn paint_aside(pen: Pen, sitting: Sitting, size: Size) {
-  pixels = await worker.run(() => sitting.pixels(size)) else sitting.pixels(size)
+  pixels = await worker.run(() => portrait(sitting, size)) else portrait(sitting, size)
   show_pixels(pen, pixels, size)
 }
 
 const net_face_size = 120
 
 pub fn paint_net(pen: Pen, looks: List<Look>, overlay: Overlay, pose: Pose) {
-  pixels = await worker.run(() => painter.unfolded(looks, overlay, pose, net_face_size))
-    else painter.unfolded(looks, overlay, pose, net_face_size)
+  pixels = await worker.run(() => unfolded(looks, overlay, pose, net_face_size))
+    else unfolded(looks, overlay, pose, net_face_size)
   show_pixels(pen, pixels, net_columns * net_face_size)
 }
 

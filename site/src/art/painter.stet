@@ -1,33 +1,70 @@
 // Paints a cheese a pixel at a time. The page runs this module as Wasm.
 import shading { Rgb, Rgba, Vec3, rgb, rgba, saturate, smoothstep, transparent, vec2, vec3 }
+import ../rules/cheese { Cheese }
 import ../rules/pose { Pose }
-import ./camera { Camera, Ray, frame_of, gap_to_rind, normal_at, place_of, unit, view_width }
+import ./camera { Camera, Knife, Ray, frame_of, gap_to_rind, normal_at, place_of, unit, view_width }
 import ./look { Look, look_at }
 import ./net { net_columns, net_rows, place_on_net }
 import ./overlay { Overlay }
+import ./slice { Strata, strata_of }
 import ./surface { Surface }
 
+pub data Cut { knife: Knife, strata: Strata }
+
+// A cheese is cut down its middle, parallel to its front.
+pub fn cut_of(cheese: Cheese) -> Cut? {
+  if not cheese.is_cut { return none }
+  Cut {
+    knife: Knife { facing: frame_of(cheese.pose).out, offset: 0 },
+    strata: strata_of(cheese.paste),
+  }
+}
+
+// All that a cheese's picture depends on.
+pub data Sitting { looks: List<Look>, camera: Camera, overlay: Overlay = :rind, cut: Cut? = none }
+
 // A square picture, with four bytes for each pixel. It's clear but for the cheese and its shadow.
-export fn portrait(looks: [Look], overlay: Overlay, camera: Camera, size: Size) -> List<u8> {
+export fn portrait(sitting: Sitting, size: Size) -> List<u8> {
+  (camera, knife) = (sitting.camera, sitting.cut?.knife)
+
+  // The cut face is lit as if it leaned back, since it's the thing to look at.
+  toward_lamp = camera.room.up * 0.8
   var pixels = List<u8>(), relief = Relief(size, pixel_width: view_width / F32(size))
   for y in 0..size {
     for x in 0..size {
       ray = camera.ray(vec2(F32(x) + 0.5, F32(y) + 0.5) / F32(size))
-      point = ray.meet_rind() else {
-        relief.skip(x)
-        pixels.put_le32(shadow(camera, ray).to_bytes())
-        continue
+      (point, normal, surface) = match (ray.hit(knife), sitting.cut) {
+        (:rind(point), _) => (point, normal_at(point), sitting.rind_at(point))
+        (:paste(point), some(cut)) =>
+          (point, cut.knife.facing + toward_lamp, sitting.cut_face_at(cut, point))
+        else => {
+          relief.skip(x)
+          pixels.put_le32(shadow(camera, ray, knife).to_bytes())
+          continue
+        }
       }
 
-      surface = overlay.surface(look_at(looks, place_of(point)), point)
-      normal = camera.view.local(normal_at(point)) + relief.tilt(x, surface.height)
-      pixels.put_le32(
-        (lit(surface, normal) * daylight(point.dot(camera.room.up))).opaque().to_bytes()
-      )
+      color = lit(surface, camera.view.local(normal) + relief.tilt(x, surface.height))
+      pixels.put_le32((color * daylight(point.dot(camera.room.up))).opaque().to_bytes())
     }
   }
 
   pixels
+}
+
+fn Sitting.rind_at(self, point: Vec3) -> Surface {
+  @overlay.surface(look_at(@looks, place_of(point)), point)
+}
+
+// The rind shows as a thin rim around the paste.
+fn Sitting.cut_face_at(self, cut: Cut, point: Vec3) -> Surface {
+  paste = cut.strata.surface(point)
+  rim = smoothstep(-0.016, -0.006, gap_to_rind(point))
+  if rim == 0 {
+    paste
+  } else {
+    Surface { ..paste, color: paste.color.mix(@rind_at(point).color * 0.9, rim) }
+  }
 }
 
 // The six faces laid flat, each `face_size` pixels wide, with a clear line between them.
@@ -91,11 +128,17 @@ fn daylight(height: F32) -> F32 {
   0.74 + 0.22 * smoothstep(-1.05, -0.7, height) + 0.04 * smoothstep(-1, 1, height)
 }
 
-fn shadow(camera: Camera, ray: Ray) -> Rgba {
+fn shadow(camera: Camera, ray: Ray, knife: Knife?) -> Rgba {
   up = camera.room.up
   on_board = ray.at((-1 - ray.from.dot(up)) / min(ray.along.dot(up), -0.001))
   if on_board.length_squared() > 5 { return transparent }
-  contact = smoothstep(0.25, 0, gap_to_rind(on_board))
-  cast = smoothstep(0.4, -0.15, gap_to_rind(on_board + up * 0.5 - camera.room.right * 0.25))
+  contact = smoothstep(0.25, 0, gap_to_cheese(on_board, knife))
+  cast =
+    smoothstep(0.4, -0.15, gap_to_cheese(on_board + up * 0.5 - camera.room.right * 0.25, knife))
   rgba(0.06, 0.03, 0.01, saturate(contact * 0.4 + cast * 0.5))
+}
+
+fn gap_to_cheese(point: Vec3, knife: Knife?) -> F32 {
+  blade = knife else return gap_to_rind(point)
+  max(gap_to_rind(point), point.dot(blade.facing) - blade.offset)
 }

@@ -1,10 +1,10 @@
 // The four cheeses. They all begin as plain white cubes, but each hides different spores.
 import json { Json }
-import ./cube { Heading, spot_at, spot_count }
+import ./cube { spot_count }
 import ./kinds { Climate, Kind, Level, level }
 import ./luck
 import ./patch { Patch, curd_acidity }
-import ./rind { Rind }
+import ./rind { Rind, blurred }
 
 pub table Recipe | title: Str  | salt: Level | story: Str {
   blanche        | "Blanche"   | 210         | "Lightly salted, and dusted with spores of white fuzz."
@@ -55,11 +55,4 @@ fn mottling(seed: u32) -> List<Level> {
 
   // Blurring leaves everything near the middle, so this spreads it out again.
   levels.map(blurry => level(500 + (blurry - 500) * 5))
-}
-
-fn blurred(levels: [Level]) -> List<Level> {
-  List.filled_by(spot_count, index => {
-    beside = Heading.all.sum(heading => levels[spot_at(index).step(heading).index()])
-    level((levels[index] + beside + 2) / 5)
-  })
 }

@@ -58,6 +58,14 @@ fn Rind.life_beside(self, spot: Spot) -> Life {
   average
 }
 
+// Averages each spot's level with those of the four that touch it.
+pub fn blurred(levels: [Level]) -> List<Level> {
+  List.filled_by(spot_count, index => {
+    beside = Heading.all.sum(heading => levels[spot_at(index).step(heading).index()])
+    level((levels[index] + beside + 2) / 5)
+  })
+}
+
 // Growth never jumps. However the cheese lies, a newcomer is yeast from the air, a spore that was
 // already there, or has come from a patch that touches this one in the cellar.
 pub proof fn growth_never_jumps(rind: Rind, pose: Pose, seed: u32, spot: Spot, kind: Kind) {

@@ -17,7 +17,7 @@
   background:
     radial-gradient(closest-side, rgb(255 190 100 / var(--glow, 0)), transparent),
     linear-gradient(#7d5530, #54361c) bottom / 100% 1.5rem no-repeat,
-    linear-gradient(#2e1e10, #94683c) bottom 1.5rem left / 100% 30% no-repeat;
+    linear-gradient(#2e1e10, #94683c) bottom 1.5rem left / 100% 40% no-repeat;
 }
 
 .berth:hover { --glow: 0.2 }

@@ -2,7 +2,8 @@
 import browser
 import ../art/camera { Camera }
 import ../art/look { looks_of }
-import ../art/easel { Pen, Sitting, paint_aside }
+import ../art/easel { Pen, paint_aside }
+import ../art/painter { Sitting, cut_of }
 import ../bench
 import ../keeper
 import ../rules/recipes { Recipe }
@@ -18,7 +19,12 @@ pub view Shelf() {
 view Berth(recipe: Recipe) {
   var pen: Pen? = none
   live cheese = keeper.cellar.cheese(recipe)
-  live sitting = Sitting { looks: looks_of(@cheese), camera: Camera(@cheese.pose) }
+  live name: Text = if @cheese.is_cut { "{recipe.title}, cut" } else { recipe.title }
+  live sitting = Sitting {
+    looks: looks_of(@cheese),
+    camera: Camera(@cheese.pose),
+    cut: cut_of(@cheese),
+  }
 
   // It waits a moment, so that a brush stroke costs one picture and not dozens.
   task keep_painted {
@@ -30,7 +36,7 @@ view Berth(recipe: Recipe) {
 
   <button
     class="plain berth"
-    aria-label={recipe.title}
+    aria-label={@name}
     aria-pressed={bench.chosen == recipe}
     on.click={bench.choose(recipe)}
   >
@@ -40,6 +46,6 @@ view Berth(recipe: Recipe) {
       aria-hidden="true"
       on.mount={@pen = element.get_context("2d")}
     ></canvas>
-    <span class="tag">{recipe.title}</span>
+    <span class="tag">{@name}</span>
   </button>
 }

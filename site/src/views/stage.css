@@ -26,7 +26,10 @@ hgroup p { margin: 0; color: #d8c6ab }
   user-select: none;
 }
 
+.easel.is-close { top: 61%; width: min(130cqw, 118cqh) }
 .easel.is-armed { cursor: crosshair }
+
+.cut { position: absolute; right: 0.6rem; bottom: 0.6rem }
 
 .controls {
   position: absolute;
@@ -39,4 +42,8 @@ hgroup p { margin: 0; color: #d8c6ab }
 @media (width < 62rem) {
   .stage { height: min(118vw, 34rem) }
   .easel { top: 55% }
+}
+
+@media (prefers-reduced-motion: no-preference) {
+  .easel { transition: top 0.6s, width 0.6s }
 }

@@ -1,6 +1,7 @@
 // The chosen cheese, on its board under the vault.
 import browser
 import icons { Icon }
+import widgets/dialog
 import ../art/easel { Pen, paint_aside, paint_now }
 import ../art/scenery { vault_height, vault_width }
 import ../bench
@@ -26,7 +27,8 @@ pub view Stage() {
     </hgroup>
     <div
       class="easel"
-      class.is-armed={hand.tool is not none}
+      class.is-armed={hand.tool is not none or bench.cheese.is_cut}
+      class.is-close={bench.cheese.is_cut}
       on.pointerdown={hand.press(event)}
       on.pointermove={hand.move(event)}
       on.pointerup={hand.lift(event)}
@@ -39,10 +41,23 @@ pub view Stage() {
         on.mount={scenery.draw_board(element.get_context("2d") else return)}
       ></canvas>
       <Portrait/>
-      <Marks/>
+      if not bench.cheese.is_cut { <Marks/> }
     </div>
-    <Turns/>
+    if not bench.cheese.is_cut {
+      <Turns/>
+      <button class="cut" on.click={await ask_to_cut()}><Icon name={icons.slice}/>"Cut"</button>
+    }
   </section>
+}
+
+fn ask_to_cut() {
+  is_sure = await dialog.confirm(
+    "Cut {bench.chosen.title} open?",
+    detail: "The slice shows all that has happened to her, but she won't ripen any further.",
+    accept: "Cut her open",
+    decline: "Not yet",
+  )
+  if is_sure { bench.cut_open() }
 }
 
 view Turns() {

@@ -1,0 +1,45 @@
+import shading { vec3 }
+import ../rules/brush { Brush }
+import ../rules/cheese { Cheese }
+
+fn aged(days: Int) -> Cheese {
+  var cheese = Cheese(:marigold, 5)
+  for _ in 0..days { cheese.pass_day() }
+  cheese
+}
+
+test "the layers run inward from each face, day after day, with none left out" {
+  strata = strata_of(aged(6).paste)
+  for side in cube.Face.all { expect days_met(strata, side) == [0, 1, 2, 3, 4, 5, none] }
+}
+
+fn days_met(strata: Strata, side: cube.Face) -> List<Size?> {
+  var met = List<Size?>()
+  for step in 0..500 {
+    day = strata.day_at(camera.direction_of(side) * (1 - F32(step) / 500))
+    if not met.has(day) { met.push(day) }
+  }
+
+  met
+}
+
+test "a cheese that's cut on its first day is all chalk" {
+  expect strata_of(aged(0).paste).day_at(vec3(0, 0.999, 0)) is none
+}
+
+test "a wash leaves its line in that day's layer, under the washed face alone" {
+  var cheese = aged(2), brush = Brush.clean()
+  cheese.tend(:cloth, :around(cube.middle_of(:left)), edit brush)
+  for _ in 0..3 { cheese.pass_day() }
+  strata = strata_of(cheese.paste)
+
+  var days_marked = List<Size?>()
+  for step in 0..1000 {
+    point = vec3(F32(step) / 500 - 1, 0, 0)
+    if strata.surface(point).color.g > 0.5 { continue }
+    expect point.x < 0
+    days_marked.push(strata.day_at(point))
+  }
+
+  expect days_marked.size > 0 and days_marked.all(day => day == 2)
+}
