@@ -11,6 +11,7 @@
 }
 
 body { background: #140e0a }
+h2, h3 { font-family: var(--font-heading) }
 
 .cellar {
   display: grid;
@@ -42,9 +43,30 @@ aside { display: flex; flex-direction: column; gap: 0.6rem; overflow-y: auto; fo
 aside > section { padding: 0.7rem 0.8rem; border-radius: var(--radius); background: var(--panel) }
 aside h2 { margin: 0; color: var(--parchment); font-size: 1.1rem; font-weight: normal }
 
+/* A slip of paper. */
+aside > .note { background: var(--parchment); color: #35220f; font: 1rem / 1.3 var(--font-heading) }
+aside > .note h2 { color: inherit }
+
 /* A kind's name, after a dot of its color. */
 .kind { display: inline-flex; align-items: center; gap: 0.3em; color: var(--foreground); white-space: nowrap }
 .kind i { width: 0.7em; height: 0.7em; border-radius: 50% }
+
+/* It marks the point that's being looked at. */
+.pin {
+  position: absolute;
+  width: 10px;
+  height: 10px;
+  border: 2px solid #fff6e0;
+  border-radius: 50%;
+  box-shadow: 0 0 0 1.5px #2b1a0c, inset 0 0 0 1px #2b1a0c;
+  pointer-events: none;
+  translate: -50% -50%;
+}
+
+/* The marks that care leaves in the paste. */
+.salted { background-image: radial-gradient(#fff 45%, transparent 55%); background-size: 5px 5px }
+.washed { background-image: linear-gradient(transparent 30%, #a83d1a 30% 70%, transparent 70%) }
+.brushed { background-image: radial-gradient(#3d261a 30%, transparent 40%); background-size: 5px 5px }
 
 @media (width < 62rem) {
   .cellar { height: auto; padding: 0.6rem }

@@ -1,4 +1,5 @@
 // The Living Rind: a make-believe cellar, with four cheeses to turn, wash and brush.
+import icons { Icon }
 import site
 import widgets/dialog
 import widgets/tooltips
@@ -10,13 +11,28 @@ import ./views/shelf { Shelf }
 import ./views/slicer { Slicer }
 import ./views/stage { Stage }
 import ./views/toolbar { Toolbar }
+import ./views/verdict { Verdict }
 
 const config = site.Config { base: "./", wasm: ["site/src/art/painter"] }
+
+fn ask_to_start_over() {
+  is_sure = await dialog.confirm(
+    "Start a new batch?",
+    detail: "These four cheeses will be given away, and four fresh curds will take their place.",
+    accept: "Clear the shelf",
+    decline: "Keep them",
+    is_destructive: true,
+  )
+  if is_sure { bench.start_over() }
+}
 
 view Page() {
   <div class="cellar dark">
     <header>
       <h1>"The Living Rind"</h1>
+      <button class="ghost" on.click={await ask_to_start_over()}>
+        <Icon name={icons.rotate_ccw}/><span class="label">"New batch"</span>
+      </button>
       <Calendar/>
     </header>
     <main>
@@ -25,7 +41,14 @@ view Page() {
         <Stage/>
         if bench.cheese.is_cut { <Slicer/> } else { <Toolbar/> }
       </div>
-      <aside aria-label="A closer look"><Lens/><SixFaces/></aside>
+      <aside aria-label="A closer look">
+        if bench.cheese.is_cut {
+          <Verdict/>
+        } else {
+          <Lens/>
+          <SixFaces/>
+        }
+      </aside>
     </main>
     <dialog.ConfirmDialog/>
     <tooltips.Tooltips/>

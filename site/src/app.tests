@@ -20,3 +20,14 @@ test "a cheese from the shelf comes down to the bench" {
   expect tab.texts(css(".stage h2")) == ["Indigo"]
   expect tab.texts(css(".berth[aria-pressed=true]")) == ["Indigo"]
 }
+
+test "a press during the time-lapse waits its turn" {
+  set_time_limit(120s)
+  tab = open_tab("/")
+  tab.set_frame_rate(4)
+  tab.click("Wait a day")
+  tab.click("Wait a day")
+  expect day_shown(tab) == "Day 1 of 42"
+  wait(2s)
+  expect day_shown(tab) == "Day 2 of 42"
+}

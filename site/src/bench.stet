@@ -118,7 +118,7 @@ pub fn slice(offset: Int) {
 }
 
 pub action pass_days(count: Int) {
-  skip if running
+  queue if running
 
   for _ in 0..count {
     if not keeper.cellar.allows(:wait_a_day) { break }
@@ -128,4 +128,10 @@ pub action pass_days(count: Int) {
   }
 
   @yesterday = none
+}
+
+pub fn start_over() {
+  pass_days.stop()
+  keeper.start_new_batch()
+  choose(:blanche)
 }

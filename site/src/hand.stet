@@ -1,5 +1,5 @@
 // What the visitor is holding, and what their pointer is doing on the workbench.
-import shading { Vec2, vec2 }
+import shading { Vec2, Vec3, vec2 }
 import ./bench
 import ./keeper
 import ./rules/cube { Spot }
@@ -12,16 +12,32 @@ pub var tool: Tool? = none
 // picture when the cheese is turned.
 pub var aim = cube.middle_of(:front)
 
+// Where the hand last was on a cut face, in the picture, and the point of the paste that's there.
+pub var probe = vec2(0.5, 0.25)
+pub live probed = paste_under(@probe)
+
+fn paste_under(at: Vec2) -> Vec3? {
+  if bench.camera.ray(at).hit(bench.cut?.knife) is :paste(point) { point } else { none }
+}
+
+fn hover(at: Vec2) {
+  if paste_under(at) is not none { @probe = at }
+  @aim = spot_under(at) else return
+}
+
 pub fn pick_up(choice: Tool?) { @tool = choice }
 
 pub fn aim_at(spot: Spot) { @aim = spot }
 
-pub fn use_all_over() { use_tool(:all_over) }
+pub fn use_all_over() {
+  use_tool(:all_over)
+  keeper.save()
+}
 
 fn use_at_aim() { use_tool(:around(bench.cheese.pose.own_spot(@aim))) }
 
 fn use_tool(reach: Reach) {
-  keeper.perform(:tend(bench.chosen, @tool else return, reach))
+  keeper.perform_unsaved(:tend(bench.chosen, @tool else return, reach))
 }
 
 // A drag follows one pointer, and ignores any other that comes down meanwhile. It's a stroke if it
@@ -47,19 +63,15 @@ fn spot_under(at: Vec2) -> Spot? {
 pub fn press(event: PointerEvent) {
   if event.button != 0 or @drag is some(other) and other.pointer != event.id { return }
   at = position_of(event)
-  spot = spot_under(at)
-  @drag = Drag { pointer: event.id, last: at, is_stroke: @tool is not none and spot is not none }
-  @aim = spot else return
-  use_at_aim()
+  is_stroke = @tool is not none and spot_under(at) is not none
+  @drag = Drag { pointer: event.id, last: at, is_stroke }
+  hover(at)
+  if is_stroke { use_at_aim() }
 }
 
 pub fn move(event: PointerEvent) {
   at = position_of(event)
-  held = @drag else {
-    @aim = spot_under(at) else return
-    return
-  }
-
+  held = @drag else return hover(at)
   if held.pointer != event.id { return }
   if held.is_stroke {
     stroke(held.last, at)
@@ -82,5 +94,8 @@ fn stroke(from: Vec2, to: Vec2) {
 }
 
 pub fn lift(event: PointerEvent) {
-  if @drag?.pointer == event.id { @drag = none }
+  held = @drag else return
+  if held.pointer != event.id { return }
+  if held.is_stroke { keeper.save() }
+  @drag = none
 }

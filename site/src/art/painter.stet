@@ -28,7 +28,7 @@ export fn portrait(sitting: Sitting, size: Size) -> List<u8> {
   (camera, knife) = (sitting.camera, sitting.cut?.knife)
 
   // The cut face is lit as if it leaned back, since it's the thing to look at.
-  toward_lamp = camera.room.up * 0.8
+  toward_lamp = camera.room.up * 0.55
   var pixels = List<u8>(), relief = Relief(size, pixel_width: view_width / F32(size))
   for y in 0..size {
     for x in 0..size {

@@ -98,7 +98,7 @@ pub fn Strata.surface(self, point: Vec3) -> Surface {
 
   // A faint line ends each day, as one ends each year in a tree.
   color = @tint(quartet, day) * (1.02 - 0.1 * smoothstep(0.55, 1, within) + 0.03 * (crumb - 0.5))
-  Surface { color: @marked(color, quartet, day, within, grit), height: 0.003 * crumb, gloss: 0.5 }
+  Surface { color: @marked(color, quartet, day, within, grit), height: 0.003 * crumb, gloss: 0.05 }
 }
 
 fn chalk(crumb: F32, grit: F32) -> Surface {

@@ -45,6 +45,18 @@ pub fn Logbook.replay(self) -> Cellar {
   cellar
 }
 
+// What has been added to an earlier copy, or none if the two have gone separate ways.
+pub fn Logbook.deeds_since(self, earlier: Logbook) -> List<Deed>? {
+  claim if result is some(news) { @seed == earlier.seed and @deeds == earlier.deeds + news }
+
+  known = earlier.deeds.size
+  if @seed != earlier.seed or @deeds.size < known or @deeds[..known] != earlier.deeds {
+    return none
+  }
+
+  @deeds[known..]
+}
+
 pub fn Cellar.cheese(self, recipe: Recipe) -> read Cheese { @cheeses[Int(recipe)] }
 
 pub fn Cellar.allows(self, deed: Deed) -> Bool {

@@ -1,7 +1,7 @@
 // A cheese's story, read back out of the layers of its paste.
 import ./cube { Face, middle_of }
 import ./kinds { Kind }
-import ./paste { Paste, Ring }
+import ./paste { Care, Layer, Paste, Ring }
 
 pub type Event = turned | salted | washed | brushed | first_seen(Kind)
 
@@ -40,11 +40,31 @@ fn rulers_in(ring: Ring) -> List<Kind> {
 fn lay_on(ring: Ring, face: Face) -> Bool { ring.layers[middle_of(face).index()].was_on_board }
 
 fn care_in(ring: Ring) -> List<Event> {
+  events_of(Care {
+    was_salted: ring.layers.any(layer => layer.care.was_salted),
+    was_washed: ring.layers.any(layer => layer.care.was_washed),
+    was_brushed: ring.layers.any(layer => layer.care.was_brushed),
+  })
+}
+
+fn events_of(care: Care) -> List<Event> {
   var events = List<Event>()
-  if ring.layers.any(layer => layer.care.was_salted) { events.push(:salted) }
-  if ring.layers.any(layer => layer.care.was_washed) { events.push(:washed) }
-  if ring.layers.any(layer => layer.care.was_brushed) { events.push(:brushed) }
+  if care.was_salted { events.push(:salted) }
+  if care.was_washed { events.push(:washed) }
+  if care.was_brushed { events.push(:brushed) }
   events
+}
+
+// What one layer remembers of its day.
+pub fn story_of(layer: Layer) -> Text {
+  var story: Text = match layer.ruler {
+    _ if layer.was_on_board => "Ripened against the board."
+    some(kind) => "Ripened under {kind.title.lower_ascii()}."
+    none => "Ripened under a bare rind."
+  }
+
+  for event in events_of(layer.care) { story.add(" {event.sentence()}") }
+  story
 }
 
 pub fn Entry.sentences(self) -> Text { @events.map(event => event.sentence()).join(" ") }

@@ -5,8 +5,5 @@
 
 .key { display: flex; flex-wrap: wrap; justify-content: center; gap: 0.1rem 0.9rem; margin: 0.3rem 0 0; padding: 0; color: var(--muted-foreground) }
 .key li { display: flex; align-items: center; gap: 0.35em; margin: 0 }
-.key i { width: 1.3em; height: 0.9em; border-radius: 2px; background-color: #e9c46f }
+.key i { width: 1.3em; height: 0.9em; border-radius: 2px; background-color: #d9b05a }
 .key .chalk { background-color: #fffcf2 }
-.salted { background-image: radial-gradient(#fff 45%, transparent 55%); background-size: 5px 5px }
-.washed { background-image: linear-gradient(transparent 30%, #a83d1a 30% 70%, transparent 70%) }
-.brushed { background-image: radial-gradient(#3d261a 30%, transparent 40%); background-size: 5px 5px }

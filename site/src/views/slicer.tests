@@ -1,4 +1,4 @@
-import test_tabs { css }
+import test_tabs { css, role }
 import ../helpers { colors_near, cut_open, day_shown, is_orange, leave_for, open_cellar }
 
 with test_tabs
@@ -10,10 +10,13 @@ test "a cheese is cut only once the visitor agrees" {
   expect tab.texts(css(".tag"))[0] == "Blanche" and tab.is_visible("Flip")
   cut_open(tab)
   expect tab.texts(css(".tag")) == ["Blanche, cut", "Marigold", "Indigo", "Foundling"]
-  expect not tab.is_visible("Flip") and not tab.is_visible("Brush") and not tab.is_visible("Cut")
+  expect not tab.is_visible("Flip")
+    and not tab.is_visible("Brush")
+    and not tab.is_visible(role(:button, "Cut"))
 }
 
 test "the heart is chalk, and a slice nearer the rind is ripe" {
+  set_time_limit(120s)
   tab = open_cellar()
   tab.click("Marigold")
   for _ in 0..3 { leave_for(tab, "A week") }

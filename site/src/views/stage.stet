@@ -42,6 +42,9 @@ pub view Stage() {
       ></canvas>
       <Portrait/>
       if not bench.cheese.is_cut { <Marks/> }
+      if hand.probed is not none {
+        <i class="pin" style.left="{hand.probe.x * 100}%" style.top="{hand.probe.y * 100}%"></i>
+      }
     </div>
     if not bench.cheese.is_cut {
       <Turns/>

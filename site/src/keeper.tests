@@ -1,0 +1,73 @@
+import test_tabs { BrowserTab, css, open_tab, wait }
+import ./helpers { cut_open, day_shown, drag, gauges, leave_for, open_cellar, point_at }
+
+with test_tabs
+
+// All that the lens says about a patch that the stroke below goes over.
+fn closeup(tab: BrowserTab) -> List<Text> {
+  point_at(tab, 0.4, 0.42)
+  tab.texts(css(".lens li, .gauge, .passengers, .legend"))
+}
+
+test "the cellar is as it was left after a reload" {
+  set_time_limit(120s)
+  tab = open_cellar()
+  tab.click("Indigo")
+  leave_for(tab, "A week")
+  tab.click("Brush")
+  tab.click("Brush all over")
+  cut_open(tab)
+  tab.click("Blanche")
+  tab.click("Tip")
+  wait(100ms)
+  drag(tab, (0.3, 0.42), (0.5, 0.42))
+  before = closeup(tab)
+
+  tab.reload()
+  expect closeup(tab) == before and day_shown(tab) == "Day 7 of 42"
+  expect tab.is_visible("Indigo, cut")
+}
+
+test "two tabs tend the same cellar" {
+  set_time_limit(120s)
+  (first, second) = (open_cellar(), open_cellar())
+  leave_for(first, "3 days")
+  second.click("Salt")
+  second.click("Salt all over")
+  leave_for(first, "Wait a day")
+  expect day_shown(second) == "Day 4 of 42" and closeup(second) == closeup(first)
+  expect gauges(first)[1] > 30
+
+  second.click("New batch")
+  second.click("Clear the shelf")
+  wait(100ms)
+  expect day_shown(first) == "Day 0 of 42" and closeup(second) == closeup(first)
+}
+
+test "a new batch needs a yes, and stops the days that were still to come" {
+  set_time_limit(120s)
+  tab = open_cellar()
+  leave_for(tab, "Wait a day")
+  tab.click("New batch")
+  tab.click("Keep them")
+  expect day_shown(tab) == "Day 1 of 42"
+
+  tab.set_reduced_motion(false)
+  tab.set_frame_rate(4)
+  tab.click("A week")
+  tab.click("A week")
+  tab.click("New batch")
+  tab.click("Clear the shelf")
+  wait(3s)
+  expect day_shown(tab) == "Day 0 of 42"
+}
+
+test "a damaged logbook gives a fresh cellar" {
+  tab = open_cellar()
+  tab.store(:local, "living-rind", `{"seed": 1, "deeds": ["wait_a_day", "juggle"]}`)
+  tab.reload()
+  expect day_shown(tab) == "Day 0 of 42"
+  leave_for(tab, "Wait a day")
+  tab.reload()
+  expect day_shown(tab) == "Day 1 of 42"
+}

@@ -1,0 +1,90 @@
+// What a cut cheese turned out to be, and how it got that way.
+import browser
+import icons { Icon }
+import ../art/camera { place_of }
+import ../art/slice { tint_of }
+import ../bench
+import ../hand
+import ../rules/diary { diary, story_of }
+import ../rules/paste { Layer }
+import ../rules/tasting { taste }
+
+pub view Verdict() {
+  <TastingCard/>
+  <CoreSample/>
+  <Diary/>
+}
+
+view TastingCard() {
+  live tasting = taste(bench.cheese)
+
+  <section class="note tasting">
+    <h2>{@tasting.style}</h2>
+    <p class="facts">
+      "Cut after {bench.cheese.age().with_noun("day", "days")}, {@tasting.ripeness}% ripe"
+    </p>
+    <p class="notes">{@tasting.notes.join(" ")}</p>
+    <button class="small" on.click={await save_picture()}>
+      <Icon name={icons.download}/>"Save the picture"
+    </button>
+  </section>
+}
+
+fn save_picture() {
+  canvas = document.element("canvas#portrait")
+  copied = OffscreenCanvas(canvas.width, canvas.height)
+  (copied.get_context("2d") else return).draw_image(canvas, 0, 0)
+  Files.download(
+    File([await copied.convert_to_blob()], "{bench.chosen.name}.png", type: "image/png")
+  )
+}
+
+// The layers on the line from the rind to the heart, through the point that the hand is on.
+view CoreSample() {
+  <section class="core">
+    <h2>"From rind to heart"</h2>
+    if (hand.probed, bench.cut) is (some(point), some(cut)) {
+      index = place_of(point).spot().index()
+      layers = bench.cheese.paste.rings.map(ring => ring.layers[index])
+      day = cut.strata.day_at(point)
+      <div class="bands" aria-hidden="true">
+        for i, layer in layers key i { <Band layer={layer} is_current={day == i}/> }
+      </div>
+      <p class="reading">
+        if day is some(shown) {
+          <b>"Day {shown}. "</b>{story_of(layers[shown])}
+        } else {
+          "This is chalk that ripening never reached."
+        }
+      </p>
+    } else {
+      <p class="reading">"Point at the slice to read its rings."</p>
+    }
+  </section>
+}
+
+view Band(layer: Layer, is_current: Bool) {
+  live color = tint_of(layer) * 255
+
+  <span
+    class.is-current={is_current}
+    style.width="{F64(layer.thickness) / 10}%"
+    style.background-color="rgb({@color.r} {@color.g} {@color.b})"
+  >
+    if layer.care.was_salted { <i class="salted"></i> }
+    if layer.care.was_washed { <i class="washed"></i> }
+    if layer.care.was_brushed { <i class="brushed"></i> }
+  </span>
+}
+
+view Diary() {
+  live entries = diary(bench.cheese.paste)
+
+  <section class="diary">
+    <h2>"Her diary"</h2>
+    if @entries.is_empty() { <p>"Nothing had time to leave a mark."</p> }
+    <ol>
+      for entry in @entries { <li><b>"Day {entry.day} "</b>{entry.sentences()}</li> }
+    </ol>
+  </section>
+}
