@@ -46,6 +46,7 @@ aside h2 { margin: 0; color: var(--parchment); font-size: 1.1rem; font-weight: n
 /* A slip of paper. */
 aside > .note { background: var(--parchment); color: #35220f; font: 1rem / 1.3 var(--font-heading) }
 aside > .note h2 { color: inherit }
+aside > .advice { display: grid; flex: none; align-items: center; min-height: 5.3rem }
 
 /* A kind's name, after a dot of its color. */
 .kind { display: inline-flex; align-items: center; gap: 0.3em; color: var(--foreground); white-space: nowrap }

@@ -4,6 +4,7 @@ import site
 import widgets/dialog
 import widgets/tooltips
 import ./bench
+import ./rules/advice { advice_for }
 import ./views/calendar { Calendar }
 import ./views/lens { Lens }
 import ./views/map { SixFaces }
@@ -45,6 +46,7 @@ view Page() {
         if bench.cheese.is_cut {
           <Verdict/>
         } else {
+          <section class="note advice" role="status">{advice_for(bench.cheese).words()}</section>
           <Lens/>
           <SixFaces/>
         }

@@ -31,3 +31,12 @@ test "a press during the time-lapse waits its turn" {
   wait(2s)
   expect day_shown(tab) == "Day 2 of 42"
 }
+
+test "the note asks for a turn, and stops asking once it's done" {
+  tab = open_cellar()
+  expect tab.has_text(css(".advice"), "Wait a few days")
+  leave_for(tab, "A week")
+  expect tab.has_text(css(".advice"), "on the board for 7 days")
+  tab.click("Tip")
+  expect not tab.has_text(css(".advice"), "on the board")
+}
