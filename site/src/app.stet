@@ -4,6 +4,7 @@ import site
 import widgets/dialog
 import widgets/tooltips
 import ./bench
+import ./commands
 import ./rules/advice { advice_for }
 import ./views/calendar { Calendar }
 import ./views/lens { Lens }
@@ -28,7 +29,7 @@ fn ask_to_start_over() {
 }
 
 view Page() {
-  <div class="cellar dark">
+  <div class="cellar dark" on.keydown={commands.hear(event)}>
     <header>
       <h1>"The Living Rind"</h1>
       <button class="ghost" on.click={await ask_to_start_over()}>

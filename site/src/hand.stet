@@ -2,7 +2,7 @@
 import shading { Vec2, Vec3, vec2 }
 import ./bench
 import ./keeper
-import ./rules/cube { Spot }
+import ./rules/cube { Heading, Spot }
 import ./rules/tools { Reach, Tool }
 
 // With no tool in hand, the visitor is just looking.
@@ -38,6 +38,28 @@ fn use_at_aim() { use_tool(:around(bench.cheese.pose.own_spot(@aim))) }
 
 fn use_tool(reach: Reach) {
   keeper.perform_unsaved(:tend(bench.chosen, @tool else return, reach))
+}
+
+// The arrow keys move the hand, and Enter or Space uses what's in it.
+pub fn hear(event: KeyEvent) {
+  match event.key {
+    "ArrowUp" => nudge(:north, vec2(0, -1))
+    "ArrowDown" => nudge(:south, vec2(0, 1))
+    "ArrowLeft" => nudge(:west, vec2(-1, 0))
+    "ArrowRight" => nudge(:east, vec2(1, 0))
+    "Enter" | " " => {
+      use_at_aim()
+      keeper.save()
+    }
+    else => return
+  }
+
+  event.prevent_default()
+}
+
+// On a cut face, a nudge is about one day's layer.
+fn nudge(heading: Heading, on_screen: Vec2) {
+  if bench.cheese.is_cut { hover(@probe + on_screen * 0.003) } else { @aim = @aim.step(heading) }
 }
 
 // A drag follows one pointer, and ignores any other that comes down meanwhile. It's a stroke if it

@@ -2,7 +2,7 @@
   position: relative;
   min-height: 0;
   container-type: size;
-  overflow: hidden;
+  overflow: clip;
   border-radius: var(--radius);
 }
 
@@ -25,6 +25,10 @@ hgroup p { margin: 0; color: #d8c6ab }
   touch-action: none;
   user-select: none;
 }
+
+/* The easel can be larger than the stage, so the stage shows its focus. */
+.easel:focus-visible { outline: none }
+.stage:has(.easel:focus-visible) { outline: 2px solid var(--ring) }
 
 .easel.is-close { top: 61%; width: min(130cqw, 118cqh) }
 .easel.is-armed { cursor: crosshair }

@@ -27,6 +27,10 @@ pub view Stage() {
     </hgroup>
     <div
       class="easel"
+      role="application"
+      tabindex="0"
+      aria-label="The cheese. The arrow keys move over it, and Enter uses the tool."
+      on.keydown={hand.hear(event)}
       class.is-armed={hand.tool is not none or bench.cheese.is_cut}
       class.is-close={bench.cheese.is_cut}
       on.pointerdown={hand.press(event)}

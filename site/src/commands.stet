@@ -1,0 +1,44 @@
+// The keyboard's shortcuts.
+import widgets/shortcuts { Command }
+import ./bench
+import ./hand
+import ./keeper
+import ./rules/pose { Turn }
+import ./rules/recipes { Recipe }
+import ./rules/tools { Tool }
+
+pub type Shortcut = choose(Recipe) | pick_up(Tool?) | use_all_over | rinse | turn(Turn) | wait
+
+pub const commands: List<Command<Shortcut>> = [
+  Command { id: :choose(:blanche), label: "Blanche", keys: "1" },
+  Command { id: :choose(:marigold), label: "Marigold", keys: "2" },
+  Command { id: :choose(:indigo), label: "Indigo", keys: "3" },
+  Command { id: :choose(:foundling), label: "Foundling", keys: "4" },
+  Command { id: :pick_up(none), label: "Look", keys: "l" },
+  Command { id: :pick_up(:salt), label: "Salt", keys: "s" },
+  Command { id: :pick_up(:cloth), label: "Wash", keys: "w" },
+  Command { id: :pick_up(:brush), label: "Brush", keys: "b" },
+  Command { id: :use_all_over, label: "Use the tool all over", keys: "a" },
+  Command { id: :rinse, label: "Rinse the brush", keys: "r" },
+  Command { id: :turn(:spin_left), label: "Spin left", keys: "q" },
+  Command { id: :turn(:spin_right), label: "Spin right", keys: "e" },
+  Command { id: :turn(:tip), label: "Tip", keys: "t" },
+  Command { id: :turn(:flip), label: "Flip", keys: "f" },
+  Command { id: :wait, label: "Wait a day", keys: "d" },
+]
+
+var listener = shortcuts.Listener()
+
+pub fn hear(event: KeyEvent) {
+  // A key that's held down would otherwise bury a cheese in salt, or queue up weeks.
+  if event.repeat { return }
+  shortcut = @listener.press(event, commands) else return
+  match shortcut {
+    :choose(recipe) => bench.choose(recipe)
+    :pick_up(tool) => hand.pick_up(tool)
+    :use_all_over => hand.use_all_over()
+    :rinse => keeper.perform(:rinse_brush)
+    :turn(turn) => bench.turn_cheese(turn)
+    :wait => bench.pass_days(1)
+  }
+}

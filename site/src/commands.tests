@@ -1,0 +1,39 @@
+import test_tabs { css }
+import ./helpers { day_shown, gauges, open_cellar }
+
+with test_tabs
+
+test "a cheese can be tended from the keyboard alone" {
+  tab = open_cellar()
+  tab.press("3")
+  tab.press("s")
+  expect tab.texts(css(".berth[aria-pressed=true], .tools [aria-pressed=true]"))
+    == ["Indigo", "Salt"]
+
+  for _ in 0..8 { tab.press_in(css(".easel"), "up") }
+  expect tab.texts(css(".lens h2")) == ["A patch on top"]
+  before = gauges(tab)
+  tab.press("enter")
+  expect gauges(tab)[1] == before[1] + 8
+}
+
+test "the keyboard can look under a cheese, but can't salt it there" {
+  tab = open_cellar()
+  tab.press("s")
+  for _ in 0..8 { tab.press_in(css(".easel"), "down") }
+  expect tab.texts(css(".lens h2")) == ["A patch against the board"]
+  before = gauges(tab)
+  tab.press("enter")
+  tab.press("a")
+  expect gauges(tab) == before
+}
+
+test "a key that's held down acts once" {
+  tab = open_cellar()
+  tab.press("s")
+  before = gauges(tab)
+  tab.key_down("a")
+  tab.key_repeat("a")
+  tab.key_up("a")
+  expect gauges(tab)[1] == before[1] + 20
+}
