@@ -7,6 +7,7 @@ import ./bench
 import ./commands
 import ./rules/advice { advice_for }
 import ./views/calendar { Calendar }
+import ./views/guide { Guide }
 import ./views/lens { Lens }
 import ./views/map { SixFaces }
 import ./views/shelf { Shelf }
@@ -29,11 +30,16 @@ fn ask_to_start_over() {
 }
 
 view Page() {
+  var is_reading = false
+
   <div class="cellar dark" on.keydown={commands.hear(event)}>
     <header>
       <h1>"The Living Rind"</h1>
-      <button class="ghost" on.click={await ask_to_start_over()}>
-        <Icon name={icons.rotate_ccw}/><span class="label">"New batch"</span>
+      <button class="ghost" aria-label="Field guide" on.click={@is_reading = true}>
+        <Icon name={icons.book_open}/><span class="wide-only">"Field guide"</span>
+      </button>
+      <button class="ghost" aria-label="New batch" on.click={await ask_to_start_over()}>
+        <Icon name={icons.rotate_ccw}/><span class="wide-only">"New batch"</span>
       </button>
       <Calendar/>
     </header>
@@ -53,6 +59,7 @@ view Page() {
         }
       </aside>
     </main>
+    if @is_reading { <Guide on.close={@is_reading = false}/> }
     <dialog.ConfirmDialog/>
     <tooltips.Tooltips/>
   </div>

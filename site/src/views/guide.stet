@@ -1,0 +1,60 @@
+// The field guide: how the cellar works, who lives in it, and the keys.
+import icons { Icon }
+import widgets/dialog
+import widgets/shortcuts
+import ../commands { commands }
+import ../rules/kinds { Climate, Kind, Span, full, percent }
+import ../rules/patch { Patch }
+import ./lens { Microscope }
+import ./swatch { KindName }
+
+table about(kind: Kind) -> Str {
+  :yeast  => "It settles from the air and eats the acid, which makes room for everyone else."
+  :white  => "The bloom of a Camembert. It ripens the paste fast, and a wash wipes it away."
+  :orange => "A sticky film of bacteria, as on an Époisses. It lives for the next wash."
+  :blue   => "It's slow to spread, but puts up with more salt than anything else."
+  :fur    => "The cellar's weed. It leaps on a face that's still wet from the board."
+  :mites  => "They graze on molds and leave craters, as on a Mimolette."
+}
+
+pub view Guide(on.close) {
+  <dialog.Dialog class="guide" aria-label="Field guide" on.close={on.close()}>
+    <header>
+      <h2>"Field guide"</h2>
+      <button class="ghost icon" aria-label="Close" on.click={on.close()}>
+        <Icon name={icons.x}/>
+      </button>
+    </header>
+    <p>
+      "Each patch of rind has its own moisture, salt and acidity, and those decide who can live on it. "
+      "Time passes only when you wait. Every day ripens one more ring inside each cheese, and you'll see them all when you cut it."
+    </p>
+    <ul class="species">
+      for kind in Kind.all { <Species kind={kind}/> }
+    </ul>
+    <h3>"Keys"</h3>
+    <p>"Tab to the cheese, move over it with the arrow keys, and press Enter to use the tool."</p>
+    <shortcuts.Sheet commands={commands}/>
+  </dialog.Dialog>
+}
+
+view Species(kind: Kind) {
+  <li>
+    <Microscope patch={specimen(kind)} seed={Int(kind)}/>
+    <div>
+      <h3><KindName kind={kind}/></h3>
+      <p>{about(kind)}</p>
+      <small>
+        "Moisture {limits(kind.moisture)}, salt {limits(kind.salt)}, acidity {limits(kind.acidity)}"
+      </small>
+    </div>
+  </li>
+}
+
+fn specimen(kind: Kind) -> Patch {
+  var patch = Patch { climate: Climate { moisture: 600, salt: 0, acidity: 0 } }
+  patch.life.set(kind, 700)
+  patch
+}
+
+fn limits(span: Span) -> Text { "{percent(span.low)}–{percent(span.high)}%" }
