@@ -1,32 +1,33 @@
 // A cheese's story, read back out of the layers of its paste.
+import ./cheese { Cheese }
 import ./cube { Face, middle_of }
 import ./kinds { Kind }
-import ./paste { Care, Layer, Paste, Ring }
+import ./paste { Care, Layer, Ring }
 
 pub type Event = turned | salted | washed | brushed | first_seen(Kind)
 
 pub data Entry { key day: Int, events: List<Event> }
 
+// How the cheese lay at the end of one day's visit, and what had been done to each patch.
+data Visit { underside: Face, care: List<Care> }
+
 // Days on which nothing happened are left out.
-pub fn diary(paste: Paste) -> List<Entry> {
+pub fn diary(cheese: Cheese) -> List<Entry> {
+  rings = cheese.paste.rings
   var entries = List<Entry>(), known = List<Kind>(), underside = Face.bottom
-  for day in 0..=paste.rings.size {
-    // A ring holds one day's visit, and what was living there by the next morning.
-    newcomers = if day == 0 {
-      []
-    } else {
-      rulers_in(paste.rings[day - 1]).filter(kind => not known.has(kind))
-    }
 
+  // The latest visit has no ring yet.
+  latest = Visit { underside: cheese.pose.underside(), care: cheese.care }
+  for day, visit in rings.map(ring => visit_in(ring)) + [latest] {
+    // A ring holds what was living there by the morning after its visit.
+    living = if day == 0 { [] } else { rulers_in(rings[day - 1]) }
+    newcomers = living.filter(kind => not known.has(kind))
     known.extend(newcomers)
-    var events = newcomers.map(kind => Event.first_seen(kind))
-    if paste.rings.get(day) is some(ring) {
-      if not lay_on(ring, underside) { events.push(:turned) }
-      underside =
-        Face.all.first_where(face => lay_on(ring, face)) else panic("a cheese lies on a face")
-      events.extend(care_in(ring))
-    }
 
+    var events = newcomers.map(kind => Event.first_seen(kind))
+    if visit.underside != underside { events.push(:turned) }
+    underside = visit.underside
+    events.extend(events_of(visit.care_anywhere()))
     if not events.is_empty() { entries.push(Entry { day, events }) }
   }
 
@@ -37,14 +38,18 @@ fn rulers_in(ring: Ring) -> List<Kind> {
   Kind.all.filter(kind => ring.layers.any(layer => layer.ruler == kind))
 }
 
-fn lay_on(ring: Ring, face: Face) -> Bool { ring.layers[middle_of(face).index()].was_on_board }
+fn visit_in(ring: Ring) -> Visit {
+  underside = Face.all.first_where(face => ring.layers[middle_of(face).index()].was_on_board)
+    else panic("a cheese always lies on a face")
+  Visit { underside, care: ring.layers.map(layer => layer.care) }
+}
 
-fn care_in(ring: Ring) -> List<Event> {
-  events_of(Care {
-    was_salted: ring.layers.any(layer => layer.care.was_salted),
-    was_washed: ring.layers.any(layer => layer.care.was_washed),
-    was_brushed: ring.layers.any(layer => layer.care.was_brushed),
-  })
+fn Visit.care_anywhere(self) -> Care {
+  Care {
+    was_salted: @care.any(care => care.was_salted),
+    was_washed: @care.any(care => care.was_washed),
+    was_brushed: @care.any(care => care.was_brushed),
+  }
 }
 
 fn events_of(care: Care) -> List<Event> {

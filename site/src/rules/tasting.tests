@@ -16,7 +16,7 @@ test "a cheese that's cut on the first day is a fresh curd, with an empty diary"
     ripeness: 0,
   }
 
-  expect diary(cheese.paste).is_empty()
+  expect diary(cheese).is_empty()
 }
 
 test "each recipe grows into its own style" {
@@ -53,6 +53,11 @@ test "the diary has each visit on its own day, and leaves out spins and other ch
     ]
     + days(1)
     + [Deed.turn(:indigo, :tip), :tend(:indigo, :salt, :all_over), :wait_a_day]
-  expect diary(cheese_after(:indigo, deeds).paste).map(entry => "{entry.day}: {entry.sentences()}")
+  expect diary(cheese_after(:indigo, deeds)).map(entry => "{entry.day}: {entry.sentences()}")
     == ["0: Turned.", "1: Yeast appeared.", "2: Washed. Brushed.", "3: Turned. Salted."]
+}
+
+test "the diary has the visit on which the cheese was cut" {
+  deeds = [Deed.turn(:indigo, :flip), :tend(:indigo, :salt, :all_over), :cut(:indigo)]
+  expect diary(cheese_after(:indigo, deeds)).map(entry => entry.sentences()) == ["Turned. Salted."]
 }

@@ -78,7 +78,7 @@ view Band(layer: Layer, is_current: Bool) {
 }
 
 view Diary() {
-  live entries = diary(bench.cheese.paste)
+  live entries = diary(bench.cheese)
 
   <section class="diary">
     <h2>"Her diary"</h2>
