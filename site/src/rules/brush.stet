@@ -33,30 +33,22 @@ pub fn Brush.sweep(edit self, edit life: Life, strength: Strength) {
     if old @carries(kind) { life.of(kind) > 0 }
   }
 
-  for index in 0..6 {
-    invariant every other in 0..6 {
-      if other < index {
-        @load.amounts[other] == max(old @load.amounts[other], old life.amounts[other])
-          and life.amounts[other]
-            == brushed(old life.amounts[other], old @load.amounts[other], strength)
-      } else {
-        @load.amounts[other] == old @load.amounts[other]
-          and life.amounts[other] == old life.amounts[other]
-      }
-    }
-
-    (found, carried) = (life.amounts[index], @load.amounts[index])
-    life.amounts[index] = brushed(found, carried, strength)
-    @load.amounts[index] = max(carried, found)
+  (found, carried) = (copy life, copy @load)
+  for kind in Kind.all {
+    life.set(kind, brushed(found.of(kind), sown(kind, carried.of(kind)), strength))
+    @load.set(kind, max(carried.of(kind), found.of(kind)))
   }
 }
 
-// Each pass brings a patch nearer to a third of what's on the bristles.
-fn brushed(found: Level, carried: Level, strength: Strength) -> Level {
-  require strength > 0
-  claim if carried == 0 { result <= found } else { result > 0 }
+// The most of a passenger that the brush leaves on a patch. Mites mostly cling to the bristles.
+fn sown(kind: Kind, carried: Level) -> Level {
+  carried.ceil_div(if kind == :mites { 12 } else { 3 })
+}
 
-  sown = (carried + 2) / 3
-  if found >= sown { return level(max(sown, found - found * strength / 200)) }
-  level(min(sown, found + 1 + sown * strength / 60))
+// Each pass brings what's found on a patch nearer to the target.
+fn brushed(found: Level, target: Level, strength: Strength) -> Level {
+  claim if target == 0 { result <= found } else { result > 0 }
+
+  if found >= target { return level(max(target, found - found * strength / 200)) }
+  level(min(target, found + 1 + target * strength / 60))
 }
