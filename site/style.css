@@ -37,7 +37,7 @@ main {
   gap: 0.75rem;
 }
 
-.bench { display: grid; grid-template: minmax(0, 1fr) / minmax(0, 1fr); gap: 0.6rem }
+.bench { display: grid; grid-template: minmax(0, 1fr) / minmax(0, 1fr); gap: 0.6rem; container: bench / inline-size }
 
 aside { display: flex; flex-direction: column; gap: 0.6rem; overflow-y: auto; font-size: 0.85rem }
 aside > section { padding: 0.7rem 0.8rem; border-radius: var(--radius); background: var(--panel) }
@@ -46,7 +46,7 @@ aside h2 { margin: 0; color: var(--parchment); font-size: 1.1rem; font-weight: n
 /* A slip of paper. */
 aside > .note { background: var(--parchment); color: #35220f; font: 1rem / 1.3 var(--font-heading) }
 aside > .note h2 { color: inherit }
-aside > .advice { display: grid; flex: none; align-items: center; min-height: 5.3rem }
+aside > .advice { display: grid; flex: none; align-items: center; min-height: 4.1rem }
 
 /* A kind's name, after a dot of its color. */
 .kind { display: inline-flex; align-items: center; gap: 0.3em; color: var(--foreground); white-space: nowrap }
@@ -73,6 +73,8 @@ aside > .advice { display: grid; flex: none; align-items: center; min-height: 5.
   .cellar { height: auto; padding: 0.6rem }
   main { grid-template: none / minmax(0, 1fr) }
   .bench { grid-template-rows: none }
+  aside { display: grid; grid-template-columns: repeat(auto-fill, minmax(min(20rem, 100%), 1fr)) }
+  aside > .note { grid-column: 1 / -1 }
   .calendar { flex-grow: 1 }
   .day { margin-inline-end: auto }
 }

@@ -5,6 +5,7 @@ import widgets/dialog
 import widgets/tooltips
 import ./bench
 import ./commands
+import ./keeper
 import ./rules/advice { advice_for }
 import ./views/calendar { Calendar }
 import ./views/guide { Guide }
@@ -31,6 +32,7 @@ fn ask_to_start_over() {
 
 view Page() {
   var is_reading = false
+  live is_over = keeper.cellar.cheeses.all(cheese => cheese.is_cut)
 
   <div class="cellar dark" on.keydown={commands.hear(event)}>
     <header>
@@ -38,7 +40,11 @@ view Page() {
       <button class="ghost" aria-label="Field guide" on.click={@is_reading = true}>
         <Icon name={icons.book_open}/><span class="wide-only">"Field guide"</span>
       </button>
-      <button class="ghost" aria-label="New batch" on.click={await ask_to_start_over()}>
+      <button
+        class={if @is_over { "primary" } else { "ghost" }}
+        aria-label="New batch"
+        on.click={await ask_to_start_over()}
+      >
         <Icon name={icons.rotate_ccw}/><span class="wide-only">"New batch"</span>
       </button>
       <Calendar/>

@@ -1,5 +1,7 @@
+import json
 import test_tabs { css, open_tab, wait }
-import ./helpers { day_shown, leave_for, open_cellar }
+import ./rules/cellar { Logbook }
+import ./helpers { cut_open, day_shown, leave_for, open_cellar }
 
 with test_tabs
 
@@ -39,4 +41,40 @@ test "the note asks for a turn, and stops asking once it's done" {
   expect tab.has_text(css(".advice"), "on the board for 7 days")
   tab.click("Tip")
   expect not tab.has_text(css(".advice"), "on the board")
+}
+
+test "the page fits a phone, before and after a cut" {
+  tab = open_cellar()
+  tab.resize(360, 740)
+  tab.click("Brush")
+  expect not tab.overflows_horizontally(css("html"))
+  cut_open(tab)
+  expect not tab.overflows_horizontally(css("html"))
+}
+
+test "all six faces show on a short laptop screen" {
+  tab = open_cellar()
+  tab.resize(1366, 680)
+  net = tab.bounding_box(css(".net"))
+  expect net.y + net.height < 660
+}
+
+test "the days run out after six weeks, and the cheeses can still be cut" {
+  set_time_limit(120s)
+  tab = open_cellar()
+  tab.store(:local, "living-rind", json.encode(Logbook {
+    seed: 5,
+    deeds: List.filled(40, :wait_a_day),
+  }))
+
+  leave_for(tab, "A week")
+  expect day_shown(tab) == "Day 42 of 42" and tab.is_disabled("Wait a day")
+  expect tab.has_text(css(".advice"), "Six weeks are up")
+  cut_open(tab)
+  expect tab.count(css(".bands span")) == 42
+}
+
+test "nothing that a visitor does at random breaks the page" {
+  set_time_limit(240s)
+  open_cellar().run_random_steps(40)
 }

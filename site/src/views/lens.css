@@ -14,3 +14,9 @@
 .amount, .outlook { text-align: end; font-variant-numeric: tabular-nums }
 .outlook, .is-absent .amount { color: var(--muted-foreground) }
 .is-suited { color: #a9d977 }
+
+@media (height < 48rem) and (width >= 62rem) {
+  .closeup { grid-template-columns: 6rem 1fr; margin-block: 0.2rem }
+  .gauge { margin-block: 0.2rem }
+  .residents li { line-height: 1.15rem }
+}

@@ -25,7 +25,7 @@ pub view SixFaces() {
         </button>
       }
     </div>
-    <Net/>
+    <div class="room"><Net/></div>
     if bench.overlay == :rind { <Census/> } else { <Scale overlay={bench.overlay}/> }
   </section>
 }

@@ -11,7 +11,7 @@
 
 hgroup { position: absolute; top: 0.9rem; left: 1.1rem; right: 1.1rem; text-shadow: 0 1px 6px #000 }
 h2 { font-size: 1.6rem; font-style: italic; font-weight: normal }
-hgroup p { margin: 0; color: #d8c6ab }
+hgroup p { max-width: 27cqw; margin: 0; color: #d8c6ab; font-size: 0.85rem; line-height: 1.25 }
 
 /* The board, the cheese and whatever is drawn over it share this square. */
 .easel {
@@ -46,6 +46,7 @@ hgroup p { margin: 0; color: #d8c6ab }
 @media (width < 62rem) {
   .stage { height: min(118vw, 34rem) }
   .easel { top: 55% }
+  hgroup p { max-width: none }
 }
 
 @media (prefers-reduced-motion: no-preference) {

@@ -27,6 +27,7 @@
 
 .passengers { display: flex; flex-wrap: wrap; gap: 0 0.55rem; color: var(--muted-foreground) }
 
-@media (width < 40rem) {
+@container bench (width < 44rem) {
   .toolbar { grid-template-columns: minmax(0, 1fr) }
+  .tools button { flex-direction: row; padding: 0.55rem 0 }
 }

@@ -58,7 +58,7 @@ view Bristles() {
       for kind in @passengers { <KindName kind={kind}/> }
     </p>
     if not @passengers.is_empty() {
-      <button class="small" on.click={keeper.perform(:rinse_brush)}>"Rinse the brush"</button>
+      <button class="small" aria-label="Rinse the brush" on.click={keeper.perform(:rinse_brush)}>"Rinse"</button>
     }
   </div>
 }
