@@ -22,7 +22,7 @@ pub table Kind | title: Str     | moisture: Span  | salt: Span      | acidity: S
   orange       | "Orange smear" | span(560, full) | span(280, 900)  | span(0, 520)    | 90
   blue         | "Blue mold"    | span(200, 700)  | span(300, full) | span(0, 640)    | 55
   fur          | "Cat's fur"    | span(660, full) | span(0, 260)    | span(0, 700)    | 100
-  mites        | "Mites"        | span(0, 620)    | span(0, 600)    | span(0, 480)    | 70
+  mites        | "Mites"        | span(0, 580)    | span(0, 600)    | span(0, 480)    | 70
 }
 
 pub fn Kind.is_mold(self) -> Bool { self is :white | :blue | :fur }

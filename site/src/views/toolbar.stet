@@ -58,7 +58,9 @@ view Bristles() {
       for kind in @passengers { <KindName kind={kind}/> }
     </p>
     if not @passengers.is_empty() {
-      <button class="small" aria-label="Rinse the brush" on.click={keeper.perform(:rinse_brush)}>"Rinse"</button>
+      <button class="small" aria-label="Rinse the brush" on.click={keeper.perform(:rinse_brush)}>
+        "Rinse"
+      </button>
     }
   </div>
 }
