@@ -14,10 +14,20 @@ pub fn paint_now(pen: Pen, sitting: Sitting, size: Size) {
   show_pixels(pen, portrait(sitting, size), size)
 }
 
-// A large picture would hold up the page, so this paints it on another core if it can.
 pub fn paint_aside(pen: Pen, sitting: Sitting, size: Size) {
-  pixels = await worker.run(() => portrait(sitting, size)) else portrait(sitting, size)
-  show_pixels(pen, pixels, size)
+  show_pixels(pen, await portrait_aside(sitting, size), size)
+}
+
+pub fn paint_png(sitting: Sitting, size: Size) -> Blob {
+  canvas = OffscreenCanvas(size, size)
+  pen = canvas.get_context("2d") else panic("a new canvas has a 2D context")
+  pen.put_image_data(ImageData(await portrait_aside(sitting, size), size), 0, 0)
+  await canvas.convert_to_blob()
+}
+
+// A large picture would hold up the page, so this paints it on another core if it can.
+fn portrait_aside(sitting: Sitting, size: Size) -> List<u8> {
+  await worker.run(() => portrait(sitting, size)) else portrait(sitting, size)
 }
 
 const net_face_size = 120

@@ -2,6 +2,7 @@
 import browser
 import icons { Icon }
 import ../art/camera { place_of }
+import ../art/easel { paint_png }
 import ../art/slice { tint_of }
 import ../bench
 import ../hand
@@ -31,12 +32,8 @@ view TastingCard() {
 }
 
 fn save_picture() {
-  canvas = document.element("canvas#portrait")
-  copied = OffscreenCanvas(canvas.width, canvas.height)
-  (copied.get_context("2d") else return).draw_image(canvas, 0, 0)
-  Files.download(
-    File([await copied.convert_to_blob()], "{bench.chosen.name}.png", type: "image/png")
-  )
+  name = "{bench.chosen.name}.png"
+  Files.download(File([await paint_png(bench.sitting, 1400)], name, type: "image/png"))
 }
 
 // The layers on the line from the rind to the heart, through the point that the hand is on.
