@@ -37,6 +37,7 @@ pub view Stage() {
       on.pointermove={hand.move(event)}
       on.pointerup={hand.lift(event)}
       on.pointercancel={hand.lift(event)}
+      on.lostpointercapture={hand.lift(event)}
     >
       <canvas
         width={fine_size}

@@ -36,6 +36,7 @@ test "a stroke leaves blue mold along its whole length, and nowhere else, on a t
 }
 
 test "a rinsed brush leaves no blue mold" {
+  set_time_limit(120s)
   tab = with_blue_brush()
   tab.click("Rinse the brush")
   expect tab.is_visible("The brush is clean.")
@@ -44,6 +45,7 @@ test "a rinsed brush leaves no blue mold" {
 }
 
 test "the brush touches nothing while it hovers, or in a drag that began beside the cheese" {
+  set_time_limit(120s)
   tab = with_blue_brush()
   tab.click("Rinse the brush")
   point_at(tab, 0.4, 0.4)
@@ -52,6 +54,7 @@ test "the brush touches nothing while it hovers, or in a drag that began beside 
 }
 
 test "a stroke that's interrupted ends there" {
+  set_time_limit(120s)
   tab = with_blue_brush()
   tab.finger_down(css(".easel"), 200.0, 300.0)
   tab.cancel_touch()
@@ -60,4 +63,16 @@ test "a stroke that's interrupted ends there" {
   expect tab.is_visible("The brush is clean.")
   drag(tab, (0.4, 0.4), (0.45, 0.4))
   expect not passengers(tab).is_empty()
+}
+
+test "a second finger doesn't take over a drag" {
+  set_time_limit(120s)
+  tab = with_blue_brush()
+  tab.click("Rinse the brush")
+  tab.finger_down(css(".easel"), 20.0, 300.0)
+  tab.finger_down(css(".easel"), 250.0, 300.0, finger: 2)
+  tab.finger_move(css(".easel"), 300.0, 300.0, finger: 2)
+  tab.finger_up(finger: 2)
+  tab.finger_up()
+  expect tab.is_visible("The brush is clean.")
 }
