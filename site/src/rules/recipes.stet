@@ -8,7 +8,7 @@ import ./rind { Rind, blurred }
 
 pub table Recipe | title: Str  | salt: Level | story: Str {
   blanche        | "Blanche"   | 210         | "Lightly salted, and dusted with spores of white fuzz."
-  marigold       | "Marigold"  | 520         | "Bathed in brine that held an orange smear. Keep her wet."
+  marigold       | "Marigold"  | 520         | "Bathed in brine that held an orange smear. She likes a wash."
   indigo         | "Indigo"    | 540         | "Rubbed with dry salt and a pinch of blue mold."
   foundling      | "Foundling" | 170         | "Left overnight on an old board. Something came with her."
 }
