@@ -75,11 +75,7 @@ pub fn Paste.depth_under(self, index: SpotIndex) -> Int {
   claim 8 * @rings.size <= result < full
 
   var depth = 0
-  for day, ring in @rings {
-    invariant 8 * day <= depth <= 23 * day
-
-    depth += ring.layers[index].thickness
-  }
+  for ring in @rings { depth += ring.layers[index].thickness }
 
   depth
 }

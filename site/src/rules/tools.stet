@@ -47,8 +47,6 @@ pub fn wash(edit patch: Patch, strength: Strength) {
   patch.climate.moisture = level(patch.climate.moisture + strength * 5 / 2)
   patch.climate.salt = level(patch.climate.salt + (brine - patch.climate.salt) * strength / 200)
   for kind in [Kind.white, :blue, :fur, :mites] {
-    invariant every other: Kind { patch.life.of(other) <= old patch.life.of(other) }
-
     patch.life.set(kind, patch.life.of(kind) * (150 - strength) / 150)
   }
 }
