@@ -49,6 +49,8 @@ pub fn Cheese.pass_day(edit self) {
       and layer.was_on_board == (spot_at(index).face == @pose.underside())
   }
 
+  claim every care in @care { care == Care {} }
+
   // The face against the board is damp, and nothing that needs air has gained on it.
   claim every index in 0..spot_count {
     if spot_at(index).face == @pose.underside() {
@@ -73,6 +75,15 @@ pub fn Cheese.tend(edit self, tool: Tool, reach: Reach, edit brush: Brush) {
   claim identical(self, Cheese { ..old self, rind: @rind, care: @care })
   claim every index in 0..spot_count {
     is_reached(old self, reach, index) or @rind.patches[index] == old @rind.patches[index]
+  }
+
+  // Each patch remembers just the tools that have reached it.
+  claim every index in 0..spot_count {
+    (before, after) = (old @care[index], @care[index])
+    is_used = is_reached(old self, reach, index)
+    after.was_salted == (before.was_salted or (is_used and tool == :salt))
+      and after.was_washed == (before.was_washed or (is_used and tool == :cloth))
+      and after.was_brushed == (before.was_brushed or (is_used and tool == :brush))
   }
 
   // The brush picks up only what lives on the patches that it reaches.
