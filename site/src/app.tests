@@ -1,7 +1,7 @@
 import json
 import test_tabs { css, open_tab, wait }
 import ./rules/cellar { Logbook }
-import ./helpers { cut_open, day_shown, leave_for, open_cellar }
+import ./helpers { cut_open, day_shown, leave_for, open_cellar, open_logbook }
 
 with test_tabs
 

@@ -1,4 +1,6 @@
+import json
 import test_tabs { BrowserTab, TestColor, css, open_blank_tab, wait }
+import ./rules/cellar
 
 // Opens the page without its animations, so that each step takes effect at once.
 pub fn open_cellar() -> BrowserTab {
@@ -63,4 +65,11 @@ pub fn cut_open(tab: BrowserTab) {
   tab.click("Cut")
   tab.click("Cut her open")
   wait(100ms)
+}
+
+// Opens the page on a cellar with this history.
+pub fn open_logbook(logbook: cellar.Logbook) -> BrowserTab {
+  tab = open_cellar()
+  tab.store(:local, "living-rind", json.encode(logbook))
+  tab
 }

@@ -1,5 +1,7 @@
 import test_tabs { css }
-import ../helpers { gauges, leave_for, open_cellar, point_at }
+import ../helpers { gauges, leave_for, open_cellar, open_logbook, point_at }
+import ../rules/cellar { Deed, Logbook }
+import ../rules/cube
 
 with test_tabs
 
@@ -53,4 +55,27 @@ test "a click salts the patch that the lens is on, and a turn carries it away" {
   expect gauges(tab) != salted
   tab.click("Flip")
   expect gauges(tab) == salted
+}
+
+test "the lens and the legend give the cellar's own figures" {
+  logbook = Logbook {
+    seed: 5,
+    deeds: List.filled(12, Deed.wait_a_day)
+      + [Deed.tend(:foundling, :brush, :all_over), :turn(:foundling, :tip)],
+  }
+
+  tab = open_logbook(logbook)
+  tab.click("Foundling")
+
+  // The lens starts on the middle of the front, and a tip has brought the top there.
+  rind = copy logbook.replay().cheese(:foundling).rind
+  patch = rind.at(cube.middle_of(:top))
+  expect gauges(tab) == [patch.climate.moisture, patch.climate.salt, patch.climate.acidity].map(
+    level => (level + 9) / 10
+  )
+  expect tab.texts(css(".residents .amount"))
+    == patch.life.amounts.map(amount => if amount == 0 { "none" } else { "{(amount + 9) / 10}%" })
+
+  fuzz = F64(rind.patches.count(other => other.life.ruler() == :white)) / 13.5
+  expect fuzz > 5 and tab.texts(css(".legend > span")).has("White fuzz {fuzz.to_fixed(0)}%")
 }

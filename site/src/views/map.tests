@@ -42,3 +42,22 @@ test "the underside reads as damp and airless, on the map and under the lens" {
   expect tab.texts(css(".lens h2")) == ["A patch against the board"]
   expect gauges(tab)[0] >= 99 and tab.count(css(".outlook", text: "no air")) == 5
 }
+
+fn brightness(tab: BrowserTab, face: (F64, F64)) -> Int {
+  colors_on(tab, face).sum(color => color.g) / 9
+}
+
+test "the salt map darkens where there's salt, and the acidity map pales where yeast has air" {
+  set_time_limit(120s)
+  tab = open_cellar()
+  tab.click("Show salt")
+  (top_before, under_before) = (brightness(tab, top), brightness(tab, underside))
+  tab.click("Salt")
+  tab.click("Salt all over")
+  expect brightness(tab, top) < top_before - 30 and brightness(tab, underside) == under_before
+
+  tab.click("Show acidity")
+  expect brightness(tab, top) == brightness(tab, underside)
+  leave_for(tab, "A week")
+  expect brightness(tab, top) > brightness(tab, underside) + 60
+}
