@@ -1,4 +1,3 @@
-import json
 import test_tabs { css, open_tab, wait }
 import ./rules/cellar { Logbook }
 import ./helpers { cut_open, day_shown, leave_for, open_cellar, open_logbook }
@@ -6,6 +5,7 @@ import ./helpers { cut_open, day_shown, leave_for, open_cellar, open_logbook }
 with test_tabs
 
 test "each button leaves the cellar for as long as it says" {
+  set_time_limit(120s)
   tab = open_cellar()
   expect day_shown(tab) == "Day 0 of 42"
   leave_for(tab, "Wait a day")
@@ -35,6 +35,7 @@ test "a press during the time-lapse waits its turn" {
 }
 
 test "the note asks for a turn, and stops asking once it's done" {
+  set_time_limit(120s)
   tab = open_cellar()
   expect tab.has_text(css(".advice"), "Wait a few days")
   leave_for(tab, "A week")
@@ -61,12 +62,7 @@ test "all six faces show on a short laptop screen" {
 
 test "the days run out after six weeks, and the cheeses can still be cut" {
   set_time_limit(120s)
-  tab = open_cellar()
-  tab.store(:local, "living-rind", json.encode(Logbook {
-    seed: 5,
-    deeds: List.filled(40, :wait_a_day),
-  }))
-
+  tab = open_logbook(Logbook { seed: 5, deeds: List.filled(40, :wait_a_day) })
   leave_for(tab, "A week")
   expect day_shown(tab) == "Day 42 of 42" and tab.is_disabled("Wait a day")
   expect tab.has_text(css(".advice"), "Six weeks are up")

@@ -1,6 +1,6 @@
 import json
 import test_tabs { BrowserTab, TestColor, css, open_blank_tab, wait }
-import ./rules/cellar
+import ./rules/cellar { Logbook }
 
 // Opens the page without its animations, so that each step takes effect at once.
 pub fn open_cellar() -> BrowserTab {
@@ -68,7 +68,7 @@ pub fn cut_open(tab: BrowserTab) {
 }
 
 // Opens the page on a cellar with this history.
-pub fn open_logbook(logbook: cellar.Logbook) -> BrowserTab {
+pub fn open_logbook(logbook: Logbook) -> BrowserTab {
   tab = open_cellar()
   tab.store(:local, "living-rind", json.encode(logbook))
   tab

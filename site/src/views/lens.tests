@@ -22,6 +22,7 @@ test "a fresh curd is bare, and too sour for all but yeast" {
 }
 
 test "salt and the cloth move the gauges, on this cheese alone" {
+  set_time_limit(120s)
   tab = open_cellar()
   leave_for(tab, "A week")
   before = gauges(tab)

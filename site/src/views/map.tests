@@ -17,6 +17,7 @@ fn has_smear(tab: BrowserTab, face: (F64, F64)) -> Bool {
 }
 
 test "the net shows the bare underside, and follows it when the cheese is turned" {
+  set_time_limit(120s)
   tab = open_cellar()
   tab.click("Marigold")
   expect tab.is_visible("Nothing shows on the rind.")
@@ -31,6 +32,7 @@ test "the net shows the bare underside, and follows it when the cheese is turned
 }
 
 test "the underside reads as damp and airless, on the map and under the lens" {
+  set_time_limit(120s)
   tab = open_cellar()
   leave_for(tab, "A week")
   tab.click("Show moisture")

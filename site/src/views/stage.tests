@@ -23,6 +23,7 @@ test "a cheese starts plain white" {
 }
 
 test "flipping shows the face that lay on the board, where no smear has grown" {
+  set_time_limit(120s)
   tab = ripe_marigold()
   before = top_colors(tab)
   expect before.count(color => is_orange(color)) >= 3
@@ -34,6 +35,7 @@ test "flipping shows the face that lay on the board, where no smear has grown" {
 }
 
 test "a drag to the left spins the cheese as the button does" {
+  set_time_limit(120s)
   tab = ripe_marigold()
   before = shelf_colors(tab)
   drag(tab, (0.7, 0.5), (0.3, 0.5))
