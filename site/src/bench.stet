@@ -77,7 +77,9 @@ table undoing(turn: Turn) -> (F32, F32) {
 pub action turn_cheese(turn: Turn) {
   restart if running
 
-  if not keeper.cellar.allows(:turn(@chosen, turn)) { return }
+  @swing = 0
+  @roll = 0
+  if @cheese.is_cut { return }
   keeper.perform(:turn(@chosen, turn))
   (swings, rolls) = undoing(turn)
   await glide(if turn == :flip { 800ms } else { 500ms }, progress => {

@@ -1,5 +1,5 @@
 import test_tabs { css }
-import ./helpers { day_shown, gauges, open_cellar }
+import ./helpers { cut_open, gauges, open_cellar }
 
 with test_tabs
 
@@ -36,4 +36,13 @@ test "a key that's held down acts once" {
   tab.key_repeat("a")
   tab.key_up("a")
   expect gauges(tab)[1] == before[1] + 20
+}
+
+test "the arrow keys find the slice again after the knife has moved" {
+  tab = open_cellar()
+  cut_open(tab)
+  tab.type("Where to slice", "95")
+  expect tab.texts(css(".reading")) == ["Point at the slice to read its rings."]
+  tab.press_in(css(".easel"), "down")
+  expect tab.texts(css(".reading")) == ["This is chalk that ripening never reached."]
 }

@@ -57,9 +57,11 @@ pub fn hear(event: KeyEvent) {
   event.prevent_default()
 }
 
-// On a cut face, a nudge is about one day's layer.
+// On a cut face, a nudge is about one day's layer. If the knife has left the hand in midair, it
+// comes back to the middle of the picture.
 fn nudge(heading: Heading, on_screen: Vec2) {
-  if bench.cheese.is_cut { hover(@probe + on_screen * 0.003) } else { @aim = @aim.step(heading) }
+  if not bench.cheese.is_cut { return aim_at(@aim.step(heading)) }
+  hover(if @probed is none { vec2(0.5, 0.42) } else { @probe + on_screen * 0.003 })
 }
 
 // A drag follows one pointer, and ignores any other that comes down meanwhile. It's a stroke if it
