@@ -3,11 +3,12 @@
 import json
 import test_tabs { css }
 import ./helpers { day_shown, gauges, open_cellar }
-import ./rules/cellar { Cellar, Logbook }
+import ./rules/cellar { Cellar, Deed, Logbook }
 import ./rules/census { census }
 import ./rules/cheese { Cheese }
 import ./rules/kinds { Kind }
 import ./rules/paste { Care }
+import ./rules/recipes { Recipe }
 
 // The text of a save in which every tool, turn and resident plays a part.
 const six_weeks: Str = embed "golden/six_weeks.json"
@@ -76,6 +77,43 @@ test "a saved six weeks ends as it always has" {
 
 fn holdings_of(cheese: Cheese) -> Text {
   census(cheese.rind).map(holding => "{holding.patches} {holding.kind.name}").join(", ")
+}
+
+// Ordinary care never meets the outer limits. Here each cheese gets every resident, and is then
+// salted or washed every day.
+test "a saved cellar that was treated harshly grows again just as it did" {
+  set_time_limit(120s)
+  var deeds = List.filled(24, Deed.wait_a_day)
+  for recipe in Recipe.all[..] + Recipe.all { deeds.push(:tend(recipe, :brush, :all_over)) }
+  var cellar = Logbook { seed: 5, deeds }.replay(), days = List<Text>()
+  for _ in 0..6 {
+    for recipe in [Recipe.blanche, :marigold, :indigo] {
+      cellar.apply(:tend(recipe, :salt, :all_over))
+    }
+
+    cellar.apply(:tend(:foundling, :cloth, :all_over))
+    for recipe in Recipe.all { cellar.apply(:tend(recipe, :brush, :all_over)) }
+    cellar.apply(:turn(:indigo, :flip))
+    cellar.apply(:wait_a_day)
+    days.push(fingerprint(cellar))
+  }
+
+  expect days == ["fb01fb46", "ccf8815c", "b35cb56d", "9bdc886c", "bd816946", "702179da"]
+}
+
+// Neither save meets every one of these.
+test "each kind has the limits that saved cellars were grown with" {
+  limits = Kind.all.map(
+    kind => [kind.moisture, kind.salt, kind.acidity].map(span => "{span.low}-{span.high}").join(" ")
+  )
+  expect limits == [
+    "300-1000 0-800 380-1000",
+    "300-740 60-480 0-640",
+    "560-1000 280-900 0-520",
+    "200-700 300-1000 0-640",
+    "660-1000 0-260 0-700",
+    "0-580 0-600 0-480",
+  ]
 }
 
 test "the page opens a saved six weeks as it always has" with test_tabs {
