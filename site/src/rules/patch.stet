@@ -10,6 +10,9 @@ pub const curd_acidity = 900
 // A neighbor with this much of a kind always sends some over. With luck, less will do.
 pub const thriving = 640
 
+// With less than this of a kind, a half day's gain may round down to nothing.
+pub const foothold = 100
+
 // A dormant `spore` wakes whenever the patch suits it. `grain` is a lasting unevenness of the curd,
 // by which some patches hold more water than others.
 pub data Patch { climate: Climate, life: Life = Life {}, spore: Kind? = none, grain: Level = 500 }
@@ -20,6 +23,15 @@ pub data Surroundings { nearby: Life, has_air: Bool, height: Level, luck: Level 
 
 pub spec fn can_grow(kind: Kind, climate: Climate, has_air: Bool) -> Bool {
   is_suited(kind, climate) and (has_air or kind == :yeast)
+}
+
+// Whether there's a place for more of a kind. Mites need mold to spare, and the others open rind.
+pub spec fn has_room(kind: Kind, life: Life) -> Bool {
+  match kind {
+    :mites => life.molds() >= life.of(:mites) + 180
+    :yeast => life.cover() + life.of(:yeast) <= 680
+    else => life.cover() <= 680
+  }
 }
 
 pub fn Patch.later(self, around: Surroundings) -> Patch {
@@ -75,14 +87,19 @@ pub fn Patch.next_amount(self, kind: Kind, around: Surroundings) -> Level {
     around.nearby.of(kind) > 0 or @spore == kind or (kind == :yeast and around.has_air)
   }
 
-  // A thriving neighbor always spreads to an open patch that suits it. Mites need a meal as well.
-  claim if is_welcome
-      and kind != :mites
-      and before == 0
-      and @life.cover() == 0
-      and around.nearby.of(kind) >= thriving / 4 {
+  // A thriving neighbor always spreads to a patch that suits it and has room.
+  claim if is_welcome and has_room(kind, @life) and around.nearby.of(kind) >= thriving / 4 {
     result > 0
   }
+
+  // Once it has a foothold on such a patch, a kind gains, unless mites are grazing on it.
+  spec is_grazed = kind.is_mold() and @life.of(:mites) > 0
+  claim if is_welcome and has_room(kind, @life) and before >= foothold and not is_grazed {
+    result > before or result == full
+  }
+
+  // Nothing dies out on a patch that suits it, however crowded or grazed it is.
+  claim if is_welcome and before > 0 { result > 0 }
 
   amount = @life.of(kind)
   if kind.needs_air() and not around.has_air { return dwindled(amount, hardship: 120) }

@@ -2,7 +2,7 @@
 import ./cube { Heading, Spot, SpotIndex, are_touching, spot_at, spot_count, spots_across }
 import ./kinds { Kind, Level, Life, full, level }
 import ./luck
-import ./patch { Patch, Surroundings, can_grow, damp, thriving }
+import ./patch { Patch, Surroundings, can_grow, damp, has_room, thriving }
 import ./pose { Pose, neighbors_survive_turning }
 
 // It has a patch for each spot, by the spot's index.
@@ -83,8 +83,8 @@ pub proof fn growth_never_jumps(rind: Rind, pose: Pose, seed: u32, spot: Spot, k
   neighbors_survive_turning(pose, spot, spot.step(:west))
 }
 
-// No edge stops growth. However the cheese lies, a thriving kind takes hold on each open patch that
-// touches it in the cellar and suits it.
+// No edge stops growth. However the cheese lies, a thriving kind takes hold on each patch that
+// touches it in the cellar, suits it and has room.
 pub proof fn growth_crosses_every_border(
   rind: Rind,
   pose: Pose,
@@ -94,12 +94,43 @@ pub proof fn growth_crosses_every_border(
   kind: Kind,
 ) {
   require are_touching(pose.position_of(to), pose.position_of(from))
-  require kind != :mites and rind.amount(kind, from) >= thriving
-  require rind.amount(kind, to) == 0 and rind.at(to).life.cover() == 0
+  require rind.amount(kind, from) >= thriving and has_room(kind, rind.at(to).life)
   require can_grow(kind, rind.at(to).climate, to.face != pose.underside())
   claim rind.later(pose, seed).amount(kind, to) > 0
 
   neighbors_survive_turning(pose, to, from)
+}
+
+// An edge is like any other border. For every kind, and however crowded a patch is, what it feels
+// of its neighbors is the average of the four that touch it in the cellar.
+pub proof fn each_neighbor_counts_alike(
+  rind: Rind,
+  pose: Pose,
+  seed: u32,
+  spot: Spot,
+  others: [Spot; 4],
+  kind: Kind,
+) {
+  require every i in 0..4 {
+    are_touching(pose.position_of(spot), pose.position_of(others[i]))
+  }
+
+  require every i in 0..4 {
+    every j in 0..i { others[i] != others[j] }
+  }
+
+  spec around = rind.surroundings(spot.index(), pose, seed)
+  claim rind.later(pose, seed).at(spot) == rind.at(spot).later(around)
+  claim around.nearby.of(kind)
+    == (
+      rind.amount(kind, others[0]) + rind.amount(kind, others[1]) + rind.amount(kind, others[2])
+        + rind.amount(kind, others[3]) + 3
+    ) / 4
+
+  neighbors_survive_turning(pose, spot, others[0])
+  neighbors_survive_turning(pose, spot, others[1])
+  neighbors_survive_turning(pose, spot, others[2])
+  neighbors_survive_turning(pose, spot, others[3])
 }
 
 // A kind gains only where that patch's own moisture, salt and acidity suit it, and dwindles

@@ -32,6 +32,25 @@ test "a colony doesn't spread onto whichever face is against the board" {
   expect faces == [Face.top, :top, :top, :right]
 }
 
+test "mites cross an edge to a patch with mold, but not to a bare one" {
+  corner = Spot { face: :top, column: 14, row: 0 }
+  moldy = Spot { face: :back, column: 0, row: 0 }
+  var rind = colony_at(corner)
+  rind.patches[corner.index()].life.set(:mites, 640)
+  rind.patches[moldy.index()].life.set(:white, 180)
+  expect spots_with(rind.later(Pose {}, 1), :mites) == [corner, moldy]
+}
+
+test "a colony crosses an edge to a partly covered patch, but not to a full one" {
+  (open, crowded) =
+    (Spot { face: :back, column: 0, row: 0 }, Spot { face: :right, column: 14, row: 0 })
+  var rind = colony_at(Spot { face: :top, column: 14, row: 0 })
+  rind.patches[open.index()].life.set(:blue, 680)
+  rind.patches[crowded.index()].life.set(:blue, full)
+  after = rind.later(Pose {}, 1)
+  expect after.amount(:white, open) > 0 and after.amount(:white, crowded) == 0
+}
+
 fn aged(recipe: Recipe, seed: u32, days: Int) -> Rind {
   var rind = recipe.fresh_rind(seed)
   for round in 0..2 * days { rind = rind.later(Pose {}, luck.branch(seed, 100 + round)) }
