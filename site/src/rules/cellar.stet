@@ -1,7 +1,7 @@
 // The shelf of cheeses and the one brush. Everything that changes them is a Deed.
 import json { Json }
 import ./brush { Brush }
-import ./cheese { Cheese, is_reached }
+import ./cheese { Cheese, a_day_older, is_reached }
 import ./cube { spot_count }
 import ./kinds { Kind }
 import ./luck
@@ -112,6 +112,15 @@ pub fn Cellar.apply(edit self, deed: Deed) {
     if before.is_cut { @cheeses[place] == before }
   }
 
+  claim if not old @allows(deed) { identical(self, old self) }
+
+  // A wait ages each whole cheese by a day, with the care that it was given, and does no more.
+  claim if deed == :wait_a_day and old @allows(deed) {
+    @day == old @day + 1 and @brush == old @brush and every place, before in old @cheeses {
+      @cheeses[place] == if before.is_cut { before } else { a_day_older(before) }
+    }
+  }
+
   if not @allows(deed) { return }
   match deed {
     :turn(recipe, turn) => @cheeses[Int(recipe)].pose = @cheese(recipe).pose.after(turn)
@@ -126,4 +135,11 @@ pub fn Cellar.apply(edit self, deed: Deed) {
       @day += 1
     }
   }
+}
+
+// What `apply` leaves, for a claim to name.
+pub spec fn applied(cellar: Cellar, deed: Deed) -> Cellar {
+  var changed = cellar
+  changed.apply(deed)
+  changed
 }

@@ -38,9 +38,22 @@ pub fn Cheese.amount(self, kind: Kind, index: SpotIndex) -> Level {
   @rind.patches[index].life.of(kind)
 }
 
+// The luck of today's morning, which is half 0, or of its afternoon.
+pub fn Cheese.luck_of(self, half: Int) -> u32 {
+  luck.branch(luck.branch(@seed, 100 + @age()), half)
+}
+
+// The rind halfway through the day that's to come.
+pub spec fn at_noon(cheese: Cheese) -> Rind { cheese.rind.later(cheese.pose, cheese.luck_of(0)) }
+
 pub fn Cheese.pass_day(edit self) {
   require @age() < last_day
-  claim @age() == old @age() + 1 and @pose == old @pose and @is_cut == old @is_cut
+  claim @age() == old @age() + 1
+  claim identical(self, Cheese { ..old self, rind: @rind, care: @care, paste: @paste })
+
+  // A day is two rounds of growth, with the cheese lying as it does now.
+  claim @rind == at_noon(old self).later(@pose, old @luck_of(1))
+
   claim every day in 0..old @age() { @paste.rings[day] == old @paste.rings[day] }
   claim every index in 0..spot_count {
     layer = @paste.rings[old @age()].layers[index]
@@ -60,11 +73,18 @@ pub fn Cheese.pass_day(edit self) {
     }
   }
 
-  day_seed = luck.branch(@seed, 100 + @age())
-  at_noon = @rind.later(@pose, luck.branch(day_seed, 0))
-  @rind = at_noon.later(@pose, luck.branch(day_seed, 1))
+  @rind = @rind.later(@pose, @luck_of(0)).later(@pose, @luck_of(1))
   @paste.ripen(@rind, @care, @pose.underside())
   @care = List.filled(spot_count, Care {})
+}
+
+// What `pass_day` leaves, for a claim to name.
+pub spec fn a_day_older(cheese: Cheese) -> Cheese {
+  require cheese.age() < last_day
+
+  var older = cheese
+  older.pass_day()
+  older
 }
 
 pub spec fn is_reached(cheese: Cheese, reach: Reach, index: SpotIndex) -> Bool {

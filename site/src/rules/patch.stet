@@ -34,9 +34,14 @@ pub spec fn has_room(kind: Kind, life: Life) -> Bool {
   }
 }
 
+pub spec fn is_unhindered(kind: Kind, life: Life) -> Bool {
+  has_room(kind, life) and not (kind.is_mold() and life.of(:mites) > 0)
+}
+
 pub fn Patch.later(self, around: Surroundings) -> Patch {
   claim every kind: Kind { result.life.of(kind) == @next_amount(kind, around) }
   claim if not around.has_air { result.climate.moisture >= damp }
+  claim result.spore == @spore and result.grain == @grain
 
   var life = Life {}
   for index, kind in Kind.all {
@@ -93,8 +98,7 @@ pub fn Patch.next_amount(self, kind: Kind, around: Surroundings) -> Level {
   }
 
   // Once it has a foothold on such a patch, a kind gains, unless mites are grazing on it.
-  spec is_grazed = kind.is_mold() and @life.of(:mites) > 0
-  claim if is_welcome and has_room(kind, @life) and before >= foothold and not is_grazed {
+  claim if is_welcome and is_unhindered(kind, @life) and before >= foothold {
     result > before or result == full
   }
 

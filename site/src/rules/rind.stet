@@ -2,7 +2,7 @@
 import ./cube { Heading, Spot, SpotIndex, are_touching, spot_at, spot_count, spots_across }
 import ./kinds { Kind, Level, Life, full, level }
 import ./luck
-import ./patch { Patch, Surroundings, can_grow, damp, has_room, thriving }
+import ./patch { Patch, Surroundings, can_grow, damp, foothold, has_room, is_unhindered, thriving }
 import ./pose { Pose, neighbors_survive_turning }
 
 // It has a patch for each spot, by the spot's index.
@@ -140,6 +140,15 @@ pub proof fn each_patch_decides(rind: Rind, pose: Pose, seed: u32, spot: Spot, k
   spec is_on_board = pose.position_of(spot).y == -spots_across
   claim if not can_grow(kind, rind.at(spot).climate, not is_on_board) {
     after.amount(kind, spot) < rind.amount(kind, spot) or after.amount(kind, spot) == 0
+  }
+
+  // Where it's suited it never dies out, and from a foothold it gains if nothing hinders it.
+  spec (was, now) = (rind.amount(kind, spot), after.amount(kind, spot))
+  claim if can_grow(kind, rind.at(spot).climate, not is_on_board) and was > 0 {
+    now > 0
+      and if was >= foothold and is_unhindered(kind, rind.at(spot).life) {
+        now > was or now == full
+      }
   }
 
   claim if is_on_board { after.at(spot).climate.moisture >= damp }

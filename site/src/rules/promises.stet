@@ -1,0 +1,124 @@
+// The spec's rules, as a visitor meets them: by what a deed does to the cellar.
+import ./cellar { Cellar, applied }
+import ./cheese { Cheese, at_noon }
+import ./cube { Spot, are_touching, spots_across }
+import ./kinds { Kind, full }
+import ./paste { last_day }
+import ./patch { can_grow, foothold, has_room, is_unhindered, thriving }
+import ./recipes { Recipe }
+import ./rind { Rind, each_patch_decides, growth_crosses_every_border, growth_never_jumps }
+
+spec fn after_a_wait(cellar: Cellar, recipe: Recipe) -> Cheese {
+  applied(cellar, :wait_a_day).cheese(recipe)
+}
+
+spec fn is_ripening(cellar: Cellar, recipe: Recipe) -> Bool {
+  cellar.day < last_day and not cellar.cheese(recipe).is_cut
+}
+
+spec fn touch(cheese: Cheese, a: Spot, b: Spot) -> Bool {
+  are_touching(cheese.pose.position_of(a), cheese.pose.position_of(b))
+}
+
+// Until the six weeks are up, a wait really does grow each cheese that hasn't been cut.
+pub proof fn a_wait_is_two_rounds_of_growth(cellar: Cellar, recipe: Recipe) {
+  spec cheese = cellar.cheese(recipe)
+  claim after_a_wait(cellar, recipe).rind
+    == if is_ripening(cellar, recipe) {
+      cheese.rind.later(cheese.pose, cheese.luck_of(0)).later(cheese.pose, cheese.luck_of(1))
+    } else {
+      cheese.rind
+    }
+}
+
+// Whether the kind, or its spore, is on this patch or on one that touches it.
+spec fn is_at_hand(cheese: Cheese, kind: Kind, spot: Spot) -> Bool {
+  cheese.rind.amount(kind, spot) > 0 or cheese.rind.at(spot).spore == kind or any other: Spot {
+    touch(cheese, spot, other) and cheese.rind.amount(kind, other) > 0
+  }
+}
+
+// In a day, nothing but yeast turns up more than two patches from where it was.
+pub proof fn a_wait_never_jumps(cellar: Cellar, recipe: Recipe, spot: Spot, kind: Kind) {
+  spec cheese = cellar.cheese(recipe)
+
+  require kind != :yeast and after_a_wait(cellar, recipe).rind.amount(kind, spot) > 0
+
+  claim is_at_hand(cheese, kind, spot)
+    or any via: Spot { touch(cheese, spot, via) and is_at_hand(cheese, kind, via) }
+
+  a_wait_is_two_rounds_of_growth(cellar, recipe)
+  if is_ripening(cellar, recipe) {
+    prove every via: Spot {
+      if at_noon(cheese).amount(kind, via) > 0 { is_at_hand(cheese, kind, via) }
+    } by {
+      if cheese.rind.amount(kind, via) == 0 {
+        growth_never_jumps(cheese.rind, cheese.pose, cheese.luck_of(0), via, kind)
+      }
+    }
+
+    prove at_noon(cheese).at(spot).spore == cheese.rind.at(spot).spore
+    if at_noon(cheese).amount(kind, spot) == 0 {
+      growth_never_jumps(at_noon(cheese), cheese.pose, cheese.luck_of(1), spot, kind)
+    }
+  }
+}
+
+// Whether a patch of this rind suits the kind, with the cheese lying as it does.
+spec fn welcomes(cheese: Cheese, rind: Rind, spot: Spot, kind: Kind) -> Bool {
+  can_grow(kind, rind.at(spot).climate, cheese.pose.position_of(spot).y > -spots_across)
+}
+
+// A thriving kind is over each border by the next day, if the patch there has room and suits it.
+pub proof fn a_wait_crosses_every_border(
+  cellar: Cellar,
+  recipe: Recipe,
+  from: Spot,
+  to: Spot,
+  kind: Kind,
+) {
+  spec cheese = cellar.cheese(recipe)
+
+  require is_ripening(cellar, recipe) and touch(cheese, to, from)
+  require cheese.rind.amount(kind, from) >= thriving and has_room(kind, cheese.rind.at(to).life)
+  require welcomes(cheese, cheese.rind, to, kind) and welcomes(cheese, at_noon(cheese), to, kind)
+
+  claim after_a_wait(cellar, recipe).rind.amount(kind, to) > 0
+
+  a_wait_is_two_rounds_of_growth(cellar, recipe)
+  growth_crosses_every_border(cheese.rind, cheese.pose, cheese.luck_of(0), from, to, kind)
+  each_patch_decides(at_noon(cheese), cheese.pose, cheese.luck_of(1), to, kind)
+}
+
+// A kind with a foothold gains on a patch that favors it in both halves of the day.
+pub proof fn a_wait_favors_the_suited(cellar: Cellar, recipe: Recipe, spot: Spot, kind: Kind) {
+  spec cheese = cellar.cheese(recipe)
+
+  require is_ripening(cellar, recipe) and foothold <= cheese.rind.amount(kind, spot) < full
+  require welcomes(cheese, cheese.rind, spot, kind)
+    and is_unhindered(kind, cheese.rind.at(spot).life)
+  require welcomes(cheese, at_noon(cheese), spot, kind)
+    and is_unhindered(kind, at_noon(cheese).at(spot).life)
+
+  claim after_a_wait(cellar, recipe).rind.amount(kind, spot) > cheese.rind.amount(kind, spot)
+
+  a_wait_is_two_rounds_of_growth(cellar, recipe)
+  each_patch_decides(cheese.rind, cheese.pose, cheese.luck_of(0), spot, kind)
+  each_patch_decides(at_noon(cheese), cheese.pose, cheese.luck_of(1), spot, kind)
+}
+
+// A kind dwindles on a patch that doesn't suit it in either half of the day.
+pub proof fn a_wait_lets_each_patch_decide(cellar: Cellar, recipe: Recipe, spot: Spot, kind: Kind) {
+  spec cheese = cellar.cheese(recipe)
+
+  require is_ripening(cellar, recipe)
+  require not welcomes(cheese, cheese.rind, spot, kind)
+  require not welcomes(cheese, at_noon(cheese), spot, kind)
+
+  spec left = after_a_wait(cellar, recipe).rind.amount(kind, spot)
+  claim left < cheese.rind.amount(kind, spot) or left == 0
+
+  a_wait_is_two_rounds_of_growth(cellar, recipe)
+  each_patch_decides(cheese.rind, cheese.pose, cheese.luck_of(0), spot, kind)
+  each_patch_decides(at_noon(cheese), cheese.pose, cheese.luck_of(1), spot, kind)
+}
