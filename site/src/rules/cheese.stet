@@ -8,7 +8,7 @@ import ./patch { Patch, damp }
 import ./pose { Pose }
 import ./recipes { Recipe }
 import ./rind { Rind }
-import ./tools { Reach, Strength, Tool }
+import ./tools { Reach, Strength, Tool, covers }
 
 // `care` is what has been done to each patch in this visit.
 pub data Cheese {
@@ -88,7 +88,7 @@ pub spec fn a_day_older(cheese: Cheese) -> Cheese {
 }
 
 pub spec fn is_reached(cheese: Cheese, reach: Reach, index: SpotIndex) -> Bool {
-  reach.strength_at(spot_at(index), cheese.pose.underside()) > 0
+  spot_at(index).face != cheese.pose.underside() and covers(reach, spot_at(index))
 }
 
 pub fn Cheese.tend(edit self, tool: Tool, reach: Reach, edit brush: Brush) {

@@ -1,7 +1,7 @@
 // How a cheese lies on its board. Its rind is always kept by its own faces, so a turn changes only
 // the pose, and can't move anything that's growing.
 import json { Json }
-import ./cube { Face, Point, Spot, across, are_touching, down, line_at, opposite }
+import ./cube { Face, Point, Spot, across, are_touching, down, line_at, opposite, spots_across }
 
 pub type Turn = spin_left | spin_right | tip | flip
 pub Turn is Json
@@ -58,6 +58,11 @@ pub fn Pose.after(self, turn: Turn) -> Pose {
 pub fn Pose.position_of(self, spot: Spot) -> Point {
   center = spot.center()
   Point { x: center.toward(@right()), y: center.toward(@top), z: center.toward(@front) }
+}
+
+// The underside is just the spots that lie on the board.
+pub proof fn the_underside_is_lowest(pose: Pose, spot: Spot) {
+  claim (spot.face == pose.underside()) == (pose.position_of(spot).y == -spots_across)
 }
 
 // Which of the cheese's own spots lies where `seen` would be if it had never been turned.

@@ -20,6 +20,11 @@ test "a dab wraps over an edge, but not under the cheese" {
   expect low.size == 13 and low.all(spot => spot.face == :front)
 }
 
+test "a dab in a corner reaches all three faces that meet there" {
+  faces = reached(:around(Spot { face: :top, column: 14, row: 0 })).map(spot => spot.face)
+  expect Face.all.map(face => faces.count(other => other == face)) == [8, 0, 5, 5, 0, 0]
+}
+
 const moldy = Patch {
   climate: Climate { moisture: 500, salt: 200, acidity: 300 },
   life: Life { amounts: [300, 900, 300, 600, 300, 150] },
