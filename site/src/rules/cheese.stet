@@ -8,7 +8,7 @@ import ./patch { Patch, damp }
 import ./pose { Pose }
 import ./recipes { Recipe }
 import ./rind { Rind }
-import ./tools { Reach, Strength, Tool, covers }
+import ./tools { Reach, Strength, Tool, covers, is_salted, is_washed }
 
 // `care` is what has been done to each patch in this visit.
 pub data Cheese {
@@ -91,6 +91,17 @@ pub spec fn is_reached(cheese: Cheese, reach: Reach, index: SpotIndex) -> Bool {
   spot_at(index).face != cheese.pose.underside() and covers(reach, spot_at(index))
 }
 
+// Whether a patch shows that the tool was used on it. The brush leaves its climate alone.
+pub spec fn is_treated(before: Patch, after: Patch, tool: Tool, brush: Brush) -> Bool {
+  match tool {
+    :salt => is_salted(before, after)
+    :cloth => is_washed(before, after)
+    :brush => after == Patch { ..before, life: after.life } and every kind: Kind {
+      if brush.carries(kind) { after.life.of(kind) > 0 }
+    }
+  }
+}
+
 pub fn Cheese.tend(edit self, tool: Tool, reach: Reach, edit brush: Brush) {
   claim identical(self, Cheese { ..old self, rind: @rind, care: @care })
   claim every index in 0..spot_count {
@@ -122,6 +133,27 @@ pub fn Cheese.tend(edit self, tool: Tool, reach: Reach, edit brush: Brush) {
     }
   }
 
+  // Each patch that's reached is salted, or washed, or left with some of every passenger.
+  claim every index in 0..spot_count {
+    if is_reached(old self, reach, index) {
+      is_treated(old @rind.patches[index], @rind.patches[index], tool, old brush)
+    }
+  }
+
+  // The brush loses no passenger, and picks up every kind on every patch that it reaches.
+  claim if tool != :brush { brush == old brush }
+  claim every kind: Kind {
+    if old brush.carries(kind) { brush.carries(kind) }
+  }
+
+  claim every index in 0..spot_count {
+    every kind: Kind {
+      if tool == :brush and is_reached(old self, reach, index) and old @amount(kind, index) > 0 {
+        brush.carries(kind)
+      }
+    }
+  }
+
   for index in 0..spot_count {
     strength = reach.strength_at(spot_at(index), @pose.underside())
     if strength == 0 { continue }
@@ -132,5 +164,7 @@ pub fn Cheese.tend(edit self, tool: Tool, reach: Reach, edit brush: Brush) {
       :cloth => tools.wash(edit patch, strength)
       :brush => brush.sweep(edit patch.life, strength)
     }
+
+    prove is_treated(old @rind.patches[index], @rind.patches[index], tool, old brush)
   }
 }

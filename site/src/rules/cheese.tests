@@ -51,3 +51,15 @@ test "a bloom survives two days on the board" {
 
   expect cheese.amount(:white, middle(:top)) > 500
 }
+
+test "a dab picks up from its very rim, but not from beyond it, and sows every patch that it covers" {
+  var cheese = aged(:blanche, 0), brush = Brush.clean()
+  cheese.rind.patches[Spot { face: :top, column: 9, row: 8 }.index()].life.set(:blue, 1)
+  cheese.rind.patches[Spot { face: :top, column: 9, row: 9 }.index()].life.set(:fur, 900)
+  cheese.tend(:brush, :around(cube.middle_of(:top)), edit brush)
+  expect brush.passengers() == [Kind.blue]
+
+  var other = aged(:marigold, 0)
+  other.tend(:brush, :all_over, edit brush)
+  expect other.rind.patches.count(patch => patch.life.of(:blue) > 0) == 5 * cube.spots_on_face
+}

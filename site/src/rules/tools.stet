@@ -1,7 +1,7 @@
 // What a visitor can do to a rind, and how far each touch reaches.
 import json { Json }
 import ./cube { Face, Spot, opposite, spots_across }
-import ./kinds { Kind, level }
+import ./kinds { Kind, full, level }
 import ./patch { Patch }
 
 pub type Tool = salt | cloth | brush
@@ -72,9 +72,19 @@ pub proof fn a_dab_stays_near(target: Spot, spot: Spot, underside: Face) {
 
 spec fn is_by_edge(spot: Spot, face: Face) -> Bool { spot.center().toward(face) > spots_across - 4 }
 
+// It's saltier and drier, as far as the scales go, and otherwise the same.
+pub spec fn is_salted(before: Patch, after: Patch) -> Bool {
+  (was, now) = (before.climate, after.climate)
+  after == Patch { ..before, climate: now }
+    and now.acidity == was.acidity
+    and (now.salt > was.salt or now.salt == full)
+    and (now.moisture < was.moisture or now.moisture == 0)
+}
+
 // Dry salt draws water out of the rind.
 pub fn salt(edit patch: Patch, strength: Strength) {
   claim patch.life == old patch.life
+  claim if strength > 0 { is_salted(old patch, patch) }
 
   patch.climate.salt = level(patch.climate.salt + strength * 2)
   patch.climate.moisture = level(patch.climate.moisture - strength)
@@ -82,10 +92,24 @@ pub fn salt(edit patch: Patch, strength: Strength) {
 
 const brine = 480
 
+// It's wetter, its salt is no further from the brine's, and it has fewer of any molds and mites.
+pub spec fn is_washed(before: Patch, after: Patch) -> Bool {
+  (was, now) = (before.climate, after.climate)
+  after == Patch { ..before, climate: now, life: after.life }
+    and now.acidity == was.acidity
+    and min(was.salt, brine) <= now.salt <= max(was.salt, brine)
+    and (now.moisture > was.moisture or now.moisture == full)
+    and every kind: Kind {
+      (had, has) = (before.life.of(kind), after.life.of(kind))
+      if kind is :yeast | :orange or had == 0 { has == had } else { has < had }
+    }
+}
+
 // A cloth wrung out in brine wets the rind, brings its salt toward the brine's, and wipes away
 // molds and mites. It's always a clean one, so it carries nothing.
 pub fn wash(edit patch: Patch, strength: Strength) {
   claim every kind: Kind { patch.life.of(kind) <= old patch.life.of(kind) }
+  claim if strength > 0 { is_washed(old patch, patch) }
 
   patch.climate.moisture = level(patch.climate.moisture + strength * 5 / 2)
   patch.climate.salt = level(patch.climate.salt + (brine - patch.climate.salt) * strength / 200)
