@@ -1,7 +1,7 @@
 // The shelf of cheeses and the one brush. Everything that changes them is a Deed.
 import json { Json }
 import ./brush { Brush }
-import ./cheese { Cheese, a_day_older, is_reached }
+import ./cheese { Cheese, a_day_older, is_reached, tended }
 import ./cube { spot_count }
 import ./kinds { Kind }
 import ./luck
@@ -31,6 +31,7 @@ pub type Cellar {
   // A whole cheese has a layer for every day that it has been here.
   claim 0 <= @day <= last_day
   claim every cheese in @cheeses { cheese.is_cut or cheese.age() == @day }
+  claim every place, cheese in @cheeses { Int(cheese.recipe) == place }
 
 pub fn Cellar.new(seed: u32) -> Cellar {
   claim every kind: Kind { not result.brush.carries(kind) }
@@ -57,7 +58,11 @@ pub fn Logbook.deeds_since(self, earlier: Logbook) -> List<Deed>? {
   @deeds[known..]
 }
 
-pub fn Cellar.cheese(self, recipe: Recipe) -> read Cheese { @cheeses[Int(recipe)] }
+pub fn Cellar.cheese(self, recipe: Recipe) -> read Cheese {
+  claim result.recipe == recipe
+
+  @cheeses[Int(recipe)]
+}
 
 pub fn Cellar.allows(self, deed: Deed) -> Bool {
   match deed {
@@ -76,8 +81,42 @@ spec fn brushes_against(cellar: Cellar, deed: Deed, kind: Kind) -> Bool {
   }
 }
 
+// What a deed has to make of one cheese. Only a wait changes one that it doesn't name.
+pub spec fn cheese_after(cellar: Cellar, deed: Deed, cheese: Cheese) -> Cheese {
+  if cheese.is_cut { return cheese }
+  match deed {
+    :turn(named, turn) if named == cheese.recipe => Cheese {
+      ..cheese,
+      pose: cheese.pose.after(turn),
+    }
+    :tend(named, tool, reach) if named == cheese.recipe =>
+      tended(cheese, tool, reach, cellar.brush).0
+    :cut(named) if named == cheese.recipe => Cheese { ..cheese, is_cut: true }
+    :wait_a_day if cheese.age() < last_day => a_day_older(cheese)
+    else => cheese
+  }
+}
+
+// What a deed has to make of the brush.
+pub spec fn brush_after(cellar: Cellar, deed: Deed) -> Brush {
+  match deed {
+    :rinse_brush => Brush.clean()
+    :tend(named, :brush, reach) if not cellar.cheese(named).is_cut =>
+      tended(cellar.cheese(named), :brush, reach, cellar.brush).1
+    else => cellar.brush
+  }
+}
+
 // A deed that isn't allowed does nothing.
 pub fn Cellar.apply(edit self, deed: Deed) {
+  // Each deed does all of its own work, and nothing else.
+  claim every place, before in old @cheeses {
+    @cheeses[place] == cheese_after(old self, deed, before)
+  }
+
+  claim @brush == brush_after(old self, deed)
+  claim @day == old @day + if deed == :wait_a_day and old @allows(deed) { 1 } else { 0 }
+
   // The brush gains a passenger only by touching it, and a rinse leaves it none.
   claim every kind: Kind {
     if @brush.carries(kind) {
@@ -113,13 +152,6 @@ pub fn Cellar.apply(edit self, deed: Deed) {
   }
 
   claim if not old @allows(deed) { identical(self, old self) }
-
-  // A wait ages each whole cheese by a day, with the care that it was given, and does no more.
-  claim if deed == :wait_a_day and old @allows(deed) {
-    @day == old @day + 1 and @brush == old @brush and every place, before in old @cheeses {
-      @cheeses[place] == if before.is_cut { before } else { a_day_older(before) }
-    }
-  }
 
   if not @allows(deed) { return }
   match deed {

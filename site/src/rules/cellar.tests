@@ -46,3 +46,15 @@ test "time stops after six weeks, or when every cheese is cut" {
 test "a logbook reads back as it was written" (logbook: Logbook) {
   expect json.try_decode<Logbook>(json.encode(logbook)) == logbook
 }
+
+test "a day's care and the brush's load outlast a turn, a cut and a wait" {
+  dab = Deed.tend(:blanche, :salt, :around(cube.middle_of(:top)))
+  cellar = after(days(12) + [brush_indigo, dab, :turn(:blanche, :flip), :cut(:indigo), :wait_a_day])
+  expect cellar.brush.passengers() == [Kind.yeast, :blue]
+
+  salted = [Recipe.blanche, :marigold, :foundling].map(
+    recipe => cellar.cheese(recipe).paste.rings[12].layers.count(layer => layer.care.was_salted)
+  )
+  expect salted == [21, 0, 0]
+  expect cellar.cheeses.map(cheese => cheese.pose.top) == [cube.Face.bottom, :top, :top, :top]
+}

@@ -168,3 +168,10 @@ pub fn Cheese.tend(edit self, tool: Tool, reach: Reach, edit brush: Brush) {
     prove is_treated(old @rind.patches[index], @rind.patches[index], tool, old brush)
   }
 }
+
+// What `tend` leaves, for a claim to name.
+pub spec fn tended(cheese: Cheese, tool: Tool, reach: Reach, brush: Brush) -> (Cheese, Brush) {
+  var changed = cheese, used = brush
+  changed.tend(tool, reach, edit used)
+  (changed, used)
+}

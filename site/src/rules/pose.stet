@@ -60,6 +60,18 @@ pub fn Pose.position_of(self, spot: Spot) -> Point {
   Point { x: center.toward(@right()), y: center.toward(@top), z: center.toward(@front) }
 }
 
+// A turn carries every spot round as it would on a real cube.
+pub proof fn a_turn_is_a_rotation(pose: Pose, turn: Turn, spot: Spot) {
+  spec was = pose.position_of(spot)
+  spec now = pose.after(turn).position_of(spot)
+  claim (now.x, now.y, now.z) == match turn {
+    :spin_left => (-was.z, was.y, was.x)
+    :spin_right => (was.z, was.y, -was.x)
+    :tip => (was.x, -was.z, was.y)
+    :flip => (was.x, -was.y, -was.z)
+  }
+}
+
 // The underside is just the spots that lie on the board.
 pub proof fn the_underside_is_lowest(pose: Pose, spot: Spot) {
   claim (spot.face == pose.underside()) == (pose.position_of(spot).y == -spots_across)
