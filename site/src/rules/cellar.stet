@@ -5,7 +5,7 @@ import ./cheese { Cheese, a_day_older, is_reached, tended }
 import ./cube { spot_count }
 import ./kinds { Kind }
 import ./luck
-import ./paste { last_day }
+import ./paste { Care, last_day }
 import ./pose { Turn }
 import ./recipes { Recipe }
 import ./tools { Reach, Tool }
@@ -35,14 +35,30 @@ pub type Cellar {
 
 pub fn Cellar.new(seed: u32) -> Cellar {
   claim every kind: Kind { not result.brush.carries(kind) }
+  claim result.day == 0 and every cheese in result.cheeses {
+    not cheese.is_cut and every care in cheese.care { care == Care {} }
+  }
 
   cheeses = List.filled_by(4, place => Cheese(Recipe.all[place], luck.branch(seed, place)))
   Cellar { day: 0, cheeses, brush: Brush.clean() }
 }
 
+// A new cellar, after each of these deeds in turn.
+pub spec fn grown(seed: u32, deeds: [Deed]) -> Cellar {
+  last = deeds.last() else return Cellar(seed)
+  applied(grown(seed, deeds[..deeds.size - 1]), last)
+}
+
 pub fn Logbook.replay(self) -> Cellar {
+  claim result == grown(@seed, @deeds)
+
   var cellar = Cellar(@seed)
-  for deed in @deeds { cellar.apply(deed) }
+  for at, deed in @deeds {
+    invariant cellar == grown(@seed, @deeds[..at])
+
+    cellar.apply(deed)
+  }
+
   cellar
 }
 
@@ -73,7 +89,7 @@ pub fn Cellar.allows(self, deed: Deed) -> Bool {
 }
 
 // Whether this deed would put the brush on a patch where that kind lives.
-spec fn brushes_against(cellar: Cellar, deed: Deed, kind: Kind) -> Bool {
+pub spec fn brushes_against(cellar: Cellar, deed: Deed, kind: Kind) -> Bool {
   :tend(recipe, :brush, reach) = deed else return false
   cheese = cellar.cheese(recipe)
   any index in 0..spot_count {

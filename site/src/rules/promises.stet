@@ -1,12 +1,13 @@
 // The spec's rules, as a visitor meets them: by what a deed does to the cellar.
-import ./cellar { Cellar, applied }
-import ./cheese { Cheese, at_noon }
-import ./cube { Spot, are_touching, spots_across }
+import ./cellar { Cellar, Deed, applied, brushes_against, grown }
+import ./cheese { Cheese, at_noon, is_reached }
+import ./cube { Spot, SpotIndex, are_touching, spots_across }
 import ./kinds { Kind, full }
 import ./paste { last_day }
 import ./patch { can_grow, foothold, has_room, is_unhindered, thriving }
 import ./recipes { Recipe }
 import ./rind { Rind, each_patch_decides, growth_crosses_every_border, growth_never_jumps }
+import ./tools { Tool }
 
 spec fn after_a_wait(cellar: Cellar, recipe: Recipe) -> Cheese {
   applied(cellar, :wait_a_day).cheese(recipe)
@@ -121,4 +122,118 @@ pub proof fn a_wait_lets_each_patch_decide(cellar: Cellar, recipe: Recipe, spot:
   a_wait_is_two_rounds_of_growth(cellar, recipe)
   each_patch_decides(cheese.rind, cheese.pose, cheese.luck_of(0), spot, kind)
   each_patch_decides(at_noon(cheese), cheese.pose, cheese.luck_of(1), spot, kind)
+}
+
+// Whether this deed really does put the brush on that kind.
+spec fn picks_up(cellar: Cellar, deed: Deed, kind: Kind) -> Bool {
+  deed is :tend(recipe, _, _)
+    and not cellar.cheese(recipe).is_cut
+    and brushes_against(cellar, deed, kind)
+}
+
+proof fn one_deed_and_the_brush(cellar: Cellar, deed: Deed, kind: Kind) {
+  claim applied(cellar, deed).brush.carries(kind)
+    == (deed != :rinse_brush and (cellar.brush.carries(kind) or picks_up(cellar, deed, kind)))
+}
+
+spec fn is_unrinsed_touch(seed: u32, deeds: [Deed], at: Int, kind: Kind) -> Bool {
+  0 <= at < deeds.size
+    and picks_up(grown(seed, deeds[..at]), deeds[at], kind)
+    and every later in at..deeds.size { deeds[later] != :rinse_brush }
+}
+
+// After any history, the brush carries just the kinds that it has touched since its last rinse.
+pub proof fn the_brush_carries_what_it_touched(seed: u32, deeds: [Deed], kind: Kind) {
+  claim grown(seed, deeds).brush.carries(kind)
+    == any at in 0..deeds.size { is_unrinsed_touch(seed, deeds, at, kind) }
+
+  if deeds.last() is some(last) {
+    earlier = deeds[..deeds.size - 1]
+    the_brush_carries_what_it_touched(seed, earlier, kind)
+    one_deed_and_the_brush(grown(seed, earlier), last, kind)
+    prove every at in 0..earlier.size {
+      is_unrinsed_touch(seed, deeds, at, kind)
+        == (last != :rinse_brush and is_unrinsed_touch(seed, earlier, at, kind))
+    } by {
+      prove deeds[..at] == earlier[..at]
+    }
+
+    prove is_unrinsed_touch(seed, deeds, earlier.size, kind)
+      == picks_up(grown(seed, earlier), last, kind)
+  }
+}
+
+// So whatever a patch gains during a visit, the brush has touched since its last rinse.
+pub proof fn the_brush_leaves_only_what_it_touched(
+  seed: u32,
+  deeds: [Deed],
+  recipe: Recipe,
+  index: SpotIndex,
+  kind: Kind,
+) {
+  require deeds.last() is some(last) and last != :wait_a_day
+
+  spec before = grown(seed, deeds[..deeds.size - 1]).cheese(recipe)
+
+  require grown(seed, deeds).cheese(recipe).amount(kind, index) > before.amount(kind, index)
+
+  claim any at in 0..deeds.size { is_unrinsed_touch(seed, deeds, at, kind) }
+
+  the_brush_carries_what_it_touched(seed, deeds, kind)
+}
+
+// One tool, used on one patch on one day.
+spec data Mark { recipe: Recipe, index: SpotIndex, day: Size, tool: Tool }
+
+// The latest visit has no layer yet, so its care is kept beside the paste.
+spec fn shows(cellar: Cellar, mark: Mark) -> Bool {
+  cheese = cellar.cheese(mark.recipe)
+  if mark.day > cheese.age() { return false }
+  care = if mark.day == cheese.age() {
+    cheese.care[mark.index]
+  } else {
+    cheese.paste.rings[mark.day].layers[mark.index].care
+  }
+
+  match mark.tool {
+    :salt => care.was_salted
+    :cloth => care.was_washed
+    :brush => care.was_brushed
+  }
+}
+
+spec fn makes(cellar: Cellar, deed: Deed, mark: Mark) -> Bool {
+  :tend(recipe, tool, reach) = deed else return false
+  recipe == mark.recipe
+    and tool == mark.tool
+    and cellar.day == mark.day
+    and not cellar.cheese(recipe).is_cut
+    and is_reached(cellar.cheese(recipe), reach, mark.index)
+}
+
+proof fn one_deed_and_the_paste(cellar: Cellar, deed: Deed, mark: Mark) {
+  claim shows(applied(cellar, deed), mark) == (shows(cellar, mark) or makes(cellar, deed, mark))
+}
+
+spec fn is_made_at(seed: u32, deeds: [Deed], at: Int, mark: Mark) -> Bool {
+  0 <= at < deeds.size and makes(grown(seed, deeds[..at]), deeds[at], mark)
+}
+
+// After any history, a patch's record of a day has just the tools that reached it on that day.
+pub proof fn the_paste_has_the_whole_history(seed: u32, deeds: [Deed], mark: Mark) {
+  claim shows(grown(seed, deeds), mark)
+    == any at in 0..deeds.size { is_made_at(seed, deeds, at, mark) }
+
+  if deeds.last() is some(last) {
+    earlier = deeds[..deeds.size - 1]
+    the_paste_has_the_whole_history(seed, earlier, mark)
+    one_deed_and_the_paste(grown(seed, earlier), last, mark)
+    prove every at in 0..earlier.size {
+      is_made_at(seed, deeds, at, mark) == is_made_at(seed, earlier, at, mark)
+    } by {
+      prove deeds[..at] == earlier[..at]
+    }
+
+    prove is_made_at(seed, deeds, earlier.size, mark) == makes(grown(seed, earlier), last, mark)
+  }
 }
