@@ -6,7 +6,7 @@ import ./camera { Camera, Knife, Ray, frame_of, gap_to_rind, normal_at, place_of
 import ./look { Look, look_at }
 import ./net { net_columns, net_rows, place_on_net }
 import ./overlay { Overlay }
-import ./slice { Strata, strata_of }
+import ./slice { Strata, rim_width, strata_of }
 import ./surface { Surface }
 
 pub data Cut { knife: Knife, strata: Strata }
@@ -59,7 +59,7 @@ fn Sitting.rind_at(self, point: Vec3) -> Surface {
 // The rind shows as a thin rim around the paste.
 fn Sitting.cut_face_at(self, cut: Cut, point: Vec3) -> Surface {
   paste = cut.strata.surface(point)
-  rim = smoothstep(-0.016, -0.006, gap_to_rind(point))
+  rim = smoothstep(-rim_width, -0.006, gap_to_rind(point))
   if rim == 0 {
     paste
   } else {

@@ -57,10 +57,14 @@ pub table tint_under(ruler: Kind?) -> Rgb {
   some(:mites)  => rgb(0.74, 0.51, 0.26)
 }
 
-// From 0 at the rind to `full` at the heart. Its contours follow the rind, and round off inward.
+// How thick the rind is drawn. The layers begin beneath it, or it would hide the first two days.
+pub const rim_width: F32 = 0.016
+
+// From 0 under the rind to `full` at the heart. Its contours follow the rind, and round off inward.
 pub fn depth_of(point: Vec3) -> F32 {
-  boxy = (point.x.powi(12) + point.y.powi(12) + point.z.powi(12)).pow(1.0 / 12)
-  (1 - mix(boxy, point.length(), 0.45 * (1 - boxy))) * F32(full)
+  inner = point / (1 - rim_width)
+  boxy = (inner.x.powi(12) + inner.y.powi(12) + inner.z.powi(12)).pow(1.0 / 12)
+  (1 - mix(boxy, inner.length(), 0.45 * (1 - boxy))) * F32(full)
 }
 
 // The day whose layer a point lies in, or none if ripening never got there.

@@ -1,6 +1,7 @@
 import shading { vec3 }
 import ../rules/brush { Brush }
 import ../rules/cheese { Cheese }
+import ./painter
 
 fn aged(days: Int) -> Cheese {
   var cheese = Cheese(:marigold, 5)
@@ -42,4 +43,27 @@ test "a wash leaves its line in that day's layer, under the washed face alone" {
   }
 
   expect days_marked.size > 0 and days_marked.all(day => day == 2)
+}
+
+fn russet_pixels(cheese: Cheese) -> Int {
+  cut = painter.cut_of(Cheese { ..cheese, is_cut: true })
+  sitting = painter.Sitting {
+    looks: look.looks_of(cheese),
+    camera: camera.Camera(cheese.pose),
+    cut,
+  }
+
+  painter.portrait(sitting, 400)
+    .chunks(4)
+    .list()
+    .count(pixel => pixel[3] == 255 and Int(pixel[0]) > Int(pixel[1]) + 50)
+}
+
+test "the rind doesn't hide a wash on the first day" {
+  var cheese = aged(0), brush = Brush.clean()
+  cheese.tend(:cloth, :all_over, edit brush)
+  for _ in 0..2 { cheese.pass_day() }
+
+  // The line runs along three sides, which are each some 200 pixels long.
+  expect russet_pixels(cheese) > 150 and russet_pixels(aged(2)) == 0
 }
