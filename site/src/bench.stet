@@ -1,6 +1,6 @@
 // The cheese that's down on the workbench, and how it's being shown.
 import shading { mix, smoothstep }
-import ./art/camera { Camera, Knife, quarter_turn, resting_yaw }
+import ./art/camera { Camera, quarter_turn, resting_yaw }
 import ./art/look { Look, looks_of }
 import ./art/overlay { Overlay }
 import ./art/painter { Cut, Sitting, cut_of }
@@ -39,12 +39,12 @@ live looks = if @yesterday is some(before) {
 }
 
 // How far in front of a cut cheese's center the slice is, as a percentage of the way to the rind.
-pub var slice_at = 0
+pub var slice_at = 0.0
 
 live halved = cut_of(@cheese)
 
 pub live cut =
-  @halved.map(half => Cut { ..half, knife: Knife { ..half.knife, offset: F32(@slice_at) / 100 } })
+  @halved.map(half => Cut { ..half, knife: half.knife.slid_to(@slice_at) })
 
 pub live sitting = Sitting {
   looks: @looks,
@@ -110,13 +110,13 @@ pub action cut_open() {
   from = @yaw
   await glide(2.5s, progress => {
     @yaw = mix(from, slicing_yaw, smoothstep(0, 0.3, progress))
-    @slice_at = (smoothstep(1, 0, progress) * 100).to_int_clamped(0, 100)
+    @slice_at = F64(smoothstep(1, 0, progress)) * 100
   })
 }
 
-pub fn slice(offset: Int) {
+pub fn slice(place: F64) {
   cut_open.stop()
-  @slice_at = offset
+  @slice_at = place
 }
 
 pub action pass_days(count: Int) {

@@ -171,6 +171,13 @@ fn Ray.through_box(self) -> (F32, F32) {
 // A plane, with everything on the side that it's `facing` cut away.
 pub data Knife { facing: Vec3, offset: F32 }
 
+// A knife's place is a percentage of the way from the center to the front. Its steps are shorter
+// than the thinnest wash line, or it could jump over what was done to the front or the back.
+pub const knife_limit = 99.0
+pub const knife_step = 0.25
+
+pub fn Knife.slid_to(self, place: F64) -> Knife { Knife { ..self, offset: F32(place / 100) } }
+
 pub type Hit = rind(Vec3) | paste(Vec3) | nothing
 
 // The ray has to come from the side that's cut away.

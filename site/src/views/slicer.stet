@@ -1,5 +1,6 @@
 // What takes the place of the tools once a cheese is cut: the knife, and a key to the slice.
 import shading { Rgb }
+import ../art/camera { knife_limit, knife_step }
 import ../art/slice { board_tint, tint_under }
 import ../bench
 import ../rules/kinds { Kind }
@@ -11,8 +12,9 @@ pub view Slicer() {
       <input
         type="range"
         aria-label="Where to slice"
-        min="-99"
-        max="99"
+        min={-knife_limit}
+        max={knife_limit}
+        step={knife_step}
         value={bench.slice_at}
         on.input={bench.slice(value)}
       />

@@ -1,5 +1,5 @@
 import test_tabs { css, role }
-import ../helpers { colors_near, cut_open, day_shown, is_orange, leave_for, open_cellar }
+import ../helpers { colors_near, cut_open, day_shown, is_orange, leave_for, open_cellar, point_at }
 
 with test_tabs
 
@@ -36,4 +36,22 @@ test "time stops once every cheese is cut" {
   }
 
   expect tab.is_disabled("Wait a day") and day_shown(tab) == "Day 0 of 42"
+}
+
+test "the knife stops in each day's layer under the front" {
+  set_time_limit(120s)
+  tab = open_cellar()
+  leave_for(tab, "A week")
+  cut_open(tab)
+  tab.press_in("Where to slice", "end")
+  point_at(tab, 0.45, 0.52)
+  var days = List<Text>()
+  for _ in 0..44 {
+    day = tab.texts(css(".reading b")).join("")
+    if not days.has(day) { days.push(day) }
+    tab.press_in("Where to slice", "left")
+  }
+
+  expect days == List.filled_by(7, day => "Day {day}.") + [""]
+  expect tab.value("Where to slice") == "88"
 }
