@@ -1,5 +1,7 @@
+import json
 import shading { vec3 }
 import ../rules/brush { Brush }
+import ../rules/cellar { Logbook }
 import ../rules/cheese { Cheese }
 import ./painter
 
@@ -66,4 +68,35 @@ test "the rind doesn't hide a wash on the first day" {
 
   // The line runs along three sides, which are each some 200 pixels long.
   expect russet_pixels(cheese) > 150 and russet_pixels(aged(2)) == 0
+}
+
+const six_weeks: Str = embed "../golden/six_weeks.json"
+
+test "after six weeks, each layer under a patch is still drawn in its turn, with its own color" {
+  set_time_limit(120s)
+  for cheese in json.decode<Logbook>(six_weeks).replay().cheeses {
+    strata = strata_of(cheese.paste)
+    for index in 0..spot_count by 7 {
+      center = cube.spot_at(index).center()
+      outward = vec3(F32(center.x), F32(center.y), F32(center.z)) / 15
+      var days = 0
+      for step in 0..1000 {
+        point = outward * (1 - F32(step) / 1000)
+        day = strata.day_at(point) else break
+        if day == days - 1 { continue }
+        expect day == days
+        days += 1
+
+        // This is the top of the layer, where a wash leaves its line. Flecks could cover that.
+        layer = cheese.paste.rings[day].layers[index]
+        if layer.care.was_salted or layer.care.was_brushed { continue }
+        plain = tint_of(layer) * 1.02
+        expected = if layer.care.was_washed { plain.mix(wash_color, 0.8) } else { plain }
+        error = strata.surface(point).color - expected
+        expect vec3(error.r, error.g, error.b).length() < 0.03
+      }
+
+      expect days == cheese.age()
+    }
+  }
 }
