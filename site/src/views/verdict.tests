@@ -1,5 +1,14 @@
+import shading { vec3 }
 import test_tabs { BrowserTab, css, wait }
-import ../helpers { cut_open, leave_for, open_cellar, point_at }
+import ../art/camera { Camera, knife_step }
+import ../art/slice { Strata, rim_width, strata_of }
+import ../art/specimen { all_poses, diet_of, specimen_deeds, target_in_cellar }
+import ../helpers {
+  colors_near, cut_open, is_orange, leave_for, open_cellar, open_logbook, point_at,
+}
+import ../rules/cellar { Logbook }
+import ../rules/cube { Face }
+import ../rules/pose { Pose }
 
 with test_tabs
 
@@ -47,4 +56,42 @@ test "a fresh curd has nothing to tell, and its picture can be saved" {
   tab.click("Save the picture")
   wait(1s)
   expect tab.downloads().map(file => file.name) == ["blanche.png"]
+}
+
+// Slides the knife to the top of one day's layer under a face's dabs, and points at it. The
+// painter's tests check where the layers lie, so this asks the strata for that.
+fn point_under(tab: BrowserTab, strata: Strata, pose: Pose, face: Face, day: Size) -> (F64, F64) {
+  shares = List.filled_by(500, step => 1 - rim_width - F32(step) * 0.0002)
+  top = shares.first_where(share => strata.day_at(target_in_cellar(Pose {}, face) * share) == day)
+    else panic("day {day} has no layer")
+  point = target_in_cellar(pose, face) * (top - 0.0013)
+  place = (F64(point.z) * 100 / knife_step).round() * knife_step
+  tab.type("Where to slice", "{place}")
+  at = Camera(Pose {}).project(vec3(point.x, point.y, F32(place / 100)))
+  point_at(tab, F64(at.x), F64(at.y))
+  (F64(at.x), F64(at.y))
+}
+
+test "the core sample and the canvas have each face's own days, in every pose" {
+  set_time_limit(10m)
+  pose = all_poses()[each(0..24)]
+  logbook = Logbook { seed: 5, deeds: specimen_deeds(pose) }
+  strata = strata_of(logbook.replay().cheese(:blanche).paste)
+  tab = open_logbook(logbook)
+  for face in Face.all {
+    diet = diet_of(face)
+    (x, y) = point_under(tab, strata, pose, face, diet.washed)
+    expect tab.count(css(".bands span")) == 6 and tab.count(css(".bands i")) == 3
+    expect tab.count(css(".bands span:nth-child({diet.washed + 1}).is-current .washed")) == 1
+    expect tab.count(css(".bands span:nth-child({diet.salted + 1}) .salted")) == 1
+    expect tab.count(css(".bands span:nth-child({diet.brushed + 1}) .brushed")) == 1
+    reading = tab.texts(css(".reading"))[0]
+    expect reading.starts_with("Day {diet.washed}. Ripened under")
+      and reading.ends_with(". Washed.")
+
+    // The knife lays the front's wash line open, so that it's wider than a pixel.
+    if face == pose.front {
+      expect colors_near(tab, "#portrait", x, y, spacing: 0.003).all(color => is_orange(color))
+    }
+  }
 }
