@@ -1,0 +1,103 @@
+import ./cellar { Cellar, Deed, Logbook }
+import ./cube { Spot }
+import ./pose { Turn }
+import ./recipes { Recipe }
+import ./tools { Reach, Tool }
+import ../art/specimen { all_poses, specimen_deeds }
+
+// The diary is Indigo's, and Blanche is there to be left out of it.
+type Whose = hers | anothers
+type Step = turn(Whose, Turn) | tend(Whose, Tool, Reach) | wait_a_day | wait_three_days
+type Steps = List<Step> where it.size <= 14
+
+fn recipe_of(whose: Whose) -> Recipe {
+  if whose == :hers { :indigo } else { :blanche }
+}
+
+// A diary that's written as things happen, and never looks at the paste.
+data Diarist {
+  cellar: Cellar,
+  entries: List<Entry> = [],
+  known: List<Kind> = [],
+  newcomers: List<Kind> = [],
+  tools_used: List<Tool> = [],
+  lay_on: Face = :bottom,
+}
+
+fn Diarist.end_visit(edit self) {
+  underside = @cellar.cheese(:indigo).pose.underside()
+  var events = @newcomers.map(kind => Event.first_seen(kind))
+  if underside != @lay_on { events.push(:turned) }
+  for (tool, event) in [(Tool.salt, Event.salted), (:cloth, :washed), (:brush, :brushed)] {
+    if @tools_used.has(tool) { events.push(event) }
+  }
+
+  if not events.is_empty() { @entries.push(Entry { day: @cellar.day, events }) }
+  @lay_on = underside
+  @tools_used = []
+}
+
+fn Diarist.wait(edit self) {
+  @end_visit()
+  @cellar.apply(:wait_a_day)
+  rulers = @cellar.cheese(:indigo).rind.patches.filter_map(patch => patch.life.ruler())
+  @newcomers = Kind.all.filter(kind => rulers.has(kind) and not @known.has(kind))
+  @known.extend(@newcomers)
+}
+
+// A dab that's aimed under the cheese only counts if it's near enough to an edge to wrap round it.
+fn is_lost(reach: Reach, underside: Face) -> Bool {
+  reach is :around(spot)
+    and spot.face == underside
+    and 2 <= spot.row <= 12
+    and 2 <= spot.column <= 12
+}
+
+test "the diary agrees with one that's written as things happen" (steps: Steps) {
+  set_time_limit(120s)
+  var diarist = Diarist { cellar: Cellar(5) }
+
+  // These two are cut only so that the days pass sooner.
+  for recipe in [Recipe.marigold, :foundling] { diarist.cellar.apply(:cut(recipe)) }
+  for step in steps {
+    match step {
+      :turn(whose, turn) => diarist.cellar.apply(:turn(recipe_of(whose), turn))
+      :tend(whose, tool, reach) => {
+        underside = diarist.cellar.cheese(:indigo).pose.underside()
+        if whose == :hers and not is_lost(reach, underside) { diarist.tools_used.push(tool) }
+        diarist.cellar.apply(:tend(recipe_of(whose), tool, reach))
+      }
+      :wait_a_day => diarist.wait()
+      :wait_three_days => for _ in 0..3 { diarist.wait() }
+    }
+  }
+
+  diarist.end_visit()
+  diarist.cellar.apply(:cut(:indigo))
+  expect diary(diarist.cellar.cheese(:indigo)) == diarist.entries
+}
+
+test "the diary is the same in every pose, but for the turn before the cut" {
+  set_time_limit(120s)
+  for pose in all_poses() {
+    cellar = Logbook { seed: 5, deeds: specimen_deeds(pose) }.replay()
+    care = diary(cellar.cheese(:blanche))
+      .map(entry => (entry.day, entry.events.filter(event => event is not :first_seen(_))))
+    busy_day: List<Event> = [:turned, :salted, :washed, :brushed]
+    var expected = List.filled_by(6, day => (day, busy_day))
+    if pose.underside() != :top { expected.push((6, [:turned])) }
+    expect care == expected
+  }
+}
+
+test "a layer tells what it ripened under, and all the care that it had" {
+  layer = Layer { ruler: :blue, care: Care {}, was_on_board: false, thickness: 8 }
+  expect story_of(layer) == "Ripened under blue mold."
+  expect story_of(Layer { ..layer, care: Care { was_salted: true }, was_on_board: true })
+    == "Ripened against the board. Salted."
+  expect story_of(Layer {
+    ..layer,
+    care: Care { was_washed: true, was_brushed: true },
+    ruler: none,
+  }) == "Ripened under a bare rind. Washed. Brushed."
+}
