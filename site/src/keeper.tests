@@ -44,6 +44,27 @@ test "two tabs tend the same cellar" {
   expect day_shown(first) == "Day 0 of 42" and closeup(second) == closeup(first)
 }
 
+test "a day that passes in one tab during a stroke in another leaves both as the save has it" {
+  set_time_limit(120s)
+  (first, second) = (open_cellar(), open_cellar())
+  leave_for(first, "Wait a day")
+  unsalted = gauges(second)[1]
+  second.click("Salt")
+  point_at(second, 0.3, 0.62)
+  second.pointer_down()
+  leave_for(first, "Wait a day")
+  point_at(second, 0.35, 0.42)
+  point_at(second, 0.5, 0.42)
+  second.pointer_up()
+  wait(100ms)
+
+  seen = closeup(second)
+  expect closeup(first) == seen and gauges(first)[1] > unsalted + 10
+  second.reload()
+  expect closeup(second) == seen
+  expect day_shown(first) == "Day 2 of 42" and day_shown(second) == "Day 2 of 42"
+}
+
 test "a new batch needs a yes, and stops the days that were still to come" {
   set_time_limit(120s)
   tab = open_cellar()
