@@ -43,8 +43,7 @@ pub var slice_at = 0.0
 
 live halved = cut_of(@cheese)
 
-pub live cut =
-  @halved.map(half => Cut { ..half, knife: half.knife.slid_to(@slice_at) })
+pub live cut = @halved.map(half => Cut { ..half, knife: half.knife.slid_to(@slice_at) })
 
 pub live sitting = Sitting {
   looks: @looks,

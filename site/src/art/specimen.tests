@@ -32,12 +32,15 @@ pub fn target_on(face: Face) -> Spot { Spot { face, column: 3, row: 4 } }
 pub fn specimen_deeds(cut_in: Pose) -> List<Deed> {
   var deeds = List<Deed>(), pose = Pose {}
   for day in 0..6 {
-    lying = all_poses().first_where(other => diet_of(other.underside()).on_board == day) else panic("a cheese can lie on any face")
+    lying = all_poses().first_where(other => diet_of(other.underside()).on_board == day)
+      else panic("a cheese can lie on any face")
     deeds += turns_between(pose, lying)
     pose = lying
     for face in Face.all {
       for tool in Tool.all {
-        if diet_of(face).day_of(tool) == day { deeds.push(:tend(:blanche, tool, :around(target_on(face)))) }
+        if diet_of(face).day_of(tool) == day {
+          deeds.push(:tend(:blanche, tool, :around(target_on(face))))
+        }
       }
     }
 
@@ -48,13 +51,19 @@ pub fn specimen_deeds(cut_in: Pose) -> List<Deed> {
 }
 
 pub fn all_poses() -> List<Pose> {
-  Face.all.flat_map(top => Face.all.filter(front => front != top and front != cube.opposite(top)).map(front => Pose { top, front }))
+  Face.all.flat_map(
+    top => Face.all
+      .filter(front => front != top and front != cube.opposite(top))
+      .map(front => Pose { top, front })
+  )
 }
 
 // Some spins, then some tips, and then some more spins get a cube into any pose.
 fn turns_between(from: Pose, to: Pose) -> List<Deed> {
   for tries in 0..64 {
-    turns = List.filled(tries % 4, Turn.spin_left) + List.filled(tries / 4 % 4, Turn.tip) + List.filled(tries / 16, Turn.spin_left)
+    turns = List.filled(tries % 4, Turn.spin_left)
+      + List.filled(tries / 4 % 4, Turn.tip)
+      + List.filled(tries / 16, Turn.spin_left)
     var pose = from
     for turn in turns { pose = pose.after(turn) }
     if pose == to { return turns.map(turn => Deed.turn(:blanche, turn)) }

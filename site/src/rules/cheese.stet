@@ -159,13 +159,17 @@ pub fn Cheese.tend(edit self, tool: Tool, reach: Reach, edit brush: Brush) {
     if strength == 0 { continue }
     @care[index].note(tool)
     edit patch = @rind.patches[index]
+
+    // No patch is reached twice. These steps keep the proof's search short.
+    prove patch == old @rind.patches[index]
+    spec untouched = patch
     match tool {
       :salt => tools.salt(edit patch, strength)
       :cloth => tools.wash(edit patch, strength)
       :brush => brush.sweep(edit patch.life, strength)
     }
 
-    prove is_treated(old @rind.patches[index], @rind.patches[index], tool, old brush)
+    prove is_treated(untouched, patch, tool, old brush) by { cases tool }
   }
 }
 

@@ -58,7 +58,6 @@ pub proof fn a_wait_never_jumps(cellar: Cellar, recipe: Recipe, spot: Spot, kind
       }
     }
 
-    prove at_noon(cheese).at(spot).spore == cheese.rind.at(spot).spore
     if at_noon(cheese).amount(kind, spot) == 0 {
       growth_never_jumps(at_noon(cheese), cheese.pose, cheese.luck_of(1), spot, kind)
     }
@@ -108,7 +107,7 @@ pub proof fn a_wait_favors_the_suited(cellar: Cellar, recipe: Recipe, spot: Spot
   each_patch_decides(at_noon(cheese), cheese.pose, cheese.luck_of(1), spot, kind)
 }
 
-// A kind dwindles on a patch that doesn't suit it in either half of the day.
+// A kind dwindles on a patch that suits it in neither half of the day.
 pub proof fn a_wait_lets_each_patch_decide(cellar: Cellar, recipe: Recipe, spot: Spot, kind: Kind) {
   spec cheese = cellar.cheese(recipe)
 
@@ -131,11 +130,6 @@ spec fn picks_up(cellar: Cellar, deed: Deed, kind: Kind) -> Bool {
     and brushes_against(cellar, deed, kind)
 }
 
-proof fn one_deed_and_the_brush(cellar: Cellar, deed: Deed, kind: Kind) {
-  claim applied(cellar, deed).brush.carries(kind)
-    == (deed != :rinse_brush and (cellar.brush.carries(kind) or picks_up(cellar, deed, kind)))
-}
-
 spec fn is_unrinsed_touch(seed: u32, deeds: [Deed], at: Int, kind: Kind) -> Bool {
   0 <= at < deeds.size
     and picks_up(grown(seed, deeds[..at]), deeds[at], kind)
@@ -147,19 +141,9 @@ pub proof fn the_brush_carries_what_it_touched(seed: u32, deeds: [Deed], kind: K
   claim grown(seed, deeds).brush.carries(kind)
     == any at in 0..deeds.size { is_unrinsed_touch(seed, deeds, at, kind) }
 
-  if deeds.last() is some(last) {
-    earlier = deeds[..deeds.size - 1]
-    the_brush_carries_what_it_touched(seed, earlier, kind)
-    one_deed_and_the_brush(grown(seed, earlier), last, kind)
-    prove every at in 0..earlier.size {
-      is_unrinsed_touch(seed, deeds, at, kind)
-        == (last != :rinse_brush and is_unrinsed_touch(seed, earlier, at, kind))
-    } by {
-      prove deeds[..at] == earlier[..at]
-    }
-
-    prove is_unrinsed_touch(seed, deeds, earlier.size, kind)
-      == picks_up(grown(seed, earlier), last, kind)
+  // It holds before the last deed, and the claims of `apply` do the rest.
+  if deeds.size > 0 {
+    the_brush_carries_what_it_touched(seed, deeds[..deeds.size - 1], kind)
   }
 }
 
@@ -228,12 +212,5 @@ pub proof fn the_paste_has_the_whole_history(seed: u32, deeds: [Deed], mark: Mar
     earlier = deeds[..deeds.size - 1]
     the_paste_has_the_whole_history(seed, earlier, mark)
     one_deed_and_the_paste(grown(seed, earlier), last, mark)
-    prove every at in 0..earlier.size {
-      is_made_at(seed, deeds, at, mark) == is_made_at(seed, earlier, at, mark)
-    } by {
-      prove deeds[..at] == earlier[..at]
-    }
-
-    prove is_made_at(seed, deeds, earlier.size, mark) == makes(grown(seed, earlier), last, mark)
   }
 }

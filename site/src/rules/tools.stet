@@ -52,8 +52,6 @@ proof fn round_is_a_short_walk(x: Offset, y: Offset, z: Offset) {
   if x.abs() <= 4 and y.abs() <= 4 and z.abs() <= 4 {
     prove (x.pow(2) + y.pow(2) + z.pow(2) <= 20) == (x.abs() + y.abs() + z.abs() <= 6) by {
       cases x
-      cases y
-      cases z
     }
   }
 }
