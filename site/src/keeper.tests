@@ -1,5 +1,8 @@
+import json
 import test_tabs { BrowserTab, css, open_tab, wait }
-import ./helpers { cut_open, day_shown, drag, gauges, leave_for, open_cellar, point_at }
+import ./helpers {
+  cut_open, day_shown, drag, gauges, leave_for, open_cellar, open_logbook, point_at,
+}
 
 with test_tabs
 
@@ -63,6 +66,44 @@ test "a day that passes in one tab during a stroke in another leaves both as the
   second.reload()
   expect closeup(second) == seen
   expect day_shown(first) == "Day 2 of 42" and day_shown(second) == "Day 2 of 42"
+}
+
+// Dabs salt on the patch that `closeup` reads, and holds the button down. It returns that salt.
+fn begin_salting(tab: BrowserTab) -> Int {
+  tab.click("Salt")
+  point_at(tab, 0.4, 0.42)
+  before = gauges(tab)[1]
+  tab.pointer_down()
+  expect gauges(tab)[1] == before + 8
+  before + 8
+}
+
+test "a stroke outlasts a save in another tab" {
+  (first, second) = (open_cellar(), open_cellar())
+  leave_for(first, "Wait a day")
+  salt = begin_salting(second)
+  first.click("Indigo")
+  first.click("Tip")
+  second.pointer_up()
+  expect gauges(second)[1] == salt
+}
+
+test "a stroke outlasts a reload" {
+  tab = open_logbook(Logbook { seed: 5 })
+  salt = begin_salting(tab)
+  tab.reload()
+  point_at(tab, 0.4, 0.42)
+  expect gauges(tab)[1] == salt
+}
+
+test "a tab that slept through a week doesn't undo it" {
+  tab = open_logbook(Logbook { seed: 5 })
+  week = Logbook { seed: 5, deeds: List.filled(7, :wait_a_day) }
+  tab.store(:local, "living-rind", json.encode(week), is_heard: false)
+  tab.click("Tip")
+  expect day_shown(tab) == "Day 7 of 42"
+  tab.reload()
+  expect day_shown(tab) == "Day 7 of 42"
 }
 
 test "a new batch needs a yes, and stops the days that were still to come" {
