@@ -106,6 +106,85 @@ test "a tab that slept through a week doesn't undo it" {
   expect day_shown(tab) == "Day 7 of 42"
 }
 
+fn stored_logbook(tab: BrowserTab) -> Logbook {
+  json.decode<Logbook>(tab.stored(:local, "living-rind") else panic("nothing is saved"))
+}
+
+// This tab tends Blanche, while another turns Indigo and lets the days go by.
+type Step =
+  | press_or_lift
+  | flip
+  | elsewhere(is_a_wait: Bool, is_heard: Bool)
+  | fill_or_free_storage
+  | reload
+
+type Steps = List<Step> where it.size <= 8
+
+// What a visitor would call a deed of this tab's, or none if it's the other's.
+fn name_of(deed: Deed) -> Text? {
+  match deed {
+    :tend(:blanche, :salt, _) => "dab"
+    :turn(:blanche, :flip) => "flip"
+    else => none
+  }
+}
+
+test "the save ends with every deed of both tabs, once each and in order" (steps: Steps) {
+  set_time_limit(120s)
+  tab = open_logbook(Logbook { seed: 5 })
+  var ours = List<Text>(), theirs = List<Deed>(), is_pressed = false, is_full = false
+  for step in steps {
+    match step {
+      :press_or_lift if is_pressed => {
+        tab.pointer_up()
+        is_pressed = false
+      }
+      :press_or_lift => {
+        tab.press("s")
+        point_at(tab, 0.4, 0.42)
+        tab.pointer_down()
+        is_pressed = true
+        ours.push("dab")
+      }
+      :flip => {
+        tab.press("f")
+        wait(100ms)
+        ours.push("flip")
+      }
+      :elsewhere(is_a_wait, is_heard) => {
+        deed: Deed = if is_a_wait { :wait_a_day } else { :turn(:indigo, :tip) }
+        var newest = stored_logbook(tab)
+        newest.deeds.push(deed)
+        tab.store(:local, "living-rind", json.encode(newest), is_heard: is_heard)
+        theirs.push(deed)
+      }
+      :fill_or_free_storage => {
+        is_full = not is_full
+        tab.set_storage_full(is_full)
+      }
+
+      // No page could keep anything while there's no room, and this one has said so.
+      :reload => if not is_full {
+        tab.reload()
+        if is_pressed { tab.pointer_up() }
+        is_pressed = false
+      }
+    }
+  }
+
+  tab.set_storage_full(false)
+  if is_pressed { tab.pointer_up() }
+  tab.press("f")
+  wait(100ms)
+  deeds = stored_logbook(tab).deeds
+  expect deeds.filter_map(deed => name_of(deed)) == ours + ["flip"]
+  expect deeds.filter(deed => name_of(deed) is none) == theirs
+
+  seen = (day_shown(tab), closeup(tab))
+  tab.reload()
+  expect (day_shown(tab), closeup(tab)) == seen
+}
+
 test "a new batch needs a yes, and stops the days that were still to come" {
   set_time_limit(120s)
   tab = open_cellar()
