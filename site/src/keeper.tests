@@ -78,9 +78,10 @@ fn begin_salting(tab: BrowserTab) -> Int {
   before + 8
 }
 
-test "a stroke outlasts a save in another tab" {
+test "a stroke outlasts a save in another tab, even on the first visit" {
+  set_time_limit(120s)
   (first, second) = (open_cellar(), open_cellar())
-  leave_for(first, "Wait a day")
+  if each(false, true) { leave_for(first, "Wait a day") }
   salt = begin_salting(second)
   first.click("Indigo")
   first.click("Tip")
@@ -104,6 +105,17 @@ test "a tab that slept through a week doesn't undo it" {
   expect day_shown(tab) == "Day 7 of 42"
   tab.reload()
   expect day_shown(tab) == "Day 7 of 42"
+}
+
+test "a tab that couldn't save keeps its own deeds, and another tab's too" {
+  tab = open_logbook(Logbook { seed: 5 })
+  tab.set_storage_full(true)
+  tab.click("Flip")
+  tab.set_storage_full(false)
+  a_day = Logbook { seed: 5, deeds: [:wait_a_day] }
+  tab.store(:local, "living-rind", json.encode(a_day), is_heard: each(true, false))
+  tab.click("Tip")
+  expect stored_logbook(tab).deeds == [:wait_a_day, :turn(:blanche, :flip), :turn(:blanche, :tip)]
 }
 
 fn stored_logbook(tab: BrowserTab) -> Logbook {
