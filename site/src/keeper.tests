@@ -3,6 +3,7 @@ import test_tabs { BrowserTab, css, open_tab, wait }
 import ./helpers {
   cut_open, day_shown, drag, gauges, leave_for, open_cellar, open_logbook, point_at,
 }
+import ./rules/luck
 
 with test_tabs
 
@@ -118,6 +119,14 @@ test "a tab that couldn't save keeps its own deeds, and another tab's too" {
   expect stored_logbook(tab).deeds == [:wait_a_day, :turn(:blanche, :flip), :turn(:blanche, :tip)]
 }
 
+test "the same deed in two tabs counts twice" {
+  tab = open_logbook(Logbook { seed: 5 })
+  a_day = Logbook { seed: 5, deeds: [:wait_a_day] }
+  tab.store(:local, "living-rind", json.encode(a_day), is_heard: false)
+  leave_for(tab, "Wait a day")
+  expect day_shown(tab) == "Day 2 of 42" and stored_logbook(tab).deeds.size == 2
+}
+
 fn stored_logbook(tab: BrowserTab) -> Logbook {
   json.decode<Logbook>(tab.stored(:local, "living-rind") else panic("nothing is saved"))
 }
@@ -130,7 +139,16 @@ type Step =
   | fill_or_free_storage
   | reload
 
-type Steps = List<Step> where it.size <= 8
+// Opening a page is slow, so these are a few long histories, and not hundreds of short ones.
+fn steps_from(seed: u32) -> List<Step> {
+  List.filled_by(30, at => match luck.draw(seed, at) {
+    0..=249 => Step.press_or_lift
+    250..=399 => :flip
+    400..=749 => :elsewhere(luck.draw(seed, -at - 1) < 300, luck.draw(seed, at + 100) < 500)
+    750..=899 => :fill_or_free_storage
+    else => :reload
+  })
+}
 
 // What a visitor would call a deed of this tab's, or none if it's the other's.
 fn name_of(deed: Deed) -> Text? {
@@ -141,11 +159,11 @@ fn name_of(deed: Deed) -> Text? {
   }
 }
 
-test "the save ends with every deed of both tabs, once each and in order" (steps: Steps) {
+test "the save ends with every deed of both tabs, once each and in order" {
   set_time_limit(120s)
   tab = open_logbook(Logbook { seed: 5 })
   var ours = List<Text>(), theirs = List<Deed>(), is_pressed = false, is_full = false
-  for step in steps {
+  for step in steps_from(u32(each(0..12))) {
     match step {
       :press_or_lift if is_pressed => {
         tab.pointer_up()
