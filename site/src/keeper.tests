@@ -242,3 +242,32 @@ test "a damaged logbook gives a fresh cellar" {
   tab.reload()
   expect day_shown(tab) == "Day 1 of 42"
 }
+
+fn clear_the_shelf(tab: BrowserTab) {
+  tab.click("New batch")
+  tab.click("Clear the shelf")
+}
+
+test "the rest of a week doesn't age a batch that another tab has started since" {
+  set_time_limit(120s)
+  (first, second) = (open_cellar(), open_cellar())
+  first.set_reduced_motion(false)
+  first.set_frame_rate(4)
+  first.click("A week")
+  first.hide()
+  clear_the_shelf(second)
+  first.show()
+  wait(3s)
+  expect day_shown(second) == "Day 0 of 42"
+}
+
+test "a yes to cutting a ripe cheese doesn't cut the fresh curd that has taken its place" {
+  set_time_limit(120s)
+  (first, second) = (open_cellar(), open_cellar())
+  leave_for(first, "Wait a day")
+  first.click("Cut")
+  clear_the_shelf(second)
+  first.click("Cut her open")
+  wait(100ms)
+  expect second.texts(css(".tag")) == ["Blanche", "Marigold", "Indigo", "Foundling"]
+}
