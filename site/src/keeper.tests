@@ -271,3 +271,41 @@ test "a yes to cutting a ripe cheese doesn't cut the fresh curd that has taken i
   wait(100ms)
   expect second.texts(css(".tag")) == ["Blanche", "Marigold", "Indigo", "Foundling"]
 }
+
+// Everything that can be begun now and take effect later.
+type Errand = week | queued_day | cut | clear | stroke | failed_save
+
+test "nothing that was begun on one batch changes the next" {
+  set_time_limit(120s)
+  errand = Errand.all[each(0..6)]
+  tab = open_logbook(Logbook { seed: 5, deeds: [:wait_a_day] })
+  tab.set_reduced_motion(false)
+  tab.set_frame_rate(4)
+  match errand {
+    :week => tab.click("A week")
+    :queued_day => for _ in 0..2 { tab.click("Wait a day") }
+    :cut => tab.click("Cut")
+    :clear => tab.click("New batch")
+    :stroke => _ = begin_salting(tab)
+    :failed_save => {
+      tab.set_storage_full(true)
+      tab.click("Flip")
+      tab.set_storage_full(false)
+    }
+  }
+
+  next = Logbook { seed: 6, deeds: [:turn(:indigo, :tip)] }
+  tab.store(:local, "living-rind", json.encode(next), is_heard: each(true, false))
+  match errand {
+    :week | :queued_day => {}
+    :cut => tab.click("Cut her open")
+    :clear => tab.click("Clear the shelf")
+    :stroke => tab.pointer_up()
+    :failed_save => tab.reload()
+  }
+
+  wait(2s)
+  expect stored_logbook(tab) == next and day_shown(tab) == "Day 0 of 42"
+  leave_for(tab, "Wait a day")
+  expect stored_logbook(tab) == Logbook { ..next, deeds: next.deeds + [Deed.wait_a_day] }
+}
