@@ -20,6 +20,7 @@ import ./views/verdict { Verdict }
 const config = site.Config { base: "./", wasm: ["site/src/art/painter"] }
 
 fn ask_to_start_over() {
+  batch = keeper.batch
   is_sure = await dialog.confirm(
     "Start a new batch?",
     detail: "These four cheeses will be given away, and four fresh curds will take their place.",
@@ -27,7 +28,7 @@ fn ask_to_start_over() {
     decline: "Keep them",
     is_destructive: true,
   )
-  if is_sure { bench.start_over() }
+  if is_sure and keeper.is_current(batch) { bench.start_over() }
 }
 
 view Page() {

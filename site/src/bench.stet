@@ -4,7 +4,7 @@ import ./art/camera { Camera, quarter_turn, resting_yaw }
 import ./art/look { Look, looks_of }
 import ./art/overlay { Overlay }
 import ./art/painter { Cut, Sitting, cut_of }
-import ./keeper
+import ./keeper { Batch }
 import ./motion { glide }
 import ./rules/pose { Pose, Turn }
 import ./rules/recipes { Recipe }
@@ -118,11 +118,13 @@ pub fn slice(place: F64) {
   @slice_at = place
 }
 
-pub action pass_days(count: Int) {
+pub fn pass_days(count: Int) { ripen(keeper.batch, count) }
+
+action ripen(batch: Batch, count: Int) {
   queue if running
 
   for _ in 0..count {
-    if not keeper.cellar.allows(:wait_a_day) { break }
+    if not keeper.is_current(batch) or not keeper.cellar.allows(:wait_a_day) { break }
     @yesterday = @looks_today
     keeper.perform(:wait_a_day)
     await glide(if count == 1 { 700ms } else { 350ms }, progress => @dawn = progress)
@@ -132,7 +134,7 @@ pub action pass_days(count: Int) {
 }
 
 pub fn start_over() {
-  pass_days.stop()
+  ripen.stop()
   keeper.start_new_batch()
   choose(:blanche)
 }

@@ -17,6 +17,17 @@ pub var cellar = @logbook.replay()
 // The logbook's last few deeds, which storage doesn't have yet.
 var unsaved = List<Deed>()
 
+// It tells one batch from the next.
+pub type Batch = distinct u32
+
+pub live batch = Batch(@logbook.seed)
+
+// Another tab can start a new batch during any wait, so what goes on after one has to ask this.
+pub fn is_current(asked_of: Batch) -> Bool {
+  follow_other_tab()
+  asked_of == @batch
+}
+
 fn new_logbook() -> Logbook { Logbook { seed: u32(Random.below(1 << 32)) } }
 
 pub fn perform(deed: Deed) {

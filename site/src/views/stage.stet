@@ -6,6 +6,7 @@ import ../art/easel { Pen, paint_aside, paint_now }
 import ../art/scenery { vault_height, vault_width }
 import ../bench
 import ../hand
+import ../keeper
 import ./marks { Marks }
 
 // A picture is rough while it's changing, and is painted again in full once it's still.
@@ -59,13 +60,14 @@ pub view Stage() {
 }
 
 fn ask_to_cut() {
+  batch = keeper.batch
   is_sure = await dialog.confirm(
     "Cut {bench.chosen.title} open?",
     detail: "The slice shows all that has happened to her, but she won't ripen any further.",
     accept: "Cut her open",
     decline: "Not yet",
   )
-  if is_sure { bench.cut_open() }
+  if is_sure and keeper.is_current(batch) { bench.cut_open() }
 }
 
 view Turns() {
