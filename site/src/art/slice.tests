@@ -70,6 +70,12 @@ test "the rind doesn't hide a wash on the first day" {
   expect russet_pixels(cheese) > 150 and russet_pixels(aged(2)) == 0
 }
 
+test "a wash on the day of the cut is drawn too" {
+  var cheese = aged(2), brush = Brush.clean()
+  cheese.tend(:cloth, :all_over, edit brush)
+  expect russet_pixels(cheese) > 150
+}
+
 const six_weeks: Str = embed "../golden/six_weeks.json"
 
 test "after six weeks, each layer under a patch is still drawn in its turn, with its own color" {

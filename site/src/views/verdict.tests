@@ -47,6 +47,19 @@ test "the slice and the diary tell what was done on each day" {
   expect tab.count(css(".bands span")) == 4 and tab.count(css(".bands .washed")) == 1
 }
 
+test "care on the day of the cut is the core sample's last layer" {
+  set_time_limit(120s)
+  tab = open_cellar()
+  leave_for(tab, "Wait a day")
+  tab.click("Salt")
+  tab.click("Salt all over")
+  cut_open(tab)
+  expect tab.count(css(".bands span:last-child .salted")) == 1
+  expect readings(tab).filter(reading => reading.starts_with("Day"))
+    == ["Day 0. Ripened under a bare rind.", "Day 1. The day of the cut. Salted."]
+  expect tab.texts(css(".facts")) == ["Cut after 1 day, 1% ripe"]
+}
+
 test "a fresh curd has nothing to tell, and its picture can be saved" {
   tab = open_cellar()
   cut_open(tab)
