@@ -14,10 +14,7 @@ pub data Cut { knife: Knife, strata: Strata }
 // A cheese is cut down its middle, parallel to its front.
 pub fn cut_of(cheese: Cheese) -> Cut? {
   if not cheese.is_cut { return none }
-  Cut {
-    knife: Knife { facing: frame_of(cheese.pose).out, offset: 0 },
-    strata: strata_of(cheese.paste),
-  }
+  Cut { knife: Knife { facing: frame_of(cheese.pose).out, offset: 0 }, strata: strata_of(cheese) }
 }
 
 // All that a cheese's picture depends on.

@@ -1,8 +1,9 @@
 // What the paste looks like at any point inside a cheese. A slice is just a plane through it.
 import shading { Rgb, Rgba, Vec3, fract, mix, rgb, smoothstep }
+import ../rules/cheese { Cheese }
 import ../rules/cube { spot_count }
 import ../rules/kinds { Kind, Level, full }
-import ../rules/paste { Layer, Paste }
+import ../rules/paste { Layer }
 import ../rules/rind { blurred }
 import ./camera { place_of }
 import ./look { Quartet, quartet_at }
@@ -18,10 +19,11 @@ const salted: u8 = 1
 const washed: u8 = 2
 const brushed: u8 = 4
 
-pub fn strata_of(paste: Paste) -> Strata {
-  var strata = Strata { days: paste.rings.size, floors: [], tints: [], marks: [] }
+pub fn strata_of(cheese: Cheese) -> Strata {
+  rings = cheese.history()
+  var strata = Strata { days: rings.size, floors: [], tints: [], marks: [] }
   var depths = List<Level>.filled(spot_count, 0)
-  for ring in paste.rings {
+  for ring in rings {
     for index, layer in ring.layers {
       depths[index] += layer.thickness
       strata.tints.push(tint_of(layer).opaque().to_bytes())

@@ -2,7 +2,6 @@ import json
 import shading { vec3 }
 import ../rules/brush { Brush }
 import ../rules/cellar { Logbook }
-import ../rules/cheese { Cheese }
 import ./painter
 
 fn aged(days: Int) -> Cheese {
@@ -12,7 +11,7 @@ fn aged(days: Int) -> Cheese {
 }
 
 test "the layers run inward from each face, day after day, with none left out" {
-  strata = strata_of(aged(6).paste)
+  strata = strata_of(aged(6))
   for side in cube.Face.all { expect days_met(strata, side) == [0, 1, 2, 3, 4, 5, none] }
 }
 
@@ -27,14 +26,14 @@ fn days_met(strata: Strata, side: cube.Face) -> List<Size?> {
 }
 
 test "a cheese that's cut on its first day is all chalk" {
-  expect strata_of(aged(0).paste).day_at(vec3(0, 0.999, 0)) is none
+  expect strata_of(aged(0)).day_at(vec3(0, 0.999, 0)) is none
 }
 
 test "a wash leaves its line in that day's layer, under the washed face alone" {
   var cheese = aged(2), brush = Brush.clean()
   cheese.tend(:cloth, :around(cube.middle_of(:left)), edit brush)
   for _ in 0..3 { cheese.pass_day() }
-  strata = strata_of(cheese.paste)
+  strata = strata_of(cheese)
 
   var days_marked = List<Size?>()
   for step in 0..1000 {
@@ -81,7 +80,7 @@ const six_weeks: Str = embed "../golden/six_weeks.json"
 test "after six weeks, each layer under a patch is still drawn in its turn, with its own color" {
   set_time_limit(120s)
   for cheese in json.decode<Logbook>(six_weeks).replay().cheeses {
-    strata = strata_of(cheese.paste)
+    strata = strata_of(cheese)
     for index in 0..spot_count by 7 {
       center = cube.spot_at(index).center()
       outward = vec3(F32(center.x), F32(center.y), F32(center.z)) / 15

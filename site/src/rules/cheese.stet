@@ -3,7 +3,7 @@ import ./brush { Brush }
 import ./cube { Face, Spot, SpotIndex, spot_at, spot_count }
 import ./kinds { Kind, Level }
 import ./luck
-import ./paste { Care, Paste, last_day }
+import ./paste { Care, Paste, Ring, last_day }
 import ./patch { Patch, damp }
 import ./pose { Pose }
 import ./recipes { Recipe }
@@ -37,6 +37,9 @@ pub fn Cheese.age(self) -> Int { @paste.rings.size }
 pub fn Cheese.amount(self, kind: Kind, index: SpotIndex) -> Level {
   @rind.patches[index].life.of(kind)
 }
+
+// The rings that a slice shows, by day. The painter and the core sample both read them from here.
+pub fn Cheese.history(self) -> List<Ring> { @paste.rings }
 
 // The luck of today's morning, which is half 0, or of its afternoon.
 pub fn Cheese.luck_of(self, half: Int) -> u32 {

@@ -3,7 +3,7 @@ import ./cellar { Cellar, Deed, applied, brushes_against, grown }
 import ./cheese { Cheese, at_noon, is_reached }
 import ./cube { Spot, SpotIndex, are_touching, spots_across }
 import ./kinds { Kind, full }
-import ./paste { last_day }
+import ./paste { Care, last_day }
 import ./patch { can_grow, foothold, has_room, is_unhindered, thriving }
 import ./recipes { Recipe }
 import ./rind { Rind, each_patch_decides, growth_crosses_every_border, growth_never_jumps }
@@ -179,7 +179,11 @@ spec fn shows(cellar: Cellar, mark: Mark) -> Bool {
     cheese.paste.rings[mark.day].layers[mark.index].care
   }
 
-  match mark.tool {
+  names(care, mark.tool)
+}
+
+spec fn names(care: Care, tool: Tool) -> Bool {
+  match tool {
     :salt => care.was_salted
     :cloth => care.was_washed
     :brush => care.was_brushed
@@ -213,4 +217,14 @@ pub proof fn the_paste_has_the_whole_history(seed: u32, deeds: [Deed], mark: Mar
     the_paste_has_the_whole_history(seed, earlier, mark)
     one_deed_and_the_paste(grown(seed, earlier), last, mark)
   }
+}
+
+// So whenever a cheese is cut, its slice has each tool that ever reached a patch in that day's
+// layer, and no other.
+pub proof fn the_slice_has_the_whole_history(seed: u32, deeds: [Deed], mark: Mark) {
+  spec rings = grown(seed, deeds).cheese(mark.recipe).history()
+  claim (mark.day < rings.size and names(rings[mark.day].layers[mark.index].care, mark.tool))
+    == any at in 0..deeds.size { is_made_at(seed, deeds, at, mark) }
+
+  the_paste_has_the_whole_history(seed, deeds, mark)
 }

@@ -42,7 +42,7 @@ view CoreSample() {
     <h2>"From rind to heart"</h2>
     if (hand.probed, bench.cut) is (some(point), some(cut)) {
       index = place_of(point).spot().index()
-      layers = bench.cheese.paste.rings.map(ring => ring.layers[index])
+      layers = bench.cheese.history().map(ring => ring.layers[index])
       day = cut.strata.day_at(point)
       <div class="bands" aria-hidden="true">
         for i, layer in layers key i { <Band layer={layer} is_current={day == i}/> }

@@ -89,7 +89,7 @@ test "the core sample and the canvas have each face's own days, in every pose" {
   set_time_limit(10m)
   pose = all_poses()[each(0..24)]
   logbook = Logbook { seed: 5, deeds: specimen_deeds(pose) }
-  strata = strata_of(logbook.replay().cheese(:blanche).paste)
+  strata = strata_of(logbook.replay().cheese(:blanche))
   tab = open_logbook(logbook)
   for face in Face.all {
     diet = diet_of(face)
