@@ -80,7 +80,7 @@ const six_weeks: Str = embed "../golden/six_weeks.json"
 test "after six weeks, each layer under a patch is still drawn in its turn, with its own color" {
   set_time_limit(120s)
   for cheese in json.decode<Logbook>(six_weeks).replay().cheeses {
-    strata = strata_of(cheese)
+    (strata, rings) = (strata_of(cheese), cheese.history())
     for index in 0..spot_count by 7 {
       center = cube.spot_at(index).center()
       outward = vec3(F32(center.x), F32(center.y), F32(center.z)) / 15
@@ -93,7 +93,7 @@ test "after six weeks, each layer under a patch is still drawn in its turn, with
         days += 1
 
         // This is the top of the layer, where a wash leaves its line. Flecks could cover that.
-        layer = cheese.paste.rings[day].layers[index]
+        layer = rings[day].layers[index]
         if layer.care.was_salted or layer.care.was_brushed { continue }
         plain = tint_of(layer) * 1.02
         expected = if layer.care.was_washed { plain.mix(wash_color, 0.8) } else { plain }
@@ -101,7 +101,8 @@ test "after six weeks, each layer under a patch is still drawn in its turn, with
         expect vec3(error.r, error.g, error.b).length() < 0.03
       }
 
-      expect days == cheese.age()
+      // Blanche and Marigold were both tended on the day that they were cut.
+      expect days == [43, 31, 42, 42][Int(cheese.recipe)]
     }
   }
 }

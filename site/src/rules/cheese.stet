@@ -3,7 +3,7 @@ import ./brush { Brush }
 import ./cube { Face, Spot, SpotIndex, spot_at, spot_count }
 import ./kinds { Kind, Level }
 import ./luck
-import ./paste { Care, Paste, Ring, last_day }
+import ./paste { Care, Layer, Paste, Ring, last_day, thinnest }
 import ./patch { Patch, damp }
 import ./pose { Pose }
 import ./recipes { Recipe }
@@ -39,7 +39,24 @@ pub fn Cheese.amount(self, kind: Kind, index: SpotIndex) -> Level {
 }
 
 // The rings that a slice shows, by day. The painter and the core sample both read them from here.
-pub fn Cheese.history(self) -> List<Ring> { @paste.rings }
+// Today's care has had no time to ripen, so if there's any, it gets the thinnest of rings.
+pub fn Cheese.history(self) -> List<Ring> {
+  claim result.size == @age() + if every care in @care { care == Care {} } { 0 } else { 1 }
+  claim every day in 0..@age() { result[day] == @paste.rings[day] }
+  claim if result.size > @age() {
+    every index in 0..spot_count { result[@age()].layers[index].care == @care[index] }
+  }
+
+  if @care.all(care => care == Care {}) { return @paste.rings }
+  layers = List.filled_by(spot_count, index => Layer {
+    ruler: @rind.patches[index].life.ruler(),
+    care: @care[index],
+    was_on_board: spot_at(index).face == @pose.underside(),
+    thickness: thinnest,
+  })
+
+  @paste.rings + [Ring { layers }]
+}
 
 // The luck of today's morning, which is half 0, or of its afternoon.
 pub fn Cheese.luck_of(self, half: Int) -> u32 {

@@ -61,8 +61,9 @@ fn events_of(care: Care) -> List<Event> {
 }
 
 // What one layer remembers of its day.
-pub fn story_of(layer: Layer) -> Text {
+pub fn story_of(layer: Layer, is_day_of_cut: Bool = false) -> Text {
   var story: Text = match layer.ruler {
+    _ if is_day_of_cut => "The day of the cut."
     _ if layer.was_on_board => "Ripened against the board."
     some(kind) => "Ripened under {kind.title.lower_ascii()}."
     none => "Ripened under a bare rind."

@@ -9,7 +9,8 @@ import ./tools { Tool }
 pub const last_day = 42
 
 // Depths are in thousandths of the way from the rind to the heart.
-pub type Thickness = Int where 8 <= it <= 23
+pub const thinnest = 8
+pub type Thickness = Int where thinnest <= it <= 23
 
 // What was done to one patch in one visit.
 pub data Care { was_salted: Bool = false, was_washed: Bool = false, was_brushed: Bool = false }
@@ -49,7 +50,7 @@ pub fn Paste.ripen(edit self, rind: Rind, care: [Care], underside: Face) {
     care: care[index],
     was_on_board: spot_at(index).face == underside,
     thickness: if spot_at(index).face == underside {
-      8
+      thinnest
     } else {
       ripening(rind.patches[index].life)
     },
@@ -66,7 +67,7 @@ fn ripening(life: Life) -> Thickness {
     + 11 * life.of(:blue)
     + 13 * life.of(:fur)
     + 5 * life.of(:mites)
-  min(8 + work / full, 23)
+  min(thinnest + work / full, 23)
 }
 
 // How far ripening has crept in under a spot.

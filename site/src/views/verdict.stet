@@ -38,18 +38,21 @@ fn save_picture() {
 
 // The layers on the line from the rind to the heart, through the point that the hand is on.
 view CoreSample() {
+  live rings = bench.cheese.history()
+
   <section class="core">
     <h2>"From rind to heart"</h2>
     if (hand.probed, bench.cut) is (some(point), some(cut)) {
       index = place_of(point).spot().index()
-      layers = bench.cheese.history().map(ring => ring.layers[index])
+      layers = @rings.map(ring => ring.layers[index])
       day = cut.strata.day_at(point)
       <div class="bands" aria-hidden="true">
         for i, layer in layers key i { <Band layer={layer} is_current={day == i}/> }
       </div>
       <p class="reading">
         if day is some(shown) {
-          <b>"Day {shown}. "</b>{story_of(layers[shown])}
+          <b>"Day {shown}. "</b>
+          {story_of(layers[shown], is_day_of_cut: shown == bench.cheese.age())}
         } else {
           "This is chalk that ripening never reached."
         }
