@@ -1,5 +1,5 @@
 import test_tabs { css }
-import ./helpers { cut_open, gauges, open_cellar }
+import ./helpers { cut_open, gauges, leave_for, open_cellar, point_at }
 
 with test_tabs
 
@@ -45,4 +45,22 @@ test "the arrow keys find the slice again after the knife has moved" {
   expect tab.texts(css(".reading")) == ["Point at the slice to read its rings."]
   tab.press_in(css(".easel"), "down")
   expect tab.texts(css(".reading")) == ["This is chalk that ripening never reached."]
+}
+
+test "the arrow keys stop in each day's ring" {
+  set_time_limit(120s)
+  tab = open_cellar()
+  leave_for(tab, "A week")
+  cut_open(tab)
+
+  // This is in the chalk, just above the thin rings that ripened against the board.
+  point_at(tab, 0.5, 0.62)
+  var days = List<Text>()
+  for _ in 0..20 {
+    day = tab.texts(css(".reading b")).join("")
+    if not days.has(day) { days.push(day) }
+    tab.press_in(css(".easel"), "down")
+  }
+
+  expect days == [""] + List.filled_by(7, day => "Day {6 - day}.")
 }
