@@ -1,5 +1,6 @@
 // What the visitor is holding, and what their pointer is doing on the workbench.
 import shading { Vec2, Vec3, vec2 }
+import ./art/probe { nudged, paste_under }
 import ./bench
 import ./keeper
 import ./rules/cube { Heading, Spot }
@@ -14,14 +15,12 @@ pub var aim = cube.middle_of(:front)
 
 // Where the hand last was on a cut face, in the picture, and the point of the paste that's there.
 pub var probe = vec2(0.5, 0.25)
-pub live probed = paste_under(@probe)
+pub live probed = paste_at(@probe)
 
-fn paste_under(at: Vec2) -> Vec3? {
-  if bench.camera.ray(at).hit(bench.cut?.knife) is :paste(point) { point } else { none }
-}
+fn paste_at(at: Vec2) -> Vec3? { paste_under(bench.camera, try bench.cut, at) }
 
 fn hover(at: Vec2) {
-  if paste_under(at) is not none { @probe = at }
+  if paste_at(at) is not none { @probe = at }
   @aim = spot_under(at) else return
 }
 
@@ -57,11 +56,9 @@ pub fn hear(event: KeyEvent) {
   event.prevent_default()
 }
 
-// On a cut face, a nudge is about one day's layer. If the knife has left the hand in midair, it
-// comes back to the middle of the picture.
 fn nudge(heading: Heading, on_screen: Vec2) {
-  if not bench.cheese.is_cut { return aim_at(@aim.step(heading)) }
-  hover(if @probed is none { vec2(0.5, 0.42) } else { @probe + on_screen * 0.003 })
+  cut = bench.cut else return aim_at(@aim.step(heading))
+  @probe = nudged(bench.camera, cut, @probe, on_screen)
 }
 
 // A drag follows one pointer, and ignores any other that comes down meanwhile. It's a stroke if it
