@@ -1,4 +1,5 @@
 import json
+import shading { vec2 }
 import ../rules/cellar { Logbook }
 import ../rules/cheese { Cheese }
 import ./camera { knife_limit, quarter_turn }
