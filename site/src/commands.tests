@@ -38,6 +38,17 @@ test "a key that's held down acts once" {
   expect gauges(tab)[1] == before[1] + 20
 }
 
+test "Enter dabs once, however long it's held" {
+  tab = open_cellar()
+  tab.press("s")
+  tab.focus(css(".easel"))
+  before = gauges(tab)
+  tab.key_down("enter")
+  for _ in 0..12 { tab.key_repeat("enter") }
+  tab.key_up("enter")
+  expect gauges(tab)[1] == before[1] + 8
+}
+
 test "the arrow keys find the slice again after the knife has moved" {
   tab = open_cellar()
   cut_open(tab)
