@@ -1,5 +1,5 @@
-import test_tabs { css }
-import ./helpers { cut_open, gauges, leave_for, open_cellar, point_at }
+import test_tabs { css, wait }
+import ./helpers { cut_open, gauges, leave_for, open_cellar, point_at, stored_logbook }
 
 with test_tabs
 
@@ -47,6 +47,25 @@ test "Enter dabs once, however long it's held" {
   for _ in 0..12 { tab.key_repeat("enter") }
   tab.key_up("enter")
   expect gauges(tab)[1] == before[1] + 8
+}
+
+test "no key does more than one deed while it's held" {
+  set_time_limit(120s)
+  tab = open_cellar()
+  for key in commands.map(command => "{command.keys}") + ["enter", "space"] {
+    tab.press("s")
+    tab.focus(css(".easel"))
+    tab.key_down(key)
+    wait(100ms)
+    once = stored_logbook(tab).deeds
+    for _ in 0..3 { tab.key_repeat(key) }
+    tab.key_up(key)
+    wait(100ms)
+    expect (key, stored_logbook(tab).deeds.size) == (key, once.size)
+  }
+
+  // Those are all over, the rinse, four turns, the wait and two dabs.
+  expect stored_logbook(tab).deeds.size == 9
 }
 
 test "the arrow keys find the slice again after the knife has moved" {

@@ -73,3 +73,7 @@ pub fn open_logbook(logbook: Logbook) -> BrowserTab {
   tab.store(:local, "living-rind", json.encode(logbook))
   tab
 }
+
+pub fn stored_logbook(tab: BrowserTab) -> Logbook {
+  json.decode<Logbook>(tab.stored(:local, "living-rind") else panic("nothing is saved"))
+}

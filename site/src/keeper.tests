@@ -1,7 +1,7 @@
 import json
 import test_tabs { BrowserTab, css, open_tab, wait }
 import ./helpers {
-  cut_open, day_shown, drag, gauges, leave_for, open_cellar, open_logbook, point_at,
+  cut_open, day_shown, drag, gauges, leave_for, open_cellar, open_logbook, point_at, stored_logbook,
 }
 import ./rules/luck
 
@@ -125,10 +125,6 @@ test "the same deed in two tabs counts twice" {
   tab.store(:local, "living-rind", json.encode(a_day), is_heard: false)
   leave_for(tab, "Wait a day")
   expect day_shown(tab) == "Day 2 of 42" and stored_logbook(tab).deeds.size == 2
-}
-
-fn stored_logbook(tab: BrowserTab) -> Logbook {
-  json.decode<Logbook>(tab.stored(:local, "living-rind") else panic("nothing is saved"))
 }
 
 // This tab tends Blanche, while another turns Indigo and lets the days go by.
