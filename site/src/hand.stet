@@ -39,14 +39,14 @@ fn use_tool(reach: Reach) {
   keeper.perform_unsaved(:tend(bench.chosen, @tool else return, reach))
 }
 
-// The arrow keys move the hand, and Enter or Space uses what's in it.
+// The arrow keys move the hand, and Enter or Space uses what's in it, once for each press.
 pub fn hear(event: KeyEvent) {
   match event.key {
     "ArrowUp" => nudge(:north, vec2(0, -1))
     "ArrowDown" => nudge(:south, vec2(0, 1))
     "ArrowLeft" => nudge(:west, vec2(-1, 0))
     "ArrowRight" => nudge(:east, vec2(1, 0))
-    "Enter" | " " => {
+    "Enter" | " " => if not event.repeat {
       use_at_aim()
       keeper.save()
     }
