@@ -1,5 +1,5 @@
-import test_tabs { css, wait }
-import ./helpers { cut_open, gauges, leave_for, open_cellar, point_at, stored_logbook }
+import test_tabs { BrowserTab, TestColor, css, wait }
+import ./helpers { colors_near, cut_open, gauges, leave_for, open_cellar, point_at, stored_logbook }
 
 with test_tabs
 
@@ -93,4 +93,17 @@ test "the arrow keys stop in each day's ring" {
   }
 
   expect days == [""] + List.filled_by(7, day => "Day {6 - day}.")
+}
+
+fn picture(tab: BrowserTab) -> List<TestColor> {
+  colors_near(tab, "#portrait", 0.5, 0.4, spacing: 0.22)
+}
+
+test "the keyboard can spin a cut cheese" {
+  set_time_limit(120s)
+  tab = open_cellar()
+  cut_open(tab)
+  before = picture(tab)
+  tab.press("e")
+  expect picture(tab) != before
 }
