@@ -1,5 +1,7 @@
 import test_tabs { BrowserTab, TestColor, css, wait }
-import ./helpers { colors_near, cut_open, gauges, leave_for, open_cellar, point_at, stored_logbook }
+import ./helpers {
+  colors_near, cut_open, drag, gauges, leave_for, open_cellar, point_at, stored_logbook,
+}
 
 with test_tabs
 
@@ -106,4 +108,17 @@ test "the keyboard can spin a cut cheese" {
   before = picture(tab)
   tab.press("e")
   expect picture(tab) != before
+}
+
+test "the spin keys reach the furthest view that a drag does, on each side, and change nothing" {
+  set_time_limit(120s)
+  (key, from, to) = each(("q", 0.8, 0.2), ("e", 0.2, 0.8))
+  tab = open_cellar()
+  cut_open(tab)
+  drag(tab, (from, 0.4), (to, 0.4))
+  furthest = picture(tab)
+  drag(tab, (to, 0.4), (from, 0.4))
+  expect picture(tab) != furthest
+  for _ in 0..8 { tab.press(key) }
+  expect picture(tab) == furthest and stored_logbook(tab).deeds == [:cut(:blanche)]
 }
