@@ -78,9 +78,11 @@ pub action turn_cheese(turn: Turn) {
 
   @swing = 0
   @roll = 0
-  if @cheese.is_cut { return }
-  keeper.perform(:turn(@chosen, turn))
   (swings, rolls) = undoing(turn)
+
+  // A cut cheese can't be turned, but a spin swings her board a little, as a drag does.
+  if @cheese.is_cut { return spin_by(-swings * quarter_turn / 8) }
+  keeper.perform(:turn(@chosen, turn))
   await glide(if turn == :flip { 800ms } else { 500ms }, progress => {
     left_to_go = smoothstep(1, 0, progress) * quarter_turn
     @swing = swings * left_to_go

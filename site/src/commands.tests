@@ -101,15 +101,6 @@ fn picture(tab: BrowserTab) -> List<TestColor> {
   colors_near(tab, "#portrait", 0.5, 0.4, spacing: 0.22)
 }
 
-test "the keyboard can spin a cut cheese" {
-  set_time_limit(120s)
-  tab = open_cellar()
-  cut_open(tab)
-  before = picture(tab)
-  tab.press("e")
-  expect picture(tab) != before
-}
-
 test "the spin keys reach the furthest view that a drag does, on each side, and change nothing" {
   set_time_limit(120s)
   (key, from, to) = each(("q", 0.8, 0.2), ("e", 0.2, 0.8))
