@@ -229,14 +229,16 @@ test "a new batch needs a yes, and stops the days that were still to come" {
   expect day_shown(tab) == "Day 0 of 42"
 }
 
-test "a damaged logbook gives a fresh cellar" {
+test "a damaged logbook gives a fresh cellar, and its text is kept" {
   tab = open_cellar()
-  tab.store(:local, "living-rind", `{"seed": 1, "deeds": ["wait_a_day", "juggle"]}`)
+  damaged = `{"seed": 1, "deeds": ["wait_a_day", "juggle"]}`
+  tab.store(:local, "living-rind", damaged)
   tab.reload()
   expect day_shown(tab) == "Day 0 of 42"
   leave_for(tab, "Wait a day")
   tab.reload()
   expect day_shown(tab) == "Day 1 of 42"
+  expect tab.stored(:local, "living-rind.unread") == damaged
 }
 
 fn clear_the_shelf(tab: BrowserTab) {

@@ -20,6 +20,13 @@ test "a dab wraps over an edge, but not under the cheese" {
   expect low.size == 13 and low.all(spot => spot.face == :front)
 }
 
+test "the step over an edge counts as half a step in each of two directions" {
+  faces = reached(:around(Spot { face: :front, column: 7, row: 1 }))
+    .filter(spot => spot.column == 7)
+    .map(spot => (spot.face, spot.row))
+  expect faces == [(Face.top, 13), (:top, 14), (:front, 0), (:front, 1), (:front, 2), (:front, 3)]
+}
+
 test "a dab in a corner reaches all three faces that meet there" {
   faces = reached(:around(Spot { face: :top, column: 14, row: 0 })).map(spot => spot.face)
   expect Face.all.map(face => faces.count(other => other == face)) == [8, 0, 5, 5, 0, 0]
