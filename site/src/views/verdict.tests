@@ -60,6 +60,16 @@ test "care on the day of the cut is the core sample's last layer" {
   expect tab.texts(css(".facts")) == ["Cut after 1 day, 1% ripe"]
 }
 
+test "the card doesn't praise a cheese that was never turned" {
+  set_time_limit(120s)
+  tab = open_logbook(Logbook { seed: 5, deeds: List.filled(21, :wait_a_day) })
+  tab.click("Indigo")
+  cut_open(tab)
+  notes = tab.texts(css(".notes"))[0]
+  expect notes.ends_with(". It's lopsided, since one face lay on the board for 21 of its 21 days.")
+  expect not notes.contains("evenly")
+}
+
 test "a fresh curd has nothing to tell, and its picture can be saved" {
   tab = open_cellar()
   cut_open(tab)
