@@ -1,6 +1,6 @@
 // The inside of a cheese. Each day, every patch ripens one more layer beneath itself, so the layers
 // lie like a tree's rings, with the first day at the rind and the latest nearest the heart.
-import ./cube { Face, SpotIndex, spot_at, spot_count }
+import ./cube { Face, SpotIndex, middle_of, spot_at, spot_count }
 import ./kinds { Kind, Life, full }
 import ./rind { Rind }
 import ./tools { Tool }
@@ -79,4 +79,9 @@ pub fn Paste.depth_under(self, index: SpotIndex) -> Int {
   for ring in @rings { depth += ring.layers[index].thickness }
 
   depth
+}
+
+// On how many days one of the cheese's own faces lay on the board, in a row or not.
+pub fn Paste.days_on_board(self, face: Face) -> Int {
+  @rings.count(ring => ring.layers[middle_of(face).index()].was_on_board)
 }

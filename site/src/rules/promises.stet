@@ -1,12 +1,13 @@
 // The spec's rules, as a visitor meets them: by what a deed does to the cellar.
 import ./cellar { Cellar, Deed, applied, brushes_against, grown }
 import ./cheese { Cheese, at_noon, is_reached }
-import ./cube { Spot, SpotIndex, are_touching, spots_across }
+import ./cube { Face, Spot, SpotIndex, are_touching, spots_across }
 import ./kinds { Kind, full }
 import ./paste { Care, last_day }
 import ./patch { can_grow, foothold, has_room, is_unhindered, thriving }
 import ./recipes { Recipe }
 import ./rind { Rind, each_patch_decides, growth_crosses_every_border, growth_never_jumps }
+import ./tasting { taste }
 import ./tools { Tool }
 
 spec fn after_a_wait(cellar: Cellar, recipe: Recipe) -> Cheese {
@@ -227,4 +228,50 @@ pub proof fn the_slice_has_the_whole_history(seed: u32, deeds: [Deed], mark: Mar
     == any at in 0..deeds.size { is_made_at(seed, deeds, at, mark) }
 
   the_paste_has_the_whole_history(seed, deeds, mark)
+}
+
+// The days that one of a cheese's own faces has lain on the board. This goes by the deeds, and not
+// by what the paste has recorded.
+spec fn days_lain(seed: u32, deeds: [Deed], recipe: Recipe, face: Face) -> Int {
+  last = deeds.last() else return 0
+  earlier = deeds[..deeds.size - 1]
+  cellar = grown(seed, earlier)
+  is_lying = is_ripening(cellar, recipe) and cellar.cheese(recipe).pose.underside() == face
+  days_lain(seed, earlier, recipe, face) + if last == :wait_a_day and is_lying { 1 } else { 0 }
+}
+
+proof fn the_paste_counts_the_days_lain(seed: u32, deeds: [Deed], recipe: Recipe) {
+  spec cheese = grown(seed, deeds).cheese(recipe)
+  claim every face: Face {
+    cheese.paste.days_on_board(face) == days_lain(seed, deeds, recipe, face)
+  }
+
+  // She lies on one face a day, so no two can each have had most of her days.
+  claim every a: Face {
+    every b: Face {
+      a == b
+        or days_lain(seed, deeds, recipe, a) + days_lain(seed, deeds, recipe, b) <= cheese.age()
+    }
+  }
+
+  if deeds.size > 0 {
+    the_paste_counts_the_days_lain(seed, deeds[..deeds.size - 1], recipe)
+  }
+}
+
+// After any history, a cheese that lay on one face for more than two thirds of her days is never
+// called even. From a week old, her card gives that face's days instead.
+pub proof fn a_cheese_left_lying_is_lopsided(seed: u32, deeds: [Deed], recipe: Recipe, face: Face) {
+  spec cheese = grown(seed, deeds).cheese(recipe)
+  spec days = days_lain(seed, deeds, recipe, face)
+
+  require 3 * days > 2 * cheese.age()
+
+  claim not taste(cheese).notes.has("It has ripened evenly from all six faces.")
+  claim if cheese.age() >= 7 {
+    taste(cheese).notes
+      .has("It's lopsided, since one face lay on the board for {days} of its {cheese.age()} days.")
+  }
+
+  the_paste_counts_the_days_lain(seed, deeds, recipe)
 }

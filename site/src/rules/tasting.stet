@@ -32,7 +32,32 @@ table texture_at(ripeness: Int) -> Str {
   else    => "It's soft almost to the heart, so bring a spoon."
 }
 
+// Whether that face lay on the board for more than two thirds of her days.
+spec fn is_left_lying(cheese: Cheese, face: Face) -> Bool {
+  3 * cheese.paste.days_on_board(face) > 2 * cheese.age()
+}
+
 pub fn taste(cheese: Cheese) -> Tasting {
+  claim every face: Face {
+    if is_left_lying(cheese, face) {
+      not result.notes.has("It has ripened evenly from all six faces.")
+    }
+  }
+
+  claim if cheese.age() >= 7 and any face: Face { is_left_lying(cheese, face) } {
+    any face: Face {
+      is_left_lying(cheese, face)
+        and result.notes.has(
+          "It's lopsided, since one face lay on the board for {cheese.paste.days_on_board(face)} of its {cheese.age()} days."
+        )
+    }
+  }
+
+  claim if cheese.age() >= 7 and every face: Face { not is_left_lying(cheese, face) } {
+    result.notes.has("It has ripened evenly from all six faces.")
+      or result.notes.has("It's lopsided, since one face ripened far less than another.")
+  }
+
   depths = Face.all.map(face => average_depth(cheese.paste, face))
   ripeness = (depths.sum() * 100 + 3 * full) / (6 * full)
   makers = makers_of(cheese.paste)
