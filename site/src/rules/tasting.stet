@@ -62,7 +62,7 @@ pub fn taste(cheese: Cheese) -> Tasting {
   ripeness = (depths.sum() * 100 + 3 * full) / (6 * full)
   makers = makers_of(cheese.paste)
   var notes: List<Text> = [flavor(makers), texture_at(ripeness)]
-  if cheese.age() >= 7 { notes.push(evenness(depths)) }
+  if cheese.age() >= 7 { notes.push(evenness(cheese, depths)) }
   if cheese.rind.patches.sum(patch => patch.climate.salt) > 700 * spot_count {
     notes.push("It's fiercely salty.")
   }
@@ -107,7 +107,15 @@ fn flavor(makers: [Kind]) -> Text {
   }
 }
 
-fn evenness(depths: [Int]) -> Text {
+// Under a slow rind the depths stay close however she lies, so the days on the board come first.
+fn evenness(cheese: Cheese, depths: [Int]) -> Text {
+  for face in Face.all {
+    days = cheese.paste.days_on_board(face)
+    if 3 * days > 2 * cheese.age() {
+      return "It's lopsided, since one face lay on the board for {days} of its {cheese.age()} days."
+    }
+  }
+
   is_even = depths.all(depth => 5 * depth >= 3 * (depths.max() else 0))
   if is_even {
     "It has ripened evenly from all six faces."
