@@ -1,5 +1,5 @@
 // A cheese whose six faces each had their own care, for the tests of what its slice shows.
-import shading { Vec3, vec3 }
+import shading { Rgb, Vec3, vec3 }
 import ../rules/cellar { Deed }
 import ../rules/cube { Face, Spot }
 import ../rules/pose { Pose, Turn }
@@ -76,4 +76,12 @@ fn turns_between(from: Pose, to: Pose) -> List<Deed> {
 pub fn target_in_cellar(pose: Pose, face: Face) -> Vec3 {
   position = pose.position_of(target_on(face))
   vec3(F32(position.x), F32(position.y), F32(position.z)) / F32(cube.spots_across)
+}
+
+// The tool that a visitor would take a pixel of a ring for: russet, dark, or cooler or whiter than
+// any paste. Its red, green and blue are from 0 to 255.
+pub fn tool_like(pixel: Rgb) -> Tool? {
+  if pixel.r > 110 and pixel.g < 0.6 * pixel.r { return :cloth }
+  if pixel.r < 100 and pixel.b < 70 { return :brush }
+  if pixel.b > pixel.g + 10 or min(pixel.r, pixel.b) > 220 { :salt } else { none }
 }

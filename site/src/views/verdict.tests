@@ -1,14 +1,15 @@
-import shading { vec3 }
+import shading { rgb, vec3 }
 import test_tabs { BrowserTab, css, wait }
 import ../art/camera { Camera, knife_step }
 import ../art/slice { Strata, rim_width, strata_of }
-import ../art/specimen { all_poses, diet_of, specimen_deeds, target_in_cellar }
+import ../art/specimen { all_poses, diet_of, specimen_deeds, target_in_cellar, tool_like }
 import ../helpers {
   colors_near, cut_open, is_orange, leave_for, open_cellar, open_logbook, point_at,
 }
-import ../rules/cellar { Logbook }
+import ../rules/cellar { Deed, Logbook }
 import ../rules/cube { Face }
 import ../rules/pose { Pose }
+import ../rules/tools { Tool }
 
 with test_tabs
 
@@ -116,5 +117,44 @@ test "the core sample and the canvas have each face's own days, in every pose" {
     if face == pose.front {
       expect colors_near(tab, "#portrait", x, y, spacing: 0.003).all(color => is_orange(color))
     }
+  }
+}
+
+// The tool that the canvas shows, if any, at each of 100 points along the middle of a day's ring,
+// under the top of a cheese that has just been cut.
+fn marks_along(tab: BrowserTab, strata: Strata, day: Size) -> List<Tool?> {
+  size = tab.bounding_box(css("#portrait")).width
+  List.filled_by(100, step => {
+    column = List.filled_by(500, down => vec3(F32(step - 50) / 100, 1 - F32(down) / 1000, 0))
+    ring = column.filter(point => strata.day_at(point) == day)
+    at = Camera(Pose {}, yaw: 0.2).project(ring[ring.size / 2])
+    color = tab.color_at(css("#portrait"), F64(at.x) * size, F64(at.y) * size)
+    tool_like(rgb(F32(color.r), F32(color.g), F32(color.b)))
+  })
+}
+
+test "a wash shows in its ring, even if salt and the brush were used that day" {
+  set_time_limit(120s)
+  care = [(8, [Tool.cloth][..]), (12, Tool.all[..]), (16, [Tool.salt, :brush][..])]
+  var deeds = List<Deed>()
+  for today in 0..24 {
+    for (day, tools) in care {
+      if day == today {
+        deeds += tools.map(tool => Deed.tend(:blanche, tool, :all_over))
+      }
+    }
+
+    deeds.push(:wait_a_day)
+  }
+
+  logbook = Logbook { seed: 5, deeds }
+  strata = strata_of(logbook.replay().cheese(:blanche))
+  tab = open_logbook(logbook)
+  cut_open(tab)
+  wait(1s)
+  for (day, tools) in care {
+    marks = marks_along(tab, strata, day)
+    expect (day, Tool.all.filter(tool => marks.has(tool))) == (day, tools)
+    expect (day, Tool.all.filter(tool => marks.count(mark => mark == tool) >= 10)) == (day, tools)
   }
 }
