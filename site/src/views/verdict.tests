@@ -158,3 +158,15 @@ test "a wash shows in its ring, even if salt and the brush were used that day" {
     expect (day, Tool.all.filter(tool => marks.count(mark => mark == tool) >= 10)) == (day, tools)
   }
 }
+
+test "the slice is shown and saved at the sizes that art/legibility.tests tries" {
+  tab = open_cellar()
+  cut_open(tab)
+  tab.click("Save the picture")
+  wait(1s)
+  expect tab.attribute(css("#portrait"), "width") == "1100"
+  expect tab.bounding_box(css("#portrait")).width >= 734
+
+  // That's where a PNG has its width.
+  expect tab.downloads()[0].body.be32(16) == 1400
+}
