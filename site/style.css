@@ -65,7 +65,7 @@ aside > .advice { display: grid; flex: none; align-items: center; min-height: 4.
 }
 
 /* The marks that care leaves in the paste. */
-.salted { background-image: radial-gradient(#fff 45%, transparent 55%); background-size: 5px 5px }
+.salted { background-image: radial-gradient(#fff 30%, #697ad6 40% 60%, transparent 70%); background-size: 5px 5px }
 .washed { background-image: linear-gradient(transparent 30%, #a83d1a 30% 70%, transparent 70%) }
 .brushed { background-image: radial-gradient(#3d261a 30%, transparent 40%); background-size: 5px 5px }
 

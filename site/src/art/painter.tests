@@ -22,15 +22,17 @@ fn look_near(edit sitting: Sitting, point: Vec3) -> Sighting? {
   in_picture = Camera(Pose {}).project(vec3(point.x, point.y, F32(place) / 100))
   :paste(hit) = sitting.camera.ray(in_picture).hit(cut.knife) else return none
   color = sitting.cut_face_at(cut, hit).color
-  is_gray = 0.6 < color.r < 0.8 and (color.r - color.g).abs() < 0.01
+  is_gray = 0.6 < color.r < 0.8
+    and (color.r - color.g).abs() < 0.01
+    and (color.b - 0.89 * color.r).abs() < 0.01
   Sighting { day: cut.strata.day_at(hit), mark: mark_in(color), is_gray }
 }
 
-// A young cheese has nothing else that's so russet, so dark or so bright.
+// A young cheese has nothing else that's so russet, so bright, so blue or so dark.
 fn mark_in(color: Rgb) -> Tool? {
   if color.g < 0.6 and color.r > color.g + 0.2 { return :cloth }
-  if color.r < 0.45 { return :brush }
-  if color.b > 1.02 { :salt } else { none }
+  if color.b > 1.02 or color.b > color.g + 0.1 { return :salt }
+  if color.r < 0.45 { :brush } else { none }
 }
 
 test "each day's care is drawn under its own face, in every pose" {

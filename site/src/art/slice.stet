@@ -1,11 +1,11 @@
 // What the paste looks like at any point inside a cheese. A slice is just a plane through it.
-import shading { Rgb, Rgba, Vec3, fract, mix, rgb, smoothstep }
+import shading { Rgb, Rgba, Vec3, abs, fract, mix, rgb, smoothstep }
 import ../rules/cheese { Cheese }
-import ../rules/cube { spot_count }
+import ../rules/cube { Face, across, down, spot_count }
 import ../rules/kinds { Kind, Level, full }
-import ../rules/paste { Layer }
+import ../rules/paste { Layer, thinnest }
 import ../rules/rind { blurred }
-import ./camera { place_of }
+import ./camera { direction_of, place_of }
 import ./look { Quartet, quartet_at }
 import ./noise { noise }
 import ./surface { Surface }
@@ -96,15 +96,17 @@ fn Strata.floor(self, quartet: Quartet, day: Int) -> F32 {
 }
 
 pub fn Strata.surface(self, point: Vec3) -> Surface {
-  (quartet, depth) = (quartet_at(place_of(point)), depth_of(point))
+  place = place_of(point)
+  (quartet, depth) = (quartet_at(place), depth_of(point))
   (crumb, grit) = (noise(point, 16), noise(point, 60))
   day = @day_under(quartet, depth) else return chalk(crumb, grit)
   (roof, floor) = (@floor(quartet, day - 1), @floor(quartet, day))
   within = (depth - roof) / (floor - roof)
 
   // A faint line ends each day, as one ends each year in a tree.
-  color = @tint(quartet, day) * (1.02 - 0.1 * smoothstep(0.55, 1, within) + 0.03 * (crumb - 0.5))
-  Surface { color: @marked(color, quartet, day, within, grit), height: 0.003 * crumb, gloss: 0.05 }
+  plain = @tint(quartet, day) * (1.02 - 0.1 * smoothstep(0.55, 1, within) + 0.03 * (crumb - 0.5))
+  color = @marked(plain, quartet, day, depth - roof, beat_at(point, place.face, crumb), grit)
+  Surface { color, height: 0.003 * crumb, gloss: 0.05 }
 }
 
 fn chalk(crumb: F32, grit: F32) -> Surface {
@@ -126,12 +128,42 @@ fn Strata.tint(self, quartet: Quartet, day: Size) -> Rgb {
 pub const wash_color = rgb(0.66, 0.24, 0.10)
 pub const brush_color = rgb(0.24, 0.15, 0.10)
 
-// A wash leaves a russet line, salt a seam of crystals, and the brush a trail of dark flecks.
-fn Strata.marked(self, plain: Rgb, quartet: Quartet, day: Size, within: F32, grit: F32) -> Rgb {
+// A crystal has a blue edge, since white alone is lost on a pale ring or beside the chalk.
+const crystal_color = rgb(1.1, 1.1, 1.15)
+const crystal_edge = rgb(0.41, 0.48, 0.84)
+
+// A wash leaves a russet line, salt a seam of crystals, and the brush a trail of dark flecks. The
+// thinnest ring is hardly over a pixel wide, so the line fills it, and breaks into dashes to let
+// the others show. `sunk` is how far the point is below the top of its layer.
+fn Strata.marked(
+  self,
+  plain: Rgb,
+  quartet: Quartet,
+  day: Size,
+  sunk: F32,
+  beat: F32,
+  grit: F32,
+) -> Rgb {
+  salt = @share_with(salted, quartet, day)
+  wash = @share_with(washed, quartet, day)
+  brush = @share_with(brushed, quartet, day)
+  gap = wash * max(salt, brush) * smoothstep(0.27, 0.23, abs(beat))
+  line = (wash - gap) * smoothstep(F32(thinnest + 6), F32(thinnest), sunk)
+
+  // A gap is too short to leave to chance, so it has crystals at one end and flecks at the other.
+  grain = mix(grit, 0.53 + beat, 0.9 * gap)
+  crystal = crystal_edge.mix(crystal_color, smoothstep(0.40, 0.32, grit))
   plain
-    .mix(wash_color, @share_with(washed, quartet, day) * smoothstep(0.6, 0.35, within) * 0.8)
-    .mix(rgb(1.1, 1.1, 1.15), @share_with(salted, quartet, day) * smoothstep(0.55, 0.45, grit))
-    .mix(brush_color, @share_with(brushed, quartet, day) * smoothstep(0.56, 0.66, grit))
+    .mix(crystal, salt * smoothstep(0.53, 0.49, grain))
+    .mix(brush_color, brush * smoothstep(0.54, 0.60, grain))
+    .mix(wash_color, line)
+}
+
+// It runs from -0.5 to 0.5, from the middle of one dash to the next. It goes slantwise under a
+// face, so that every slice crosses some dashes, and wavers a little with the crumb.
+fn beat_at(point: Vec3, face: Face, crumb: F32) -> F32 {
+  along = point.dot(direction_of(across(face)) + direction_of(down(face)))
+  fract(8 * along + 0.35 * crumb) - 0.5
 }
 
 fn Strata.share_with(self, mark: u8, quartet: Quartet, day: Size) -> F32 {

@@ -95,8 +95,7 @@ test "after six weeks, each layer under a patch is still drawn in its turn, with
         // This is the top of the layer, where a wash leaves its line. Flecks could cover that.
         layer = rings[day].layers[index]
         if layer.care.was_salted or layer.care.was_brushed { continue }
-        plain = tint_of(layer) * 1.02
-        expected = if layer.care.was_washed { plain.mix(wash_color, 0.8) } else { plain }
+        expected = if layer.care.was_washed { wash_color } else { tint_of(layer) * 1.02 }
         error = strata.surface(point).color - expected
         expect vec3(error.r, error.g, error.b).length() < 0.03
       }

@@ -78,10 +78,10 @@ pub fn target_in_cellar(pose: Pose, face: Face) -> Vec3 {
   vec3(F32(position.x), F32(position.y), F32(position.z)) / F32(cube.spots_across)
 }
 
-// The tool that a visitor would take a pixel of a ring for: russet, dark, or cooler or whiter than
-// any paste. Its red, green and blue are from 0 to 255.
+// The tool that a visitor would take a pixel of a ring for: russet, dark brown, or cooler or whiter
+// than any paste. Its red, green and blue are from 0 to 255.
 pub fn tool_like(pixel: Rgb) -> Tool? {
   if pixel.r > 110 and pixel.g < 0.6 * pixel.r { return :cloth }
-  if pixel.r < 100 and pixel.b < 70 { return :brush }
+  if pixel.b < pixel.g < pixel.r < 100 { return :brush }
   if pixel.b > pixel.g + 10 or min(pixel.r, pixel.b) > 220 { :salt } else { none }
 }
