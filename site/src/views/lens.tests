@@ -80,3 +80,16 @@ test "the lens and the legend give the cellar's own figures" {
   fuzz = F64(rind.patches.count(other => other.life.ruler() == :white)) / 13.5
   expect fuzz > 5 and tab.texts(css(".legend > span")).has("White fuzz {fuzz.to_fixed(0)}%")
 }
+
+test "a patch that's just too dry doesn't read as within the guide's limit" {
+  set_time_limit(120s)
+  tab = open_logbook(Logbook { seed: 5 })
+  tab.click("Indigo")
+  fresh = tab.texts(css(".gauge b"))
+  for button in ["A week", "A week", "Wait a day"] { leave_for(tab, button) }
+  expect tab.texts(css(".gauge")) == ["Moisture 55.5%", "Salt 44.1%", "Acidity 29.2%"]
+  expect tab.texts(css(".outlook"))[Int(Kind.orange)] == "too dry"
+  expect fresh[2] == "90.0%"
+  tab.click("Field guide")
+  expect tab.texts(css(".species small"))[Int(Kind.orange)].starts_with("Moisture 56–100%")
+}
