@@ -3,7 +3,8 @@ import icons { Icon }
 import widgets/dialog
 import widgets/shortcuts
 import ../commands { commands }
-import ../rules/kinds { Climate, Kind, Span, full, percent }
+import ../rules/figures { guide_limits }
+import ../rules/kinds { Climate, Kind }
 import ../rules/patch { Patch }
 import ./lens { Microscope }
 import ./swatch { KindName }
@@ -45,7 +46,7 @@ view Species(kind: Kind) {
       <h3><KindName kind={kind}/></h3>
       <p>{about(kind)}</p>
       <small>
-        "Moisture {limits(kind.moisture)}, salt {limits(kind.salt)}, acidity {limits(kind.acidity)}"
+        "Moisture {guide_limits(kind.moisture)}, salt {guide_limits(kind.salt)}, acidity {guide_limits(kind.acidity)}"
       </small>
     </div>
   </li>
@@ -56,5 +57,3 @@ fn specimen(kind: Kind) -> Patch {
   patch.life.set(kind, 700)
   patch
 }
-
-fn limits(span: Span) -> Text { "{percent(span.low)}–{percent(span.high)}%" }

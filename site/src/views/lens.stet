@@ -6,6 +6,7 @@ import ../bench
 import ../hand
 import ../motion
 import ../rules/cube { Face }
+import ../rules/figures { gauge_figure }
 import ../rules/kinds { Kind, Level, percent }
 import ../rules/outlook { outlook }
 import ../rules/patch { Patch }
@@ -53,7 +54,7 @@ pub view Lens() {
 view Gauge(name: Str, level: Level, color: Literal) {
   <div class="gauge">
     <span>{name}</span>
-    <b>"{percent(level)}%"</b>
+    <b>{gauge_figure(level)}</b>
     <div class="track">
       <div style.width="{percent(level)}%" style.background-color={color}></div>
     </div>
