@@ -16,7 +16,7 @@ test "a cheese can be tended from the keyboard alone" {
   expect tab.texts(css(".lens h2")) == ["A patch on top"]
   before = gauges(tab)
   tab.press("enter")
-  expect gauges(tab)[1] == before[1] + 8
+  expect gauges(tab)[1] == before[1] + 80
 }
 
 test "the keyboard can look under a cheese, but can't salt it there" {
@@ -37,7 +37,7 @@ test "a key that's held down acts once" {
   tab.key_down("a")
   tab.key_repeat("a")
   tab.key_up("a")
-  expect gauges(tab)[1] == before[1] + 20
+  expect gauges(tab)[1] == before[1] + 200
 }
 
 test "Enter dabs once, however long it's held" {
@@ -48,7 +48,7 @@ test "Enter dabs once, however long it's held" {
   tab.key_down("enter")
   for _ in 0..12 { tab.key_repeat("enter") }
   tab.key_up("enter")
-  expect gauges(tab)[1] == before[1] + 8
+  expect gauges(tab)[1] == before[1] + 80
 }
 
 test "no key does more than one deed while it's held" {

@@ -52,13 +52,14 @@ pub fn is_orange(color: TestColor) -> Bool { color.a == 255 and color.r > color.
 // Under the warm lamp, only blue mold has more green in it than red.
 pub fn is_blue(color: TestColor) -> Bool { color.a == 255 and color.g > color.r }
 
-// The lens's moisture, salt and acidity, as percentages.
+// The lens's moisture, salt and acidity, in tenths of a percent.
 pub fn gauges(tab: BrowserTab) -> List<Int> {
-  tab.texts(css(".gauge b")).map(text => percentage(text))
+  tab.texts(css(".gauge b")).map(text => tenths_in(text))
 }
 
-pub fn percentage(text: Str) -> Int {
-  text.strip_suffix("%")?.to_int() else panic("{text} isn't a percentage")
+fn tenths_in(figure: Str) -> Int {
+  if figure.size < 4 or figure[figure.size - 3] != '.' { panic("{figure} hasn't one decimal") }
+  figure.replace(".", "").strip_suffix("%")?.to_int() else panic("{figure} isn't a percentage")
 }
 
 pub fn cut_open(tab: BrowserTab) {

@@ -40,7 +40,7 @@ test "two tabs tend the same cellar" {
   second.click("Salt all over")
   leave_for(first, "Wait a day")
   expect day_shown(second) == "Day 4 of 42" and closeup(second) == closeup(first)
-  expect gauges(first)[1] > 30
+  expect gauges(first)[1] > 300
 
   second.click("New batch")
   second.click("Clear the shelf")
@@ -63,7 +63,7 @@ test "a day that passes in one tab during a stroke in another leaves both as the
   wait(100ms)
 
   seen = closeup(second)
-  expect closeup(first) == seen and gauges(first)[1] > unsalted + 10
+  expect closeup(first) == seen and gauges(first)[1] > unsalted + 100
   second.reload()
   expect closeup(second) == seen
   expect day_shown(first) == "Day 2 of 42" and day_shown(second) == "Day 2 of 42"
@@ -75,8 +75,8 @@ fn begin_salting(tab: BrowserTab) -> Int {
   point_at(tab, 0.4, 0.42)
   before = gauges(tab)[1]
   tab.pointer_down()
-  expect gauges(tab)[1] == before + 8
-  before + 8
+  expect gauges(tab)[1] == before + 80
+  before + 80
 }
 
 test "a stroke outlasts a save in another tab, even on the first visit" {

@@ -145,6 +145,6 @@ test "the page opens a saved six weeks as it always has" with test_tabs {
   tab.click("Foundling")
   expect tab.texts(css(".legend > span"))
     == ["Mites 44%", "Cat's fur 25%", "White fuzz 18%", "Yeast 6%"]
-  expect gauges(tab) == [49, 12, 18]
+  expect gauges(tab) == [484, 119, 177]
   expect tab.texts(css(".passengers .kind")) == ["Yeast", "White fuzz", "Cat's fur", "Mites"]
 }

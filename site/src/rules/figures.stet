@@ -3,11 +3,15 @@ import ./kinds { Kind, Level, Span, percent }
 import ./outlook { outlook }
 import ./patch { Patch }
 
+// A level is exactly a tenth of a percent, so nothing is rounded across a limit.
 pub fn gauge_figure(level: Level) -> Text {
   claim tenths_read(result) == level
 
-  "{percent(level)}%"
+  "{level / 10}.{level % 10}%"
 }
+
+expect [0, 5, 555, 900, 1000].map(level => gauge_figure(level))
+  == ["0.0%", "0.5%", "55.5%", "90.0%", "100.0%"]
 
 // Every limit is a whole percentage, or the proof below would fail.
 pub fn guide_limits(span: Span) -> Text {

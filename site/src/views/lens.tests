@@ -15,7 +15,7 @@ test "the lens says which side the pointer is on" {
 
 test "a fresh curd is bare, and too sour for all but yeast" {
   tab = open_cellar()
-  expect gauges(tab)[2] == 90
+  expect gauges(tab)[2] == 900
   expect tab.texts(css(".residents .amount")) == List.filled(6, "none")
   expect tab.texts(css(".outlook"))
     == ["likes it here", "too sour", "too sour", "too sour", "too sour", "too sour"]
@@ -32,10 +32,10 @@ test "salt and the cloth move the gauges, on this cheese alone" {
   tab.click("Blanche")
   tab.click("Salt")
   tab.click("Salt all over")
-  expect gauges(tab) == [before[0] - 10, before[1] + 20, before[2]]
+  expect gauges(tab) == [before[0] - 100, before[1] + 200, before[2]]
   tab.click("Wash")
   tab.click("Wash all over")
-  expect gauges(tab)[0] == before[0] + 15
+  expect gauges(tab)[0] == before[0] + 150
 
   tab.click("Marigold")
   expect gauges(tab) == neighbor
@@ -50,7 +50,7 @@ test "a click salts the patch that the lens is on, and a turn carries it away" {
   tab.pointer_down()
   tab.pointer_up()
   salted = gauges(tab)
-  expect salted == [before[0] - 4, before[1] + 8, 90]
+  expect salted == [before[0] - 40, before[1] + 80, 900]
 
   tab.click("Flip")
   expect gauges(tab) != salted
@@ -71,9 +71,7 @@ test "the lens and the legend give the cellar's own figures" {
   // The lens starts on the middle of the front, and a tip has brought the top there.
   rind = copy logbook.replay().cheese(:foundling).rind
   patch = rind.at(cube.middle_of(:top))
-  expect gauges(tab) == [patch.climate.moisture, patch.climate.salt, patch.climate.acidity].map(
-    level => (level + 9) / 10
-  )
+  expect gauges(tab) == [patch.climate.moisture, patch.climate.salt, patch.climate.acidity]
   expect tab.texts(css(".residents .amount"))
     == patch.life.amounts.map(amount => if amount == 0 { "none" } else { "{(amount + 9) / 10}%" })
 

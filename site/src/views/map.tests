@@ -1,5 +1,5 @@
 import test_tabs { BrowserTab, TestColor, css }
-import ../helpers { colors_near, gauges, is_orange, leave_for, open_cellar, percentage }
+import ../helpers { colors_near, gauges, is_orange, leave_for, open_cellar }
 
 with test_tabs
 
@@ -42,7 +42,7 @@ test "the underside reads as damp and airless, on the map and under the lens" {
   box = tab.bounding_box(css(".net"))
   tab.point_at(css(".net"), underside.0 * box.width, underside.1 * box.height)
   expect tab.texts(css(".lens h2")) == ["A patch against the board"]
-  expect gauges(tab)[0] >= 99 and tab.count(css(".outlook", text: "no air")) == 5
+  expect gauges(tab)[0] >= 990 and tab.count(css(".outlook", text: "no air")) == 5
 }
 
 fn brightness(tab: BrowserTab, face: (F64, F64)) -> Int {
