@@ -3,8 +3,12 @@ import test_tabs { BrowserTab, TestColor, css, open_blank_tab, wait }
 import ./rules/cellar { Logbook }
 
 // Opens the page without its animations, so that each step takes effect at once.
-pub fn open_cellar() -> BrowserTab {
+pub fn open_cellar() -> BrowserTab { open_on_save(none) }
+
+// The same, with this text already in storage.
+pub fn open_on_save(text: Str?) -> BrowserTab {
   tab = open_blank_tab()
+  if text is not none { tab.store(:local, "living-rind", text) }
   tab.resize(1280, 800)
   tab.set_reduced_motion(true)
   tab.visit("/")

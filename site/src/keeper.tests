@@ -1,7 +1,8 @@
 import json
-import test_tabs { BrowserTab, css, open_tab, wait }
+import test_tabs { BrowserTab, css, open_tab, role, wait }
 import ./helpers {
-  cut_open, day_shown, drag, gauges, leave_for, open_cellar, open_logbook, point_at, stored_logbook,
+  cut_open, day_shown, drag, gauges, leave_for, open_cellar, open_logbook, open_on_save, point_at,
+  stored_logbook,
 }
 import ./rules/luck
 
@@ -306,4 +307,33 @@ test "nothing that was begun on one batch changes the next" {
   expect stored_logbook(tab) == next and day_shown(tab) == "Day 0 of 42"
   leave_for(tab, "Wait a day")
   expect stored_logbook(tab) == Logbook { ..next, deeds: next.deeds + [Deed.wait_a_day] }
+}
+
+const notice =
+  "Your saved cellar couldn't be read, so this is a fresh batch. The old save has been kept."
+
+test "a save that can't be read is owned up to, until the visitor has seen that" {
+  set_time_limit(120s)
+  broken = `{"seed":5,"deeds":["wait_a_d`
+  tab = open_on_save(broken)
+  expect tab.texts(role(:alert)) == [notice] and day_shown(tab) == "Day 0 of 42"
+  expect tab.texts(css(".tag")) == ["Blanche", "Marigold", "Indigo", "Foundling"]
+  expect tab.is_visible("Nothing shows on the rind.")
+
+  leave_for(tab, "Wait a day")
+  wait(1m)
+  expect tab.is_visible(notice) and tab.stored(:local, "living-rind.unread") == broken
+  tab.click("Dismiss")
+  expect not tab.is_visible(notice)
+
+  tab.reload()
+  expect day_shown(tab) == "Day 1 of 42" and not tab.is_visible(notice)
+  expect tab.stored(:local, "living-rind.unread") == broken
+}
+
+test "a first visit has no notice" {
+  tab = open_cellar()
+  expect not tab.is_visible(notice)
+  tab.reload()
+  expect not tab.is_visible(notice)
 }
