@@ -337,3 +337,67 @@ test "a first visit has no notice" {
   tab.reload()
   expect not tab.is_visible(notice)
 }
+
+const good_save = `{"seed":5,"deeds":["wait_a_day",{"tend":["indigo","salt",{"around":{"face":"top","column":3,"row":4}}]}]}`
+
+// Saves that were cut short, that aren't logbooks, or that have one part that no cellar could have.
+fn damaged_saves() -> List<Text> {
+  cut_short = [0, 1, 32, good_save.size - 1].map(size => "{good_save.first_bytes(size)}")
+  others: List<Text> = [" ", "null", "[]", `{}`, "{good_save}x"]
+  swaps = [(":5", ":-5"), ("wait_a_day", "juggle"), ("indigo", "brie"), (":3", ":15")]
+  cut_short + others + swaps.map(((right, wrong)) => good_save.replace(right, wrong))
+}
+
+test "the page opens on the saved cellar, or else says that it couldn't and keeps the text" {
+  set_time_limit(120s)
+  saves = damaged_saves() + [good_save]
+  text = saves[each(0..saves.size)]
+  is_good = text == good_save
+  tab = open_on_save(text)
+
+  // Until there's a deed to save, every opening finds the same text.
+  for _ in 0..2 {
+    expect day_shown(tab) == if is_good { "Day 1 of 42" } else { "Day 0 of 42" }
+    expect tab.texts(role(:alert)) == if is_good { [] } else { [notice] }
+    tab.reload()
+  }
+
+  tab.click("Tip")
+  expect tab.is_visible(notice) == not is_good
+  expect tab.stored(:local, "living-rind.unread") == if is_good { none } else { some(text) }
+}
+
+test "the notice is in sight and covers nothing, on a phone or a laptop" {
+  set_time_limit(120s)
+  (width, height) = each((320, 568), (360, 740), (740, 360), (1366, 680))
+  tab = open_on_save("?")
+  tab.resize(width, height)
+  box = tab.bounding_box(role(:alert))
+  expect box.y >= 0 and box.y + box.height <= F64(height)
+  expect not tab.overflows_horizontally(css("html"))
+  expect tab.bounding_boxes(css("main, h1, button")).all(other => not other.overlaps(box))
+  for button in ["Indigo", "Tip", "Salt", "Salt all over"] { tab.tap(button) }
+  expect stored_logbook(tab).deeds.size == 2 and tab.is_visible(notice)
+
+  // The shortcuts go on working once the button that had the focus has gone.
+  tab.press_in("Dismiss", "enter")
+  tab.press("f")
+  expect stored_logbook(tab).deeds.size == 3 and not tab.is_visible(notice)
+}
+
+test "a save that's damaged during a visit doesn't cost the cellar, so there's no notice" {
+  tab = open_on_save(good_save)
+  tab.store(:local, "living-rind", "?")
+  tab.click("Tip")
+  expect not tab.is_visible(notice) and stored_logbook(tab).deeds.size == 3
+}
+
+test "the old save is kept even if storage is full" {
+  tab = open_on_save("?")
+  tab.set_storage_full(true)
+  tab.click("Tip")
+  expect tab.is_visible(notice) and tab.stored(:local, "living-rind") == "?"
+  tab.set_storage_full(false)
+  tab.click("Tip")
+  expect tab.stored(:local, "living-rind.unread") == "?" and stored_logbook(tab).deeds.size == 2
+}
