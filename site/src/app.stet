@@ -11,6 +11,7 @@ import ./views/calendar { Calendar }
 import ./views/guide { Guide }
 import ./views/lens { Lens }
 import ./views/map { SixFaces }
+import ./views/notice { UnreadSaveNotice }
 import ./views/shelf { Shelf }
 import ./views/slicer { Slicer }
 import ./views/stage { Stage }
@@ -49,6 +50,7 @@ view Page() {
         <Icon name={icons.rotate_ccw}/><span class="wide-only">"New batch"</span>
       </button>
       <Calendar/>
+      <UnreadSaveNotice/>
     </header>
     <main>
       <Shelf/>

@@ -11,6 +11,9 @@ live saved = storage.slot(save_key, Logbook { seed: 0 }, on.outside_change: foll
 // newest, since it stops following other tabs once a save has failed.
 var last_seen = Storage.get(:local, save_key)
 
+// Whether the page opened on text that it couldn't read. The slot keeps that text at the next save.
+pub var was_save_unreadable = @saved.is_unreadable
+
 var logbook = @saved.found else new_logbook()
 pub var cellar = @logbook.replay()
 
