@@ -63,3 +63,13 @@ test "a dab picks up from its very rim, but not from beyond it, and sows every p
   other.tend(:brush, :all_over, edit brush)
   expect other.rind.patches.count(patch => patch.life.of(:blue) > 0) == 5 * cube.spots_on_face
 }
+
+test "brushing all over picks up dormant mites, and leaves them only on the patches after theirs" {
+  var cheese = Cheese(:blanche, 5), brush = Brush.clean()
+  cheese.rind.patches[500].life.set(:mites, 5)
+  cheese.tend(:brush, :all_over, edit brush)
+  expect brush.passengers() == [Kind.mites]
+  for index in 0..spot_count {
+    expect (cheese.amount(:mites, index) > 0) == (index >= 500 and spot_at(index).face != :bottom)
+  }
+}

@@ -52,3 +52,10 @@ test "mites graze a mold down, and starve without one" {
   hungry = Patch { climate, life: life_of([(:mites, 400)]) }.later(open_air)
   expect hungry.life.of(:mites) < 400
 }
+
+test "mites with no mold lie dormant at half a percent" {
+  climate = Climate { moisture: 450, salt: 200, acidity: 300 }
+  var patch = Patch { climate, life: life_of([(:mites, 400)]) }
+  for _ in 0..84 { patch = Patch { ..patch.later(open_air), climate } }
+  expect patch.life.of(:mites) == 5
+}
