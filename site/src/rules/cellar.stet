@@ -6,6 +6,7 @@ import ./cube { spot_count }
 import ./kinds { Kind }
 import ./luck
 import ./paste { Care, last_day }
+import ./places { Place }
 import ./pose { Turn }
 import ./recipes { Recipe }
 import ./tools { Reach, Tool }
@@ -16,6 +17,7 @@ pub type Deed =
   | cut(Recipe)
   | rinse_brush
   | wait_a_day
+  | move(Recipe, Place)
 
 pub Deed is Json
 
@@ -31,15 +33,24 @@ pub type Cellar {
   // A whole cheese has a layer for every day that it has been here.
   claim 0 <= @day <= last_day
   claim every cheese in @cheeses { cheese.is_cut or cheese.age() == @day }
-  claim every place, cheese in @cheeses { Int(cheese.recipe) == place }
+  claim every berth, cheese in @cheeses { Int(cheese.recipe) == berth }
+  // No place ever holds more uncut cheeses than it has room for.
+  claim every place: Place { kept_in(@cheeses, place) <= place.capacity }
+
+// A cut cheese takes up no space.
+fn kept_in(cheeses: [Cheese], place: Place) -> Int {
+  cheeses.count(cheese => cheese.place == place and not cheese.is_cut)
+}
 
 pub fn Cellar.new(seed: u32) -> Cellar {
   claim every kind: Kind { not result.brush.carries(kind) }
   claim result.day == 0 and every cheese in result.cheeses {
-    not cheese.is_cut and every care in cheese.care { care == Care {} }
+    not cheese.is_cut
+      and cheese.place == :open_shelf
+      and every care in cheese.care { care == Care {} }
   }
 
-  cheeses = List.filled_by(4, place => Cheese(Recipe.all[place], luck.branch(seed, place)))
+  cheeses = List.filled_by(4, berth => Cheese(Recipe.all[berth], luck.branch(seed, berth)))
   Cellar { day: 0, cheeses, brush: Brush.clean() }
 }
 
@@ -80,9 +91,12 @@ pub fn Cellar.cheese(self, recipe: Recipe) -> read Cheese {
   @cheeses[Int(recipe)]
 }
 
+pub fn Cellar.is_full(self, place: Place) -> Bool { kept_in(@cheeses, place) >= place.capacity }
+
 pub fn Cellar.allows(self, deed: Deed) -> Bool {
   match deed {
     :turn(recipe, _) | :tend(recipe, _, _) | :cut(recipe) => not @cheese(recipe).is_cut
+    :move(recipe, place) => @cheese(recipe).could_go_to(place) and not @is_full(place)
     :rinse_brush => true
     :wait_a_day => @day < last_day and @cheeses.any(cheese => not cheese.is_cut)
   }
@@ -108,6 +122,10 @@ pub spec fn cheese_after(cellar: Cellar, deed: Deed, cheese: Cheese) -> Cheese {
     :tend(named, tool, reach) if named == cheese.recipe =>
       tended(cheese, tool, reach, cellar.brush).0
     :cut(named) if named == cheese.recipe => Cheese { ..cheese, is_cut: true }
+    :move(named, place) if named == cheese.recipe and not cellar.is_full(place) => Cheese {
+      ..cheese,
+      place,
+    }
     :wait_a_day if cheese.age() < last_day => a_day_older(cheese)
     else => cheese
   }
@@ -126,8 +144,8 @@ pub spec fn brush_after(cellar: Cellar, deed: Deed) -> Brush {
 // A deed that isn't allowed does nothing.
 pub fn Cellar.apply(edit self, deed: Deed) {
   // Each deed does all of its own work, and nothing else.
-  claim every place, before in old @cheeses {
-    @cheeses[place] == cheese_after(old self, deed, before)
+  claim every berth, before in old @cheeses {
+    @cheeses[berth] == cheese_after(old self, deed, before)
   }
 
   claim @brush == brush_after(old self, deed)
@@ -141,30 +159,30 @@ pub fn Cellar.apply(edit self, deed: Deed) {
   }
 
   // During a visit, a patch gains a resident only from the brush's passengers.
-  claim every place in 0..4 {
+  claim every berth in 0..4 {
     every index in 0..spot_count {
       every kind: Kind {
-        if @cheeses[place].amount(kind, index) > old @cheeses[place].amount(kind, index) {
+        if @cheeses[berth].amount(kind, index) > old @cheeses[berth].amount(kind, index) {
           deed == :wait_a_day or (deed is :tend(_, :brush, _) and @brush.carries(kind))
         }
       }
     }
   }
 
-  // Turning a cheese moves nothing on it.
-  claim if deed is :turn(_, _) {
-    every place in 0..4 { @cheeses[place].rind == old @cheeses[place].rind }
+  // Turning a cheese, or taking it elsewhere, moves nothing on it.
+  claim if deed is :turn(_, _) | :move(_, _) {
+    every berth in 0..4 { @cheeses[berth].rind == old @cheeses[berth].rind }
   }
 
   // No layer is ever rewritten, and a cheese that has been cut stays as it is.
-  claim every place, before in old @cheeses {
-    @cheeses[place].age() >= before.age() and every day in 0..before.age() {
-      @cheeses[place].paste.rings[day] == before.paste.rings[day]
+  claim every berth, before in old @cheeses {
+    @cheeses[berth].age() >= before.age() and every day in 0..before.age() {
+      @cheeses[berth].paste.rings[day] == before.paste.rings[day]
     }
   }
 
-  claim every place, before in old @cheeses {
-    if before.is_cut { @cheeses[place] == before }
+  claim every berth, before in old @cheeses {
+    if before.is_cut { @cheeses[berth] == before }
   }
 
   claim if not old @allows(deed) { identical(self, old self) }
@@ -174,6 +192,7 @@ pub fn Cellar.apply(edit self, deed: Deed) {
     :turn(recipe, turn) => @cheeses[Int(recipe)].pose = @cheese(recipe).pose.after(turn)
     :tend(recipe, tool, reach) => @cheeses[Int(recipe)].tend(tool, reach, edit @brush)
     :cut(recipe) => @cheeses[Int(recipe)].is_cut = true
+    :move(recipe, place) => @cheeses[Int(recipe)].place = place
     :rinse_brush => @brush = Brush.clean()
     :wait_a_day => {
       for edit cheese in @cheeses {

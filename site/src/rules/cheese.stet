@@ -1,10 +1,11 @@
-// One cheese: its rind, its paste, and how it lies.
+// One cheese: its rind, its paste, where it's kept and how it lies.
 import ./brush { Brush }
 import ./cube { Face, Spot, SpotIndex, spot_at, spot_count }
 import ./kinds { Kind, Level }
 import ./luck
 import ./paste { Care, Layer, Paste, Ring, last_day, thinnest }
 import ./patch { Patch, damp }
+import ./places { Place }
 import ./pose { Pose }
 import ./recipes { Recipe }
 import ./rind { Rind }
@@ -18,6 +19,7 @@ pub data Cheese {
   care: List<Care>,
   paste: Paste,
   pose: Pose = Pose {},
+  place: Place = :open_shelf,
   is_cut: Bool = false,
 } where care.size == spot_count
 
@@ -33,6 +35,9 @@ pub fn Cheese.new(recipe: Recipe, seed: u32) -> Cheese {
 
 // In days.
 pub fn Cheese.age(self) -> Int { @paste.rings.size }
+
+// Whether a move would take her there, given room.
+pub fn Cheese.could_go_to(self, place: Place) -> Bool { not @is_cut and @place != place }
 
 pub fn Cheese.amount(self, kind: Kind, index: SpotIndex) -> Level {
   @rind.patches[index].life.of(kind)
@@ -64,15 +69,17 @@ pub fn Cheese.luck_of(self, half: Int) -> u32 {
 }
 
 // The rind halfway through the day that's to come.
-pub spec fn at_noon(cheese: Cheese) -> Rind { cheese.rind.later(cheese.pose, cheese.luck_of(0)) }
+pub spec fn at_noon(cheese: Cheese) -> Rind {
+  cheese.rind.later(cheese.pose, cheese.place, cheese.luck_of(0))
+}
 
 pub fn Cheese.pass_day(edit self) {
   require @age() < last_day
   claim @age() == old @age() + 1
   claim identical(self, Cheese { ..old self, rind: @rind, care: @care, paste: @paste })
 
-  // A day is two rounds of growth, with the cheese lying as it does now.
-  claim @rind == at_noon(old self).later(@pose, old @luck_of(1))
+  // A day is two rounds of growth, with the cheese lying as and where it does now.
+  claim @rind == at_noon(old self).later(@pose, @place, old @luck_of(1))
 
   claim every day in 0..old @age() { @paste.rings[day] == old @paste.rings[day] }
   claim every index in 0..spot_count {
@@ -93,7 +100,7 @@ pub fn Cheese.pass_day(edit self) {
     }
   }
 
-  @rind = @rind.later(@pose, @luck_of(0)).later(@pose, @luck_of(1))
+  @rind = @rind.later(@pose, @place, @luck_of(0)).later(@pose, @place, @luck_of(1))
   @paste.ripen(@rind, @care, @pose.underside())
   @care = List.filled(spot_count, Care {})
 }

@@ -1,5 +1,6 @@
 // One patch of rind, and what half a day does to it.
 import ./kinds { Climate, Kind, Level, Life, full, is_suited, level }
+import ./places { Place }
 
 // The face against the board is never drier than this.
 pub const damp = 800
@@ -19,7 +20,7 @@ pub data Patch { climate: Climate, life: Life = Life {}, spore: Kind? = none, gr
 
 // What a patch can feel of the world. `nearby` has the average of each kind on the four patches
 // that touch it, and `height` is how far it is above the board.
-pub data Surroundings { nearby: Life, has_air: Bool, height: Level, luck: Level }
+pub data Surroundings { nearby: Life, has_air: Bool, place: Place, height: Level, luck: Level }
 
 pub spec fn can_grow(kind: Kind, climate: Climate, has_air: Bool) -> Bool {
   is_suited(kind, climate) and (has_air or kind == :yeast)
@@ -77,7 +78,7 @@ fn Patch.next_moisture(self, around: Surroundings) -> Level {
   // The board wets the foot of each side, and a smear keeps its own patch moist.
   settled = 330 + @grain * 3 / 10 + max(0, 250 - around.height) + @life.of(:orange) / 12
   dripping = max(0, now - damp) / 3
-  level(now + (settled - now) / 20 - dripping)
+  level(now + (settled + around.place.dampness - now) / around.place.slowness - dripping)
 }
 
 pub fn Patch.next_amount(self, kind: Kind, around: Surroundings) -> Level {

@@ -1,4 +1,10 @@
-const open_air = Surroundings { nearby: Life {}, has_air: true, height: full, luck: 500 }
+const open_air = Surroundings {
+  nearby: Life {},
+  has_air: true,
+  place: :open_shelf,
+  height: full,
+  luck: 500,
+}
 
 fn life_of(residents: [(Kind, Level)]) -> Life {
   var life = Life {}
@@ -58,4 +64,12 @@ test "mites with no mold lie dormant at half a percent" {
   var patch = Patch { climate, life: life_of([(:mites, 400)]) }
   for _ in 0..84 { patch = Patch { ..patch.later(open_air), climate } }
   expect patch.life.of(:mites) == 5
+}
+
+// Its resting moisture on the open shelf is 330 + 300 + 250 + 83, which is the highest there is.
+test "each place draws a patch toward its own resting moisture, even one past 100%" {
+  climate = Climate { moisture: 800, salt: 400, acidity: 300 }
+  patch = Patch { climate, life: life_of([(:orange, full)]), grain: full }
+  after = Place.all.map(place => patch.later(Surroundings { ..open_air, place, height: 0 }))
+  expect after.map(later => later.climate.moisture) == [808, 812, 820]
 }

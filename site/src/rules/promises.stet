@@ -27,7 +27,9 @@ pub proof fn a_wait_is_two_rounds_of_growth(cellar: Cellar, recipe: Recipe) {
   spec cheese = cellar.cheese(recipe)
   claim after_a_wait(cellar, recipe).rind
     == if is_ripening(cellar, recipe) {
-      cheese.rind.later(cheese.pose, cheese.luck_of(0)).later(cheese.pose, cheese.luck_of(1))
+      cheese.rind
+        .later(cheese.pose, cheese.place, cheese.luck_of(0))
+        .later(cheese.pose, cheese.place, cheese.luck_of(1))
     } else {
       cheese.rind
     }
@@ -55,12 +57,12 @@ pub proof fn a_wait_never_jumps(cellar: Cellar, recipe: Recipe, spot: Spot, kind
       if at_noon(cheese).amount(kind, via) > 0 { is_at_hand(cheese, kind, via) }
     } by {
       if cheese.rind.amount(kind, via) == 0 {
-        growth_never_jumps(cheese.rind, cheese.pose, cheese.luck_of(0), via, kind)
+        growth_never_jumps(cheese.rind, cheese.pose, cheese.place, cheese.luck_of(0), via, kind)
       }
     }
 
     if at_noon(cheese).amount(kind, spot) == 0 {
-      growth_never_jumps(at_noon(cheese), cheese.pose, cheese.luck_of(1), spot, kind)
+      growth_never_jumps(at_noon(cheese), cheese.pose, cheese.place, cheese.luck_of(1), spot, kind)
     }
   }
 }
@@ -87,8 +89,16 @@ pub proof fn a_wait_crosses_every_border(
   claim after_a_wait(cellar, recipe).rind.amount(kind, to) > 0
 
   a_wait_is_two_rounds_of_growth(cellar, recipe)
-  growth_crosses_every_border(cheese.rind, cheese.pose, cheese.luck_of(0), from, to, kind)
-  each_patch_decides(at_noon(cheese), cheese.pose, cheese.luck_of(1), to, kind)
+  growth_crosses_every_border(
+    cheese.rind,
+    cheese.pose,
+    cheese.place,
+    cheese.luck_of(0),
+    from,
+    to,
+    kind,
+  )
+  each_patch_decides(at_noon(cheese), cheese.pose, cheese.place, cheese.luck_of(1), to, kind)
 }
 
 // A kind with a foothold gains on a patch that favors it in both halves of the day.
@@ -104,8 +114,8 @@ pub proof fn a_wait_favors_the_suited(cellar: Cellar, recipe: Recipe, spot: Spot
   claim after_a_wait(cellar, recipe).rind.amount(kind, spot) > cheese.rind.amount(kind, spot)
 
   a_wait_is_two_rounds_of_growth(cellar, recipe)
-  each_patch_decides(cheese.rind, cheese.pose, cheese.luck_of(0), spot, kind)
-  each_patch_decides(at_noon(cheese), cheese.pose, cheese.luck_of(1), spot, kind)
+  each_patch_decides(cheese.rind, cheese.pose, cheese.place, cheese.luck_of(0), spot, kind)
+  each_patch_decides(at_noon(cheese), cheese.pose, cheese.place, cheese.luck_of(1), spot, kind)
 }
 
 // A kind dwindles on a patch that suits it in neither half of the day.
@@ -120,8 +130,8 @@ pub proof fn a_wait_lets_each_patch_decide(cellar: Cellar, recipe: Recipe, spot:
   claim left < cheese.rind.amount(kind, spot) or left == 0
 
   a_wait_is_two_rounds_of_growth(cellar, recipe)
-  each_patch_decides(cheese.rind, cheese.pose, cheese.luck_of(0), spot, kind)
-  each_patch_decides(at_noon(cheese), cheese.pose, cheese.luck_of(1), spot, kind)
+  each_patch_decides(cheese.rind, cheese.pose, cheese.place, cheese.luck_of(0), spot, kind)
+  each_patch_decides(at_noon(cheese), cheese.pose, cheese.place, cheese.luck_of(1), spot, kind)
 }
 
 // Whether this deed really does put the brush on that kind.

@@ -3,6 +3,7 @@ import ./cube { Heading, Spot, SpotIndex, are_touching, spot_at, spot_count, spo
 import ./kinds { Kind, Level, Life, full, level }
 import ./luck
 import ./patch { Patch, Surroundings, can_grow, damp, foothold, has_room, is_unhindered, thriving }
+import ./places { Place }
 import ./pose { Pose, neighbors_survive_turning }
 
 // It has a patch for each spot, by the spot's index.
@@ -13,24 +14,25 @@ pub fn Rind.at(self, spot: Spot) -> read Patch { @patches[spot.index()] }
 pub fn Rind.amount(self, kind: Kind, spot: Spot) -> Level { @at(spot).life.of(kind) }
 
 // The rind after half a day.
-pub fn Rind.later(self, pose: Pose, seed: u32) -> Rind {
+pub fn Rind.later(self, pose: Pose, place: Place, seed: u32) -> Rind {
   claim every index in 0..spot_count {
-    result.patches[index] == @patches[index].later(@surroundings(index, pose, seed))
+    result.patches[index] == @patches[index].later(@surroundings(index, pose, place, seed))
   }
 
   Rind {
     patches: List.filled_by(
       spot_count,
-      index => @patches[index].later(@surroundings(index, pose, seed)),
+      index => @patches[index].later(@surroundings(index, pose, place, seed)),
     ),
   }
 }
 
-fn Rind.surroundings(self, index: SpotIndex, pose: Pose, seed: u32) -> Surroundings {
+fn Rind.surroundings(self, index: SpotIndex, pose: Pose, place: Place, seed: u32) -> Surroundings {
   spot = spot_at(index)
   Surroundings {
     nearby: @life_beside(spot),
     has_air: spot.face != pose.underside(),
+    place,
     height: level((pose.position_of(spot).y + spots_across) * full / (2 * spots_across)),
     luck: luck.draw(seed, index),
   }
@@ -68,14 +70,21 @@ pub fn blurred(levels: [Level]) -> List<Level> {
 
 // Growth never jumps. However the cheese lies, a newcomer is yeast from the air, a spore that was
 // already there, or has come from a patch that touches this one in the cellar.
-pub proof fn growth_never_jumps(rind: Rind, pose: Pose, seed: u32, spot: Spot, kind: Kind) {
-  require rind.amount(kind, spot) == 0 and rind.later(pose, seed).amount(kind, spot) > 0
+pub proof fn growth_never_jumps(
+  rind: Rind,
+  pose: Pose,
+  place: Place,
+  seed: u32,
+  spot: Spot,
+  kind: Kind,
+) {
+  require rind.amount(kind, spot) == 0 and rind.later(pose, place, seed).amount(kind, spot) > 0
   claim kind == :yeast or rind.at(spot).spore == kind or any other: Spot {
     are_touching(pose.position_of(spot), pose.position_of(other)) and rind.amount(kind, other) > 0
   }
 
-  prove rind.later(pose, seed).amount(kind, spot)
-    == rind.at(spot).next_amount(kind, rind.surroundings(spot.index(), pose, seed))
+  prove rind.later(pose, place, seed).amount(kind, spot)
+    == rind.at(spot).next_amount(kind, rind.surroundings(spot.index(), pose, place, seed))
 
   neighbors_survive_turning(pose, spot, spot.step(:north))
   neighbors_survive_turning(pose, spot, spot.step(:east))
@@ -88,6 +97,7 @@ pub proof fn growth_never_jumps(rind: Rind, pose: Pose, seed: u32, spot: Spot, k
 pub proof fn growth_crosses_every_border(
   rind: Rind,
   pose: Pose,
+  place: Place,
   seed: u32,
   from: Spot,
   to: Spot,
@@ -96,7 +106,7 @@ pub proof fn growth_crosses_every_border(
   require are_touching(pose.position_of(to), pose.position_of(from))
   require rind.amount(kind, from) >= thriving and has_room(kind, rind.at(to).life)
   require can_grow(kind, rind.at(to).climate, to.face != pose.underside())
-  claim rind.later(pose, seed).amount(kind, to) > 0
+  claim rind.later(pose, place, seed).amount(kind, to) > 0
 
   neighbors_survive_turning(pose, to, from)
 }
@@ -106,6 +116,7 @@ pub proof fn growth_crosses_every_border(
 pub proof fn each_neighbor_counts_alike(
   rind: Rind,
   pose: Pose,
+  place: Place,
   seed: u32,
   spot: Spot,
   others: [Spot; 4],
@@ -119,8 +130,8 @@ pub proof fn each_neighbor_counts_alike(
     every j in 0..i { others[i] != others[j] }
   }
 
-  spec around = rind.surroundings(spot.index(), pose, seed)
-  claim rind.later(pose, seed).at(spot) == rind.at(spot).later(around)
+  spec around = rind.surroundings(spot.index(), pose, place, seed)
+  claim rind.later(pose, place, seed).at(spot) == rind.at(spot).later(around)
   claim around.nearby.of(kind)
     == (
       rind.amount(kind, others[0]) + rind.amount(kind, others[1]) + rind.amount(kind, others[2])
@@ -135,8 +146,15 @@ pub proof fn each_neighbor_counts_alike(
 
 // A kind gains only where that patch's own moisture, salt and acidity suit it, and dwindles
 // everywhere else. Against the board it's damp, and all but yeast dwindle.
-pub proof fn each_patch_decides(rind: Rind, pose: Pose, seed: u32, spot: Spot, kind: Kind) {
-  spec after = rind.later(pose, seed)
+pub proof fn each_patch_decides(
+  rind: Rind,
+  pose: Pose,
+  place: Place,
+  seed: u32,
+  spot: Spot,
+  kind: Kind,
+) {
+  spec after = rind.later(pose, place, seed)
   spec is_on_board = pose.position_of(spot).y == -spots_across
   claim if not can_grow(kind, rind.at(spot).climate, not is_on_board) {
     after.amount(kind, spot) < rind.amount(kind, spot) or after.amount(kind, spot) == 0

@@ -15,7 +15,7 @@ fn spots_with(rind: Rind, kind: Kind) -> List<Spot> {
 }
 
 test "a colony in a corner spreads to both faces beside it" {
-  rind = colony_at(Spot { face: :top, column: 14, row: 0 }).later(Pose {}, 1)
+  rind = colony_at(Spot { face: :top, column: 14, row: 0 }).later(Pose {}, :open_shelf, 1)
   expect spots_with(rind, :white) == [
     Spot { face: :top, column: 13, row: 0 },
     Spot { face: :top, column: 14, row: 0 },
@@ -28,7 +28,7 @@ test "a colony in a corner spreads to both faces beside it" {
 test "a colony doesn't spread onto whichever face is against the board" {
   start = colony_at(Spot { face: :top, column: 14, row: 0 })
   lying_on_back = Pose { top: :front, front: :top }
-  faces = spots_with(start.later(lying_on_back, 1), :white).map(spot => spot.face)
+  faces = spots_with(start.later(lying_on_back, :open_shelf, 1), :white).map(spot => spot.face)
   expect faces == [Face.top, :top, :top, :right]
 }
 
@@ -38,7 +38,7 @@ test "mites cross an edge to a patch with mold, but not to a bare one" {
   var rind = colony_at(corner)
   rind.patches[corner.index()].life.set(:mites, 640)
   rind.patches[moldy.index()].life.set(:white, 180)
-  expect spots_with(rind.later(Pose {}, 1), :mites) == [corner, moldy]
+  expect spots_with(rind.later(Pose {}, :open_shelf, 1), :mites) == [corner, moldy]
 }
 
 test "a colony crosses an edge to a partly covered patch, but not to a full one" {
@@ -47,13 +47,16 @@ test "a colony crosses an edge to a partly covered patch, but not to a full one"
   var rind = colony_at(Spot { face: :top, column: 14, row: 0 })
   rind.patches[open.index()].life.set(:blue, 680)
   rind.patches[crowded.index()].life.set(:blue, full)
-  after = rind.later(Pose {}, 1)
+  after = rind.later(Pose {}, :open_shelf, 1)
   expect after.amount(:white, open) > 0 and after.amount(:white, crowded) == 0
 }
 
 fn aged(recipe: Recipe, seed: u32, days: Int) -> Rind {
   var rind = recipe.fresh_rind(seed)
-  for round in 0..2 * days { rind = rind.later(Pose {}, luck.branch(seed, 100 + round)) }
+  for round in 0..2 * days {
+    rind = rind.later(Pose {}, :open_shelf, luck.branch(seed, 100 + round))
+  }
+
   rind
 }
 
