@@ -37,7 +37,7 @@ main {
   gap: 0.75rem;
 }
 
-.bench { display: grid; grid-template: minmax(0, 1fr) / minmax(0, 1fr); gap: 0.6rem; container: bench / inline-size }
+.bench { position: relative; display: grid; grid-template: minmax(0, 1fr) / minmax(0, 1fr); gap: 0.6rem; container: bench / inline-size }
 
 aside { display: flex; flex-direction: column; gap: 0.6rem; overflow-y: auto; font-size: 0.85rem }
 aside > section { padding: 0.7rem 0.8rem; border-radius: var(--radius); background: var(--panel) }
@@ -47,6 +47,12 @@ aside h2 { margin: 0; color: var(--parchment); font-size: 1.1rem; font-weight: n
 aside > .note { background: var(--parchment); color: #35220f; font: 1rem / 1.3 var(--font-heading) }
 aside > .note h2 { color: inherit }
 aside > .advice { display: grid; flex: none; align-items: center; min-height: 4.1rem }
+
+/* Only the newest toast shows, and at the top, or they'd cover the cheese's buttons. */
+.toasts { --toasts-inset: 0 0 auto; margin-inline: auto }
+.toast { background: var(--parchment); color: #35220f; font: 1rem var(--font-heading) }
+.toast button { color: inherit }
+.toast ~ .toast { display: none }
 
 /* A kind's name, after a dot of its color. */
 .kind { display: inline-flex; align-items: center; gap: 0.3em; color: var(--foreground); white-space: nowrap }

@@ -2,6 +2,7 @@
 import icons { Icon }
 import site
 import widgets/dialog
+import widgets/toasts
 import widgets/tooltips
 import ./bench
 import ./commands
@@ -11,6 +12,7 @@ import ./views/calendar { Calendar }
 import ./views/guide { Guide }
 import ./views/lens { Lens }
 import ./views/map { SixFaces }
+import ./views/mover { Mover }
 import ./views/notice { UnreadSaveNotice }
 import ./views/shelf { Shelf }
 import ./views/slicer { Slicer }
@@ -56,7 +58,12 @@ view Page() {
       <Shelf/>
       <div class="bench">
         <Stage/>
-        if bench.cheese.is_cut { <Slicer/> } else { <Toolbar/> }
+        if bench.cheese.is_cut {
+          <Slicer/>
+        } else {
+          <Mover/>
+          <Toolbar/>
+        }
       </div>
       <aside aria-label="A closer look">
         if bench.cheese.is_cut {
@@ -70,6 +77,7 @@ view Page() {
     </main>
     if @is_reading { <Guide on.close={@is_reading = false}/> }
     <dialog.ConfirmDialog/>
+    <toasts.ToastList/>
     <tooltips.Tooltips/>
   </div>
 }

@@ -6,6 +6,7 @@ import ./art/overlay { Overlay }
 import ./art/painter { Cut, Sitting, cut_of }
 import ./keeper { Batch }
 import ./motion { glide }
+import ./rules/places { Place }
 import ./rules/pose { Pose, Turn }
 import ./rules/recipes { Recipe }
 
@@ -99,6 +100,12 @@ pub fn spin_by(angle: F32) {
     keeper.perform(:turn(@chosen, if @yaw > 0 { :spin_left } else { :spin_right }))
     @yaw -= quarter_turn * @yaw.sign()
   }
+}
+
+pub fn move_to(place: Place) {
+  // Asking this catches up with any other tab, which may have made room or taken it.
+  batch = keeper.batch
+  if keeper.is_current(batch) { keeper.perform(:move(@chosen, place)) }
 }
 
 const slicing_yaw: F32 = 0.2

@@ -3,11 +3,19 @@ import widgets/shortcuts { Command }
 import ./bench
 import ./hand
 import ./keeper
+import ./rules/places { Place }
 import ./rules/pose { Turn }
 import ./rules/recipes { Recipe }
 import ./rules/tools { Tool }
 
-pub type Shortcut = choose(Recipe) | pick_up(Tool?) | use_all_over | rinse | turn(Turn) | wait
+pub type Shortcut =
+  | choose(Recipe)
+  | pick_up(Tool?)
+  | use_all_over
+  | rinse
+  | turn(Turn)
+  | move(Place)
+  | wait
 
 pub const commands: List<Command<Shortcut>> = [
   Command { id: :choose(:blanche), label: "Blanche", keys: "1" },
@@ -24,6 +32,9 @@ pub const commands: List<Command<Shortcut>> = [
   Command { id: :turn(:spin_right), label: "Spin right", keys: "e" },
   Command { id: :turn(:tip), label: "Tip", keys: "t" },
   Command { id: :turn(:flip), label: "Flip", keys: "f" },
+  Command { id: :move(:open_shelf), label: "To the open shelf", keys: "o" },
+  Command { id: :move(:drying_room), label: "To the drying room", keys: "y" },
+  Command { id: :move(:damp_box), label: "To the damp box", keys: "x" },
   Command { id: :wait, label: "Wait a day", keys: "d" },
 ]
 
@@ -39,6 +50,7 @@ pub fn hear(event: KeyEvent) {
     :use_all_over => hand.use_all_over()
     :rinse => keeper.perform(:rinse_brush)
     :turn(turn) => bench.turn_cheese(turn)
+    :move(place) => bench.move_to(place)
     :wait => bench.pass_days(1)
   }
 }

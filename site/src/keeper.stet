@@ -1,6 +1,7 @@
 // The page's one cellar, and the logbook that it's saved as. Every change to it is a deed.
 import json
 import storage
+import widgets/toasts
 import ./rules/cellar { Deed, Logbook }
 
 const save_key = "living-rind"
@@ -40,9 +41,16 @@ pub fn perform(deed: Deed) {
 
 // A stroke is dozens of deeds, so it's saved once, at its end.
 pub fn perform_unsaved(deed: Deed) {
-  if not @cellar.allows(deed) { return }
+  if not @cellar.allows(deed) { return explain_refusal(deed) }
   record(deed)
   @unsaved.push(deed)
+}
+
+// It's said here, since a move that wasn't saved can still lose its space to another tab's.
+fn explain_refusal(deed: Deed) {
+  if deed is :move(recipe, place) and @cellar.cheese(recipe).could_go_to(place) {
+    toasts.show("The {place.title.lower_ascii()} is full.")
+  }
 }
 
 fn record(deed: Deed) {

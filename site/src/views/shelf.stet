@@ -20,6 +20,7 @@ view Berth(recipe: Recipe) {
   var pen: Pen? = none
   live cheese = keeper.cellar.cheese(recipe)
   live name: Text = if @cheese.is_cut { "{recipe.title}, cut" } else { recipe.title }
+  live is_away = @cheese.place != :open_shelf
   live sitting = Sitting {
     looks: looks_of(@cheese),
     camera: Camera(@cheese.pose),
@@ -36,7 +37,7 @@ view Berth(recipe: Recipe) {
 
   <button
     class="plain berth"
-    aria-label={@name}
+    aria-label={if @is_away { "{@name}, in {@cheese.place.noun}" } else { @name }}
     aria-pressed={bench.chosen == recipe}
     on.click={bench.choose(recipe)}
   >
@@ -46,6 +47,9 @@ view Berth(recipe: Recipe) {
       aria-hidden="true"
       on.mount={@pen = element.get_context("2d")}
     ></canvas>
-    <span class="tag">{@name}</span>
+    <span class="tag">
+      {@name}
+      if @is_away { <small>{@cheese.place.title}</small> }
+    </span>
   </button>
 }

@@ -1,0 +1,141 @@
+import json
+import test_tabs { BrowserTab, css, wait }
+import ../helpers { cut_open, day_shown, gauges, open_logbook, stored_logbook }
+import ../rules/cellar { Deed, Logbook }
+
+with test_tabs
+
+fn move(tab: BrowserTab, berth: Int, button: Str) {
+  tab.press("{berth}")
+  tab.click(button)
+}
+
+// What a screen reader calls each cheese on the rack. Her tag has to say the same.
+fn names(tab: BrowserTab) -> List<Text> {
+  spoken = List.filled_by(4, at => tab.name_of(css(".berth:nth-child({at + 1})")))
+  expect tab.texts(css(".tag")) == spoken.map(name => name.replace(", in the d", " D"))
+  spoken
+}
+
+// The toasts' words, without their buttons.
+fn messages(tab: BrowserTab) -> List<Text> {
+  tab.texts(css(".toast")).map(text => text.replace(" ×", ""))
+}
+
+test "a full place turns a cheese away, until a cut or a new batch makes room" {
+  set_time_limit(120s)
+  tab = open_logbook(Logbook { seed: 5 })
+  move(tab, 1, "Drying room")
+  move(tab, 3, "Drying room")
+  move(tab, 2, "Damp box")
+  expect messages(tab).is_empty()
+
+  move(tab, 4, "Drying room")
+  expect messages(tab) == ["The drying room is full."]
+  expect tab.texts(css(".mover [aria-pressed=true]")) == ["Open shelf"]
+  move(tab, 1, "Damp box")
+  expect messages(tab) == ["The damp box is full."]
+  expect tab.texts(css(".mover [aria-pressed=true]")) == ["Drying room"]
+  expect names(tab) == [
+    "Blanche, in the drying room",
+    "Marigold, in the damp box",
+    "Indigo, in the drying room",
+    "Foundling",
+  ]
+  wait(6s)
+
+  tab.press("3")
+  cut_open(tab)
+  expect not tab.is_visible("Open shelf")
+  for key in ["o", "x"] { tab.press(key) }
+  move(tab, 4, "Drying room")
+  expect messages(tab).is_empty() and stored_logbook(tab).deeds.size == 5
+  tab.reload()
+  expect names(tab)[2..] == ["Indigo, cut, in the drying room", "Foundling, in the drying room"]
+
+  tab.click("New batch")
+  tab.click("Clear the shelf")
+  wait(100ms)
+  expect names(tab) == ["Blanche", "Marigold", "Indigo", "Foundling"]
+}
+
+test "each key moves her, in no time and as she lies, and her own place isn't called full" {
+  tab = open_logbook(Logbook { seed: 5, deeds: [:turn(:blanche, :tip), :wait_a_day] })
+  before = gauges(tab)
+  for (key, place) in [
+    ("y", "Drying room"), ("x", "Damp box"), ("x", "Damp box"), ("o", "Open shelf"),
+  ] {
+    tab.press(key)
+    expect tab.texts(css(".mover [aria-pressed=true]")) == [place]
+    expect gauges(tab) == before and day_shown(tab) == "Day 1 of 42"
+  }
+
+  expect messages(tab).is_empty() and stored_logbook(tab).deeds.size == 5
+}
+
+// Another tab saves these deeds, and this one isn't told.
+fn save_elsewhere(tab: BrowserTab, deeds: [Deed], seed: u32 = 5) {
+  tab.store(:local, "living-rind", json.encode(Logbook { seed, deeds }), is_heard: false)
+}
+
+const blanche_boxed = Deed.move(:blanche, :damp_box)
+
+test "of two tabs that take the last space, the one that saves first gets it" {
+  set_time_limit(120s)
+  (first, second) = (open_logbook(Logbook { seed: 5 }), open_logbook(Logbook { seed: 5 }))
+  save_elsewhere(second, [blanche_boxed])
+  move(second, 2, "Damp box")
+  expect messages(second) == ["The damp box is full."]
+  for tab in [first, second] {
+    expect names(tab)[..2] == ["Blanche, in the damp box", "Marigold"]
+    tab.reload()
+    expect names(tab)[..2] == ["Blanche, in the damp box", "Marigold"]
+  }
+
+  expect stored_logbook(second).deeds == [blanche_boxed]
+}
+
+test "a move that couldn't be saved loses its space to one that was, and the page says so" {
+  tab = open_logbook(Logbook { seed: 5 })
+  tab.set_storage_full(true)
+  move(tab, 2, "Damp box")
+  expect names(tab)[..2] == ["Blanche", "Marigold, in the damp box"]
+  tab.set_storage_full(false)
+  save_elsewhere(tab, [blanche_boxed])
+  tab.click("Tip")
+  expect names(tab)[..2] == ["Blanche, in the damp box", "Marigold"]
+  expect messages(tab) == ["The damp box is full."]
+  expect stored_logbook(tab).deeds == [blanche_boxed, :turn(:marigold, :tip)]
+}
+
+test "a space that another tab has freed can be taken at once" {
+  tab = open_logbook(Logbook { seed: 5, deeds: [blanche_boxed] })
+  save_elsewhere(tab, [blanche_boxed, :move(:blanche, :open_shelf)])
+  move(tab, 2, "Damp box")
+  expect names(tab)[..2] == ["Blanche", "Marigold, in the damp box"] and messages(tab).is_empty()
+}
+
+test "a move that was meant for one batch doesn't reach the next" {
+  tab = open_logbook(Logbook { seed: 5 })
+  save_elsewhere(tab, [], seed: 6)
+  tab.click("Damp box")
+  expect stored_logbook(tab) == Logbook { seed: 6 } and names(tab)[0] == "Blanche"
+}
+
+test "a finger can move her, and neither the buttons nor the message cover what she's tended by" {
+  set_time_limit(120s)
+  (width, height) = each((320, 568), (360, 740), (740, 360), (1024, 768), (1280, 800))
+  tab = open_logbook(Logbook { seed: 5, deeds: [:move(:marigold, :damp_box)] })
+  tab.resize(width, height)
+  tab.tap("Drying room")
+  for _ in 0..3 { tab.tap("Damp box") }
+  expect names(tab)[0] == "Blanche, in the drying room"
+  expect not tab.overflows_horizontally(css("html"))
+
+  mover = tab.bounding_box(css(".mover"))
+  others = tab.bounding_boxes(css(".controls, .cut, .toolbar, hgroup p"))
+  expect others.all(other => not other.overlaps(mover))
+  toast = tab.bounding_box(css(".toasts"))
+  expect toast.y >= 0 and toast.x >= 0 and toast.x + toast.width <= F64(width)
+  expect not toast.overlaps(mover) and not toast.overlaps(tab.bounding_box(css(".toolbar")))
+}
