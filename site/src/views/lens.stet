@@ -7,6 +7,7 @@ import ../hand
 import ../motion
 import ../rules/cube { Face }
 import ../rules/figures { gauge_figure }
+import ../rules/forecast { forecast }
 import ../rules/kinds { Kind, Level, percent }
 import ../rules/outlook { outlook }
 import ../rules/patch { Patch }
@@ -35,6 +36,7 @@ pub view Lens() {
         <Gauge name="Acidity" level={@patch.climate.acidity} color="#c6d655"/>
       </div>
     </div>
+    if forecast(bench.cheese, @spot) is some(words) { <p class="forecast">{words}</p> }
     <ul class="residents">
       for kind in Kind.all {
         amount = @patch.life.of(kind)

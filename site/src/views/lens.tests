@@ -91,3 +91,38 @@ test "a patch that's just too dry doesn't read as within the guide's limit" {
   tab.click("Field guide")
   expect tab.texts(css(".species small"))[Int(Kind.orange)].starts_with("Moisture 56–100%")
 }
+
+test "the forecast is the same wherever she is, and comes true" {
+  tab = open_logbook(Logbook { seed: 5, deeds: [:move(:indigo, :damp_box)] })
+  for _ in 0..2 {
+    expect gauges(tab)[0] == 783
+    expect tab.texts(css(".forecast"))
+      == ["Tomorrow: 74.0% on the open shelf, 58.7% in the drying room, 76.5% in the damp box."]
+    tab.click("Drying room")
+  }
+
+  leave_for(tab, "Wait a day")
+  expect gauges(tab)[0] == 587
+}
+
+test "the forecast follows the lens, and the air doesn't reach the face on the board" {
+  set_time_limit(120s)
+  tab = open_logbook(Logbook { seed: 5, deeds: List.filled(15, :wait_a_day) })
+  tab.click("Indigo")
+  expect gauges(tab)[0] == 555
+  expect tab.texts(css(".forecast"))
+    == ["Tomorrow: 54.8% on the open shelf, 49.0% in the drying room, 57.0% in the damp box."]
+  for _ in 0..15 { tab.press_in(css(".easel"), "down") }
+  expect tab.texts(css(".forecast"))
+    == ["Tomorrow: 99.7% on the open shelf, 99.7% in the drying room, 99.7% in the damp box."]
+}
+
+test "a turned cheese's last forecast comes true, and on day 42 there's none" {
+  set_time_limit(120s)
+  deeds = List.filled(41, Deed.wait_a_day) + [Deed.turn(:blanche, :tip), :move(:blanche, :damp_box)]
+  tab = open_logbook(Logbook { seed: 5, deeds })
+  words = tab.texts(css(".forecast"))[0]
+  leave_for(tab, "Wait a day")
+  expect words.ends_with(", {tab.texts(css(".gauge b"))[0]} in the damp box.")
+  expect tab.count(css(".forecast")) == 0
+}
