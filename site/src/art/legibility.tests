@@ -37,7 +37,12 @@ fn cheese_with(days: [List<Tool>], ruler: Kind?) -> Cheese {
   }
 
   for day, tools in days[..days.size - 1] {
-    cheese.paste.ripen(if day == 0 { cheese.rind } else { ruled }, care_all_over(tools), :bottom)
+    cheese.paste.ripen(
+      if day == 0 { cheese.rind } else { ruled },
+      care_all_over(tools),
+      :bottom,
+      :open_shelf,
+    )
   }
 
   Cheese { ..cheese, care: care_all_over(days[days.size - 1]), is_cut: true }

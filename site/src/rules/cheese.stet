@@ -60,7 +60,7 @@ pub fn Cheese.history(self) -> List<Ring> {
     thickness: thinnest,
   })
 
-  @paste.rings + [Ring { layers }]
+  @paste.rings + [Ring { layers, place: @place }]
 }
 
 // The luck of today's morning, which is half 0, or of its afternoon.
@@ -82,6 +82,7 @@ pub fn Cheese.pass_day(edit self) {
   claim @rind == at_noon(old self).later(@pose, @place, old @luck_of(1))
 
   claim every day in 0..old @age() { @paste.rings[day] == old @paste.rings[day] }
+  claim @paste.rings[old @age()].place == @place
   claim every index in 0..spot_count {
     layer = @paste.rings[old @age()].layers[index]
     layer.care == old @care[index]
@@ -101,7 +102,7 @@ pub fn Cheese.pass_day(edit self) {
   }
 
   @rind = @rind.later(@pose, @place, @luck_of(0)).later(@pose, @place, @luck_of(1))
-  @paste.ripen(@rind, @care, @pose.underside())
+  @paste.ripen(@rind, @care, @pose.underside(), @place)
   @care = List.filled(spot_count, Care {})
 }
 

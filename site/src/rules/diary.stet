@@ -3,21 +3,23 @@ import ./cheese { Cheese }
 import ./cube { Face, middle_of }
 import ./kinds { Kind }
 import ./paste { Care, Layer, Ring }
+import ./places { Place }
 
-pub type Event = turned | salted | washed | brushed | first_seen(Kind)
+pub type Event = moved(Place) | turned | salted | washed | brushed | first_seen(Kind)
 
 pub data Entry { key day: Int, events: List<Event> }
 
-// How the cheese lay at the end of one day's visit, and what had been done to each patch.
-data Visit { underside: Face, care: List<Care> }
+// Where and how the cheese lay at the end of one day's visit, and what had been done to each patch.
+data Visit { place: Place, underside: Face, care: List<Care> }
 
 // Days on which nothing happened are left out.
 pub fn diary(cheese: Cheese) -> List<Entry> {
   rings = cheese.paste.rings
   var entries = List<Entry>(), known = List<Kind>(), underside = Face.bottom
+  var place = Place.open_shelf
 
   // The latest visit has no ring yet.
-  latest = Visit { underside: cheese.pose.underside(), care: cheese.care }
+  latest = Visit { place: cheese.place, underside: cheese.pose.underside(), care: cheese.care }
   for day, visit in rings.map(ring => visit_in(ring)) + [latest] {
     // A ring holds what was living there by the morning after its visit.
     living = if day == 0 { [] } else { rulers_in(rings[day - 1]) }
@@ -25,6 +27,8 @@ pub fn diary(cheese: Cheese) -> List<Entry> {
     known.extend(newcomers)
 
     var events = newcomers.map(kind => Event.first_seen(kind))
+    if visit.place != place { events.push(:moved(visit.place)) }
+    place = visit.place
     if visit.underside != underside { events.push(:turned) }
     underside = visit.underside
     events.extend(events_of(visit.care_anywhere()))
@@ -41,7 +45,7 @@ fn rulers_in(ring: Ring) -> List<Kind> {
 fn visit_in(ring: Ring) -> Visit {
   underside = Face.all.first_where(face => ring.layers[middle_of(face).index()].was_on_board)
     else panic("a cheese always lies on a face")
-  Visit { underside, care: ring.layers.map(layer => layer.care) }
+  Visit { place: ring.place, underside, care: ring.layers.map(layer => layer.care) }
 }
 
 fn Visit.care_anywhere(self) -> Care {
@@ -61,7 +65,7 @@ fn events_of(care: Care) -> List<Event> {
 }
 
 // What one layer remembers of its day.
-pub fn story_of(layer: Layer, is_day_of_cut: Bool = false) -> Text {
+pub fn story_of(layer: Layer, place: Place, is_day_of_cut: Bool = false) -> Text {
   var story: Text = match layer.ruler {
     _ if is_day_of_cut => "The day of the cut."
     _ if layer.was_on_board => "Ripened against the board."
@@ -70,6 +74,7 @@ pub fn story_of(layer: Layer, is_day_of_cut: Bool = false) -> Text {
   }
 
   for event in events_of(layer.care) { story.add(" {event.sentence()}") }
+  if place != :open_shelf and not is_day_of_cut { story.add(" In {place.noun}.") }
   story
 }
 
@@ -77,6 +82,7 @@ pub fn Entry.sentences(self) -> Text { @events.map(event => event.sentence()).jo
 
 fn Event.sentence(self) -> Text {
   match self {
+    :moved(place) => "Moved to {place.noun}."
     :turned => "Turned."
     :salted => "Salted."
     :washed => "Washed."

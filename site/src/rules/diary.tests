@@ -7,7 +7,14 @@ import ../art/specimen { all_poses, specimen_deeds }
 
 // The diary is Indigo's, and Blanche is there to be left out of it.
 type Whose = hers | anothers
-type Step = turn(Whose, Turn) | tend(Whose, Tool, Reach) | wait_a_day | wait_three_days
+
+type Step =
+  | turn(Whose, Turn)
+  | move(Whose, Place)
+  | tend(Whose, Tool, Reach)
+  | wait_a_day
+  | wait_three_days
+
 type Steps = List<Step> where it.size <= 14
 
 fn recipe_of(whose: Whose) -> Recipe {
@@ -22,11 +29,14 @@ data Diarist {
   newcomers: List<Kind> = [],
   tools_used: List<Tool> = [],
   lay_on: Face = :bottom,
+  began_in: Place = :open_shelf,
 }
 
 fn Diarist.end_visit(edit self) {
   underside = @cellar.cheese(:indigo).pose.underside()
   var events = @newcomers.map(kind => Event.first_seen(kind))
+  place = @cellar.cheese(:indigo).place
+  if place != @began_in { events.push(:moved(place)) }
   if underside != @lay_on { events.push(:turned) }
   for (tool, event) in [(Tool.salt, Event.salted), (:cloth, :washed), (:brush, :brushed)] {
     if @tools_used.has(tool) { events.push(event) }
@@ -34,6 +44,7 @@ fn Diarist.end_visit(edit self) {
 
   if not events.is_empty() { @entries.push(Entry { day: @cellar.day, events }) }
   @lay_on = underside
+  @began_in = place
   @tools_used = []
 }
 
@@ -62,6 +73,7 @@ test "the diary agrees with one that's written as things happen" (steps: Steps) 
   for step in steps {
     match step {
       :turn(whose, turn) => diarist.cellar.apply(:turn(recipe_of(whose), turn))
+      :move(whose, place) => diarist.cellar.apply(:move(recipe_of(whose), place))
       :tend(whose, tool, reach) => {
         underside = diarist.cellar.cheese(:indigo).pose.underside()
         if whose == :hers and not is_lost(reach, underside) { diarist.tools_used.push(tool) }
@@ -92,12 +104,19 @@ test "the diary is the same in every pose, but for the turn before the cut" {
 
 test "a layer tells what it ripened under, and all the care that it had" {
   layer = Layer { ruler: :blue, care: Care {}, was_on_board: false, thickness: 8 }
-  expect story_of(layer) == "Ripened under blue mold."
-  expect story_of(Layer { ..layer, care: Care { was_salted: true }, was_on_board: true })
-    == "Ripened against the board. Salted."
-  expect story_of(Layer {
-    ..layer,
-    care: Care { was_washed: true, was_brushed: true },
-    ruler: none,
-  }) == "Ripened under a bare rind. Washed. Brushed."
+  expect story_of(layer, :open_shelf) == "Ripened under blue mold."
+  expect story_of(
+    Layer { ..layer, care: Care { was_salted: true }, was_on_board: true },
+    :open_shelf,
+  ) == "Ripened against the board. Salted."
+  expect story_of(
+    Layer { ..layer, care: Care { was_washed: true, was_brushed: true }, ruler: none },
+    :open_shelf,
+  ) == "Ripened under a bare rind. Washed. Brushed."
+}
+
+test "a layer's place comes last, and not at all on the day of the cut" {
+  layer = Layer { ruler: :blue, care: Care { was_salted: true }, was_on_board: false, thickness: 8 }
+  expect story_of(layer, :damp_box) == "Ripened under blue mold. Salted. In the damp box."
+  expect story_of(layer, :damp_box, is_day_of_cut: true) == "The day of the cut. Salted."
 }

@@ -2,6 +2,7 @@
 // lie like a tree's rings, with the first day at the rind and the latest nearest the heart.
 import ./cube { Face, SpotIndex, middle_of, spot_at, spot_count }
 import ./kinds { Kind, Life, full }
+import ./places { Place }
 import ./rind { Rind }
 import ./tools { Tool }
 
@@ -25,19 +26,20 @@ pub fn Care.note(edit self, tool: Tool) {
 
 pub data Layer { ruler: Kind?, care: Care, was_on_board: Bool, thickness: Thickness }
 
-// One day's layers, by spot.
-pub data Ring { layers: List<Layer> } where layers.size == spot_count
+// One day's layers, by spot, and where the cheese was at the end of that day's visit.
+pub data Ring { layers: List<Layer>, place: Place } where layers.size == spot_count
 
 pub type Paste { pub readonly rings: List<Ring> } where rings.size <= last_day
 
 pub fn Paste.fresh() -> Paste { Paste { rings: [] } }
 
-pub fn Paste.ripen(edit self, rind: Rind, care: [Care], underside: Face) {
+pub fn Paste.ripen(edit self, rind: Rind, care: [Care], underside: Face, place: Place) {
   require @rings.size < last_day and care.size == spot_count
 
   // History is only ever added to.
   claim @rings.size == old @rings.size + 1
   claim every day in 0..old @rings.size { @rings[day] == old @rings[day] }
+  claim @rings[old @rings.size].place == place
   claim every index in 0..spot_count {
     layer = @rings[old @rings.size].layers[index]
     layer.ruler == rind.patches[index].life.ruler()
@@ -56,7 +58,7 @@ pub fn Paste.ripen(edit self, rind: Rind, care: [Care], underside: Face) {
     },
   })
 
-  @rings.push(Ring { layers })
+  @rings.push(Ring { layers, place })
 }
 
 // The livelier a patch is, the faster the paste softens under it.

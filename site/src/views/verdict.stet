@@ -6,8 +6,10 @@ import ../art/easel { paint_png }
 import ../art/slice { tint_of }
 import ../bench
 import ../hand
+import ../rules/cube { SpotIndex }
 import ../rules/diary { diary, story_of }
 import ../rules/paste { Layer }
+import ../rules/places { Place }
 import ../rules/tasting { taste }
 
 pub view Verdict() {
@@ -49,10 +51,11 @@ view CoreSample() {
       <div class="bands" aria-hidden="true">
         for i, layer in layers key i { <Band layer={layer} is_current={day == i}/> }
       </div>
+      <Strip index={index}/>
       <p class="reading">
         if day is some(shown) {
           <b>"Day {shown}. "</b>
-          {story_of(layers[shown], is_day_of_cut: shown == bench.cheese.age())}
+          {story_of(layers[shown], @rings[shown].place, is_day_of_cut: shown == bench.cheese.age())}
         } else {
           "This is chalk that ripening never reached."
         }
@@ -75,6 +78,18 @@ view Band(layer: Layer, is_current: Bool) {
     if layer.care.was_washed { <i class="washed"></i> }
     if layer.care.was_brushed { <i class="brushed"></i> }
   </span>
+}
+
+// Where she spent each day, under that day's band. The day of the cut wasn't spent anywhere.
+view Strip(index: SpotIndex) {
+  <div class="strip" aria-hidden="true">
+    for day, ring in bench.cheese.paste.rings key day {
+      <i class="in-{ring.place.name}" style.width="{F64(ring.layers[index].thickness) / 10}%"></i>
+    }
+  </div>
+  <ul class="strip-key" aria-label="Key to the places">
+    for place in Place.all { <li><i class="in-{place.name}"></i>{place.title}</li> }
+  </ul>
 }
 
 view Diary() {

@@ -170,3 +170,63 @@ test "the slice is shown and saved at the sizes that art/legibility.tests tries"
   // That's where a PNG has its width.
   expect tab.downloads()[0].body.be32(16) == 1400
 }
+
+test "the rings, the strip and the diary tell where she was kept" {
+  set_time_limit(120s)
+  visits: List<(Int, Deed)> = [
+    (3, :move(:indigo, :damp_box)),
+    (5, :turn(:indigo, :tip)),
+    (5, :move(:indigo, :drying_room)),
+    (8, :move(:indigo, :damp_box)),
+    (8, :move(:indigo, :drying_room)),
+    (10, :move(:indigo, :open_shelf)),
+  ]
+  var deeds = List<Deed>()
+  for today in 0..12 {
+    deeds += visits.filter(visit => visit.0 == today).map(visit => visit.1)
+    deeds.push(:wait_a_day)
+  }
+
+  // Salt gives the day of the cut a ring of its own.
+  is_salted = each(false, true)
+  if is_salted { deeds.push(:tend(:indigo, :salt, :all_over)) }
+  tab = open_logbook(Logbook { seed: 5, deeds })
+  tab.click("Indigo")
+  tab.click("Damp box")
+  cut_open(tab)
+  expect tab.texts(css(".diary li")) == [
+    "Day 1 Yeast appeared.",
+    "Day 3 Moved to the damp box.",
+    "Day 5 Blue mold appeared. Moved to the drying room. Turned.",
+    "Day 10 Moved to the open shelf.",
+    if is_salted {
+      "Day 12 Moved to the damp box. Salted."
+    } else {
+      "Day 12 Moved to the damp box."
+    },
+  ]
+
+  // The arrow keys go from the top of the slice down through every ring.
+  point_at(tab, 0.5, 0.207)
+  var endings = Map<Text, Text>()
+  for _ in 0..30 {
+    (_, place) = tab.texts(css(".reading"))[0].cut_text(" In ")
+    for day in tab.texts(css(".reading b")) { endings[day] = place else "" }
+    tab.press_in(css(".easel"), "down")
+  }
+
+  (box, room) = ("the damp box.", "the drying room.")
+  expect endings.keys() == List.filled_by(if is_salted { 13 } else { 12 }, day => "Day {day}.")
+  expect endings.values()[..12] == ["", "", "", box, box, room, room, room, room, room, "", ""]
+  expect endings.values()[12..].all(ending => ending == "")
+
+  // Each day of the strip lies under its own band, and is styled as its place is in the key.
+  expect tab.texts(css(".strip-key li")) == ["Open shelf", "Drying room", "Damp box"]
+  (strip, bands) = (tab.bounding_boxes(css(".strip i")), tab.bounding_boxes(css(".bands span")))
+  expect strip.size == 12
+  for day, line in [1, 1, 1, 3, 3, 2, 2, 2, 2, 2, 1, 1] {
+    expect tab.attribute(css(".strip i:nth-child({day + 1})"), "class")
+      == tab.attribute(css(".strip-key li:nth-child({line}) i"), "class")
+    expect (strip[day].x, strip[day].width) == (bands[day].x, bands[day].width)
+  }
+}
