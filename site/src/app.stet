@@ -7,7 +7,7 @@ import widgets/tooltips
 import ./bench
 import ./commands
 import ./keeper
-import ./rules/advice { advice_for }
+import ./rules/advice { note_on }
 import ./views/calendar { Calendar }
 import ./views/guide { Guide }
 import ./views/lens { Lens }
@@ -69,7 +69,9 @@ view Page() {
         if bench.cheese.is_cut {
           <Verdict/>
         } else {
-          <section class="note advice" role="status">{advice_for(bench.cheese).words()}</section>
+          <section class="note advice" role="status">
+            {note_on(keeper.cellar, bench.chosen)}
+          </section>
           <Lens/>
           <SixFaces/>
         }

@@ -1,5 +1,5 @@
 import test_tabs { css, open_tab, wait }
-import ./rules/cellar { Logbook }
+import ./rules/cellar { Deed, Logbook }
 import ./helpers { cut_open, day_shown, leave_for, open_cellar, open_logbook }
 
 with test_tabs
@@ -56,6 +56,20 @@ test "the page fits a phone, before and after a cut" {
 test "all six faces show on a short laptop screen" {
   tab = open_cellar()
   tab.resize(1366, 680)
+  net = tab.bounding_box(css(".net"))
+  expect net.y + net.height < 660
+}
+
+test "the longest note is the chosen cheese's, and leaves all six faces on a short laptop screen" {
+  set_time_limit(120s)
+  five_days = List.filled(5, Deed.wait_a_day) + [Deed.turn(:marigold, :tip)]
+  deeds = [Deed.move(:blanche, :damp_box)] + five_days + five_days + List.filled(2, Deed.wait_a_day)
+  tab = open_logbook(Logbook { seed: 5, deeds })
+  tab.resize(1366, 680)
+  tab.click("Marigold")
+  expect tab.texts(css(".advice")) == [
+    "Her orange smear is getting dry. Wash her with brine to keep it going. Or try the damp box. You'll have to make room.",
+  ]
   net = tab.bounding_box(css(".net"))
   expect net.y + net.height < 660
 }
