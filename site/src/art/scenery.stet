@@ -1,10 +1,13 @@
-// The vault and the board, which are each drawn once.
+// Each place's scenery, and the board. The open shelf's is the vault.
 import browser
 import math { pi, tau }
 import shading { vec3 }
 import ../rules/luck
+import ../rules/places { Place }
 import ../rules/pose { Pose }
 import ./camera { Camera }
+import ./damp_box { draw_damp_box }
+import ./drying_room { draw_drying_room }
 import ./easel { Pen }
 
 // A number from 0 to 1 that's the same each time for these arguments.
@@ -12,14 +15,25 @@ pub fn scatter(item: Int, aspect: Int) -> F64 {
   F64(luck.draw(luck.branch(7, aspect), item)) / 1000
 }
 
-pub const vault_width = 1200
-pub const vault_height = 900
+pub const scene_width = 1200
+pub const scene_height = 900
 
-const table_top = 530.0
+pub const table_top = 530.0
 
-pub fn draw_vault(pen: Pen) {
+// It fills a canvas of any size that has the scene's shape.
+pub fn draw_scenery(pen: Pen, place: Place) {
+  zoom = F64(pen.canvas.width) / F64(scene_width)
+  pen.scale(zoom, zoom)
+  match place {
+    :open_shelf => draw_vault(pen)
+    :drying_room => draw_drying_room(pen)
+    :damp_box => draw_damp_box(pen)
+  }
+}
+
+fn draw_vault(pen: Pen) {
   pen.fill_style = "#17110d"
-  pen.fill_rect(0, 0, vault_width, vault_height)
+  pen.fill_rect(0, 0, scene_width, scene_height)
   draw_wall(pen)
   draw_arch(pen)
   draw_table(pen)
@@ -29,7 +43,7 @@ pub fn draw_vault(pen: Pen) {
   lamplight.add_color_stop(0.45, "rgb(20 12 6 / 0.2)")
   lamplight.add_color_stop(1, "rgb(14 9 6 / 0.92)")
   pen.fill_style = lamplight
-  pen.fill_rect(0, 0, vault_width, vault_height)
+  pen.fill_rect(0, 0, scene_width, scene_height)
 }
 
 fn stone_color(stone: Int, lightness: F64) -> Text {
@@ -40,7 +54,7 @@ fn draw_wall(pen: Pen) {
   var stone = 0
   for course in 0..11 {
     var x = -90 * scatter(course, 3)
-    while x < F64(vault_width) {
+    while x < F64(scene_width) {
       width = 70 + 70 * scatter(stone, 4)
       pen.fill_style = stone_color(stone, 12)
       pen.begin_path()
@@ -74,7 +88,7 @@ fn draw_table(pen: Pen) {
   for plank in 0..6 {
     height = 36 + 12 * F64(plank)
     pen.fill_style = "hsl(24 36% {15 + 4 * scatter(plank, 7)}%)"
-    pen.fill_rect(0, y, vault_width, height - 2)
+    pen.fill_rect(0, y, scene_width, height - 2)
     for streak in plank * 40..(plank + 1) * 40 {
       pen.fill_style = if streak % 2 == 0 { "rgb(0 0 0 / 0.1)" } else { "rgb(255 200 140 / 0.035)" }
       pen.fill_rect(

@@ -29,7 +29,13 @@ pub fn Rind.later(self, pose: Pose, place: Place, seed: u32) -> Rind {
 
 // A patch's moisture after two half days, of which the first has this seed. It grows just the one
 // patch, since the afternoon's neighbors and luck come too late to change its moisture.
-pub fn Rind.moisture_in_a_day(self, index: SpotIndex, pose: Pose, place: Place, seed: u32) -> Level {
+pub fn Rind.moisture_in_a_day(
+  self,
+  index: SpotIndex,
+  pose: Pose,
+  place: Place,
+  seed: u32,
+) -> Level {
   around = @surroundings(index, pose, place, seed)
   @patches[index].later(around).later(around).climate.moisture
 }

@@ -23,6 +23,9 @@
 .berth:hover { --glow: 0.2 }
 .berth[aria-pressed="true"] { --glow: 0.5 }
 
+/* It stands on the plank's edge, and brightens as the rack does. */
+.away { position: absolute; inset: 0 0 1.5rem; filter: brightness(calc(0.8 + var(--glow, 0))) }
+
 canvas {
   position: absolute;
   inset: 0;

@@ -7,6 +7,7 @@ import ../art/painter { Sitting, cut_of }
 import ../bench
 import ../keeper
 import ../rules/recipes { Recipe }
+import ./backdrop { Backdrop }
 
 const picture_size = 280
 
@@ -41,6 +42,10 @@ view Berth(recipe: Recipe) {
     aria-pressed={bench.chosen == recipe}
     on.click={bench.choose(recipe)}
   >
+    // The rack itself is the open shelf.
+    if @is_away {
+      <span class="away"><Backdrop place={@cheese.place} width={480}/></span>
+    }
     <canvas
       width={picture_size}
       height={picture_size}

@@ -6,8 +6,7 @@
   border-radius: var(--radius);
 }
 
-.easel :global(canvas), .vault { position: absolute; inset: 0; width: 100%; height: 100% }
-.vault { object-fit: cover }
+.easel :global(canvas) { position: absolute; inset: 0; width: 100%; height: 100% }
 
 hgroup { position: absolute; top: 0.9rem; left: 1.1rem; right: 1.1rem; text-shadow: 0 1px 6px #000 }
 h2 { font-size: 1.6rem; font-style: italic; font-weight: normal }

@@ -1,12 +1,13 @@
-// The chosen cheese, on its board under the vault.
+// The chosen cheese, on its board in the place where it's kept.
 import browser
 import icons { Icon }
 import widgets/dialog
 import ../art/easel { Pen, paint_aside, paint_now }
-import ../art/scenery { vault_height, vault_width }
+import ../art/scenery { scene_width }
 import ../bench
 import ../hand
 import ../keeper
+import ./backdrop { Backdrop }
 import ./marks { Marks }
 
 // A picture is rough while it's changing, and is painted again in full once it's still.
@@ -15,13 +16,7 @@ const fine_size = 1100
 
 pub view Stage() {
   <section class="stage" aria-label="The workbench">
-    <canvas
-      class="vault"
-      width={vault_width}
-      height={vault_height}
-      aria-hidden="true"
-      on.mount={scenery.draw_vault(element.get_context("2d") else return)}
-    ></canvas>
+    <Backdrop place={bench.cheese.place} width={scene_width}/>
     <hgroup>
       <h2>{bench.chosen.title}</h2>
       <p>{bench.chosen.story}</p>

@@ -43,3 +43,31 @@ test "a drag to the left spins the cheese as the button does" {
   tab.click("Spin right")
   expect shelf_colors(tab) == before
 }
+
+// The place that a picture looks like, by its wall: dark stone, sunny plaster or blue-green glass.
+fn scene_in(tab: BrowserTab, picture: Str) -> Text {
+  wall = colors_near(tab, "{picture} .backdrop", 0.6, 0.4)
+
+  // It's an average, since a point may fall on a drop's glint.
+  (red, green, blue) =
+    (wall.sum(color => color.r) / 9, wall.sum(color => color.g) / 9, wall.sum(color => color.b) / 9)
+  if green > red + 20 { return "glass" }
+  if red > 110 and red > blue + 40 { return "plaster" }
+  if blue < red < 100 { "stone" } else { "{wall}" }
+}
+
+test "the scenery follows the chosen cheese, and each small picture has her own" {
+  set_time_limit(120s)
+  tab = open_cellar()
+  expect scene_in(tab, ".stage") == "stone" and tab.count(css(".berth .backdrop")) == 0
+  for (button, scene) in [("Damp box", "glass"), ("Drying room", "plaster")] {
+    tab.click(button)
+    expect [".stage", ".berth:first-child"].map(picture => scene_in(tab, picture)) == [scene, scene]
+  }
+
+  tab.click("Marigold")
+  expect scene_in(tab, ".stage") == "stone" and scene_in(tab, ".berth:first-child") == "plaster"
+  tab.press("1")
+  tab.click("Open shelf")
+  expect scene_in(tab, ".stage") == "stone" and tab.count(css(".berth .backdrop")) == 0
+}

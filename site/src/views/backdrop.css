@@ -1,0 +1,1 @@
+.backdrop { position: absolute; inset: 0; width: 100%; height: 100%; object-fit: cover }
