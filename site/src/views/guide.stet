@@ -1,4 +1,4 @@
-// The field guide: how the cellar works, who lives in it, and the keys.
+// The field guide: how the cellar works, who lives in it, its places, and the keys.
 import icons { Icon }
 import widgets/dialog
 import widgets/shortcuts
@@ -6,6 +6,8 @@ import ../commands { commands }
 import ../rules/figures { guide_limits }
 import ../rules/kinds { Climate, Kind }
 import ../rules/patch { Patch }
+import ../rules/places { Place }
+import ./backdrop { Backdrop }
 import ./lens { Microscope }
 import ./swatch { KindName }
 
@@ -16,6 +18,12 @@ table about(kind: Kind) -> Str {
   :blue   => "It's slow to spread, but puts up with more salt than anything else."
   :fur    => "The cellar's weed. It leaps on a face that's still wet from the board."
   :mites  => "They graze on molds and leave craters, as on a Mimolette."
+}
+
+table about_place(place: Place) -> Str {
+  :open_shelf  => "It holds all four. Each half day, a patch goes a twentieth of the way to its resting moisture."
+  :drying_room => "It holds two. A patch rests 10 points drier, and goes a fifth of the way. That suits white fuzz and blue mold."
+  :damp_box    => "It holds one. A patch rests 25 points wetter, and goes a twentieth of the way. That suits an orange smear."
 }
 
 pub view Guide(on.close) {
@@ -32,6 +40,21 @@ pub view Guide(on.close) {
     </p>
     <ul class="species">
       for kind in Kind.all { <Species kind={kind}/> }
+    </ul>
+    <h3>"Places"</h3>
+    <p>
+      "A move takes no time, and the lens forecasts what a day in each place would do. "
+      "The air never reaches the face on the board, and nothing passes between cheeses that share a place. "
+      "A cut cheese can't be moved, and takes up no space."
+    </p>
+    <ul class="places">
+      for place in Place.all {
+        <li>
+          <div class="scene"><Backdrop place={place} width={480}/></div>
+          <h4>{place.title}</h4>
+          <p>{about_place(place)}</p>
+        </li>
+      }
     </ul>
     <h3>"Keys"</h3>
     <p>"Tab to the cheese, move over it with the arrow keys, and press Enter to use the tool."</p>

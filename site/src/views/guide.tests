@@ -12,3 +12,14 @@ test "the guide gives each kind's limits, and keeps the keys to itself" {
   tab.press("escape")
   expect tab.count(role(:dialog)) == 0 and day_shown(tab) == "Day 0 of 42"
 }
+
+test "the guide explains each place, and gives its key" {
+  tab = open_cellar()
+  tab.click("Field guide")
+  expect tab.texts(css(".places h4")) == ["Open shelf", "Drying room", "Damp box"]
+  words = tab.texts(css(".places p"))
+  expect words[0].starts_with("It holds all four. Each half day, a patch goes a twentieth")
+  expect words[1].starts_with("It holds two. A patch rests 10 points drier, and goes a fifth")
+  expect words[2].starts_with("It holds one. A patch rests 25 points wetter, and goes a twentieth")
+  expect tab.has_text(css(".shortcuts"), "To the drying room")
+}

@@ -8,7 +8,7 @@
 
 .easel :global(canvas) { position: absolute; inset: 0; width: 100%; height: 100% }
 
-hgroup { position: absolute; top: 0.9rem; left: 1.1rem; right: 1.1rem; text-shadow: 0 1px 6px #000 }
+hgroup { position: absolute; top: 0.9rem; left: 1.1rem; right: 1.1rem; text-shadow: 0 1px 6px #000, 0 0 3px #000 }
 h2 { font-size: 1.6rem; font-style: italic; font-weight: normal }
 hgroup p { max-width: 27cqw; margin: 0; color: #d8c6ab; font-size: 0.85rem; line-height: 1.25 }
 
