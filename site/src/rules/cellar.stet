@@ -38,7 +38,7 @@ pub type Cellar {
   claim every place: Place { kept_in(@cheeses, place) <= place.capacity }
 
 // A cut cheese takes up no space.
-fn kept_in(cheeses: [Cheese], place: Place) -> Int {
+spec fn kept_in(cheeses: [Cheese], place: Place) -> Int {
   cheeses.count(cheese => cheese.place == place and not cheese.is_cut)
 }
 
@@ -91,7 +91,21 @@ pub fn Cellar.cheese(self, recipe: Recipe) -> read Cheese {
   @cheeses[Int(recipe)]
 }
 
-pub fn Cellar.is_full(self, place: Place) -> Bool { kept_in(@cheeses, place) >= place.capacity }
+pub fn Cellar.is_full(self, place: Place) -> Bool {
+  claim result == (kept_in(@cheeses, place) >= place.capacity)
+
+  // With a loop or `count` here, the prover can't show that every deed returns, as `grown` needs.
+  @space_taken(:blanche, place)
+      + @space_taken(:marigold, place)
+      + @space_taken(:indigo, place)
+      + @space_taken(:foundling, place)
+    >= place.capacity
+}
+
+fn Cellar.space_taken(self, recipe: Recipe, place: Place) -> Int {
+  cheese = @cheese(recipe)
+  if cheese.place == place and not cheese.is_cut { 1 } else { 0 }
+}
 
 pub fn Cellar.allows(self, deed: Deed) -> Bool {
   match deed {

@@ -4,6 +4,7 @@ import ./cube { Spot }
 import ./figures { gauge_figure }
 import ./paste { last_day }
 import ./places { Place }
+import ./rind { one_patch_tells_tomorrow }
 
 // What the moisture gauge would read on this spot, once she had really waited a day in that place.
 pub spec fn gauge_tomorrow(cheese: Cheese, spot: Spot, place: Place) -> Text {
@@ -33,5 +34,13 @@ fn figure_in(place: Place, cheese: Cheese, spot: Spot) -> Text {
   require cheese.age() < last_day
   claim result == gauge_tomorrow(cheese, spot, place)
 
+  proof one_patch_tells_tomorrow(
+    cheese.rind,
+    spot.index(),
+    cheese.pose,
+    place,
+    cheese.luck_of(0),
+    cheese.luck_of(1),
+  )
   gauge_figure(cheese.rind.moisture_in_a_day(spot.index(), cheese.pose, place, cheese.luck_of(0)))
 }

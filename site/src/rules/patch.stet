@@ -39,9 +39,25 @@ pub spec fn is_unhindered(kind: Kind, life: Life) -> Bool {
   has_room(kind, life) and not (kind.is_mold() and life.of(:mites) > 0)
 }
 
+// The moisture after half a day off the board, by each place's own rule. The open shelf's is the
+// one that every cellar grew by before there were others.
+spec fn aired(patch: Patch, around: Surroundings) -> Int {
+  now = patch.climate.moisture
+  resting = 330 + patch.grain * 3 / 10 + max(0, 250 - around.height) + patch.life.of(:orange) / 12
+  drift = match around.place {
+    :open_shelf => (resting - now) / 20
+    :drying_room => (resting - 100 - now) / 5
+    :damp_box => (resting + 250 - now) / 20
+  }
+
+  now + drift - max(0, now - 800) / 3
+}
+
 pub fn Patch.later(self, around: Surroundings) -> Patch {
   claim every kind: Kind { result.life.of(kind) == @next_amount(kind, around) }
   claim if not around.has_air { result.climate.moisture >= damp }
+  claim if around.has_air { result.climate.moisture == aired(self, around) }
+  claim result.climate == @next_climate(around)
   claim result.spore == @spore and result.grain == @grain
 
   var life = Life {}
@@ -54,6 +70,14 @@ pub fn Patch.later(self, around: Surroundings) -> Patch {
   }
 
   Patch { ..self, life, climate: @next_climate(around) }
+}
+
+// A place changes nothing but the moisture, and on the board not even that.
+pub proof fn a_place_is_only_its_air(patch: Patch, around: Surroundings, place: Place) {
+  spec (here, there) = (patch.later(around), patch.later(Surroundings { ..around, place }))
+  claim every kind: Kind { here.life.of(kind) == there.life.of(kind) }
+  claim here.climate.salt == there.climate.salt and here.climate.acidity == there.climate.acidity
+  claim around.has_air or here.climate.moisture == there.climate.moisture
 }
 
 fn Patch.next_climate(self, around: Surroundings) -> Climate {

@@ -2,9 +2,12 @@
 import ./cellar { Cellar, Deed, applied, brushes_against, grown }
 import ./cheese { Cheese, at_noon, is_reached }
 import ./cube { Face, Spot, SpotIndex, are_touching, spots_across }
+import ./figures { gauge_figure }
+import ./forecast { gauge_tomorrow }
 import ./kinds { Kind, full }
 import ./paste { Care, last_day }
 import ./patch { can_grow, foothold, has_room, is_unhindered, thriving }
+import ./places { Place }
 import ./recipes { Recipe }
 import ./rind { Rind, each_patch_decides, growth_crosses_every_border, growth_never_jumps }
 import ./tasting { taste }
@@ -284,4 +287,70 @@ pub proof fn a_cheese_left_lying_is_lopsided(seed: u32, deeds: [Deed], recipe: R
   }
 
   the_paste_counts_the_days_lain(seed, deeds, recipe)
+}
+
+spec fn is_kept_in(cellar: Cellar, recipe: Recipe, place: Place) -> Bool {
+  cellar.cheese(recipe).place == place and not cellar.cheese(recipe).is_cut
+}
+
+// Whether the others have left space for her, counted apart from the cellar's own table.
+spec fn has_space_for(cellar: Cellar, recipe: Recipe, place: Place) -> Bool {
+  others = Recipe.all.count(other => other != recipe and is_kept_in(cellar, other, place))
+  match place {
+    :open_shelf => true
+    :drying_room => others < 2
+    :damp_box => others < 1
+  }
+}
+
+// In any cellar, the drying room has at most two uncut cheeses, and the damp box one.
+pub proof fn no_place_is_overfull(cellar: Cellar, recipe: Recipe, place: Place) {
+  claim if is_kept_in(cellar, recipe, place) { has_space_for(cellar, recipe, place) }
+}
+
+// An uncut cheese always gets a space that's free, and a move changes nothing else.
+pub proof fn a_move_only_moves_her(cellar: Cellar, recipe: Recipe, place: Place) {
+  spec (cheese, after) = (cellar.cheese(recipe), applied(cellar, :move(recipe, place)))
+  claim after.cheese(recipe)
+    == if not cheese.is_cut and has_space_for(cellar, recipe, place) {
+      Cheese { ..cheese, place }
+    } else {
+      cheese
+    }
+
+  claim every other: Recipe {
+    other == recipe or after.cheese(other) == cellar.cheese(other)
+  }
+
+  claim after.day == cellar.day and after.brush == cellar.brush
+}
+
+// Move her to any place that has space, and wait: the gauge reads what the forecast said it would.
+pub proof fn the_forecast_comes_true(cellar: Cellar, recipe: Recipe, spot: Spot, place: Place) {
+  require is_ripening(cellar, recipe) and has_space_for(cellar, recipe, place)
+
+  spec waited = after_a_wait(applied(cellar, :move(recipe, place)), recipe)
+  claim gauge_figure(waited.rind.at(spot).climate.moisture)
+    == gauge_tomorrow(cellar.cheese(recipe), spot, place)
+
+  a_move_only_moves_her(cellar, recipe, place)
+}
+
+// A cheese that's never moved is always on the open shelf, whatever happens to the others.
+pub proof fn an_unmoved_cheese_stays_on_the_shelf(seed: u32, deeds: [Deed], recipe: Recipe) {
+  require every deed in deeds { not (deed is :move(named, _) and named == recipe) }
+  claim grown(seed, deeds).cheese(recipe).place == :open_shelf
+
+  if deeds.size > 0 {
+    an_unmoved_cheese_stays_on_the_shelf(seed, deeds[..deeds.size - 1], recipe)
+  }
+}
+
+// The ring that a wait adds has the place where she spent it, and keeps it after any deed.
+pub proof fn a_ring_remembers_its_place(cellar: Cellar, recipe: Recipe, deed: Deed) {
+  spec (before, after) = (cellar.cheese(recipe), applied(cellar, deed).cheese(recipe))
+  claim every day in 0..before.age() { after.history()[day].place == before.history()[day].place }
+  claim if deed == :wait_a_day and is_ripening(cellar, recipe) {
+    after.history()[cellar.day].place == before.place
+  }
 }

@@ -40,6 +40,21 @@ pub fn Rind.moisture_in_a_day(
   @patches[index].later(around).later(around).climate.moisture
 }
 
+// So it's exact, whatever the afternoon's seed.
+pub proof fn one_patch_tells_tomorrow(
+  rind: Rind,
+  index: SpotIndex,
+  pose: Pose,
+  place: Place,
+  morning: u32,
+  afternoon: u32,
+) {
+  claim rind.moisture_in_a_day(index, pose, place, morning)
+    == rind
+      .later(pose, place, morning)
+      .later(pose, place, afternoon).patches[index].climate.moisture
+}
+
 fn Rind.surroundings(self, index: SpotIndex, pose: Pose, place: Place, seed: u32) -> Surroundings {
   spot = spot_at(index)
   Surroundings {
