@@ -73,6 +73,29 @@ test "each key moves her, in no time and as she lies, and her own place isn't ca
   expect messages(tab).is_empty() and stored_logbook(tab).deeds.size == 5
 }
 
+test "six weeks in the right air show under the unfolded cube, and again after a reload" {
+  set_time_limit(120s)
+  var deeds: List<Deed> = [
+    :move(:blanche, :drying_room), :move(:indigo, :drying_room), :move(:marigold, :damp_box),
+  ]
+  for day in 0..42 {
+    if day > 0 and day % 2 == 0 { deeds += [Deed.turn(:blanche, :tip), :turn(:indigo, :tip)] }
+    deeds.push(:wait_a_day)
+  }
+
+  tab = open_logbook(Logbook { seed: 5, deeds })
+  for _ in 0..2 {
+    for (key, share) in [
+      ("1", "White fuzz 99%"), ("3", "Blue mold 93%"), ("2", "Orange smear 83%"),
+    ] {
+      tab.press(key)
+      expect tab.texts(css(".legend > span"))[0] == share
+    }
+
+    tab.reload()
+  }
+}
+
 // Another tab saves these deeds, and this one isn't told.
 fn save_elsewhere(tab: BrowserTab, deeds: [Deed], seed: u32 = 5) {
   tab.store(:local, "living-rind", json.encode(Logbook { seed, deeds }), is_heard: false)
