@@ -1,5 +1,5 @@
 import json
-import test_tabs { BrowserTab, css, wait }
+import test_tabs { BrowserTab, css, role, wait }
 import ../helpers { cut_open, day_shown, gauges, open_logbook, stored_logbook }
 import ../rules/cellar { Deed, Logbook }
 
@@ -45,8 +45,9 @@ test "a full place turns a cheese away, until a cut or a new batch makes room" {
   wait(6s)
 
   tab.press("3")
+  expect tab.is_visible(role(:button, "Open shelf"))
   cut_open(tab)
-  expect not tab.is_visible("Open shelf")
+  expect not tab.is_visible(role(:button, "Open shelf"))
   for key in ["o", "x"] { tab.press(key) }
   move(tab, 4, "Drying room")
   expect messages(tab).is_empty() and stored_logbook(tab).deeds.size == 5
