@@ -1,7 +1,7 @@
 // The one thing that's most worth telling a visitor about a cheese.
 import ./cellar { Cellar }
 import ./cheese { Cheese }
-import ./cube { middle_of, spot_at, spot_count }
+import ./cube { spot_at, spot_count }
 import ./kinds { Kind, visible }
 import ./paste { last_day }
 import ./places { Place }
@@ -35,7 +35,7 @@ fn advice_for(cheese: Cheese) -> Advice {
 
   if cheese.age() == 0 { return :wait }
   if cheese.age() == last_day { return :last_call }
-  if days_unturned(cheese) >= 5 { return :turn(days_unturned(cheese)) }
+  if cheese.days_unturned() >= 5 { return :turn(cheese.days_unturned()) }
   if cheese.age() < 14 and cheese.rind.patches.all(patch => patch.life.cover() < visible) {
     return :sweetening
   }
@@ -75,13 +75,6 @@ fn sodden_mold(cheese: Cheese) -> Int {
 }
 
 fn is_widespread(patches: Int) -> Bool { patches > spot_count / 20 }
-
-// How long the face that's against the board has been there.
-fn days_unturned(cheese: Cheese) -> Int {
-  underside = middle_of(cheese.pose.underside()).index()
-  last_in_air = cheese.paste.rings.find_last_where(ring => not ring.layers[underside].was_on_board)
-  cheese.age() - 1 - (last_in_air else -1)
-}
 
 // The place that its words name.
 fn Advice.destination(self) -> Place? {

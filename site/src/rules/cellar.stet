@@ -7,7 +7,7 @@ import ./kinds { Kind }
 import ./luck
 import ./paste { Care, last_day }
 import ./places { Place }
-import ./pose { Turn }
+import ./pose { Pose, Turn }
 import ./recipes { Recipe }
 import ./tools { Reach, Tool }
 
@@ -18,6 +18,7 @@ pub type Deed =
   | rinse_brush
   | wait_a_day
   | move(Recipe, Place)
+  | keep_turned(Recipe, Bool)
 
 pub Deed is Json
 
@@ -25,10 +26,15 @@ pub Deed is Json
 pub data Logbook { seed: u32, deeds: List<Deed> = [] }
 pub Logbook is Json
 
+// A cheese that's kept turned is tipped once one face has had this many days in a row on the board.
+const days_between_tips = 3
+
+// `switches` has each cheese's "Keep her turned", by her berth.
 pub type Cellar {
   pub readonly day: Int,
   pub readonly cheeses: List<Cheese>,
   pub readonly brush: Brush,
+  switches: [Bool; 4],
 } where cheeses.size == 4
   // A whole cheese has a layer for every day that it has been here.
   claim 0 <= @day <= last_day
@@ -44,6 +50,7 @@ spec fn kept_in(cheeses: [Cheese], place: Place) -> Int {
 
 pub fn Cellar.new(seed: u32) -> Cellar {
   claim every kind: Kind { not result.brush.carries(kind) }
+  claim every recipe: Recipe { not result.keeps_turned(recipe) }
   claim result.day == 0 and every cheese in result.cheeses {
     not cheese.is_cut
       and cheese.place == :open_shelf
@@ -51,7 +58,7 @@ pub fn Cellar.new(seed: u32) -> Cellar {
   }
 
   cheeses = List.filled_by(4, berth => Cheese(Recipe.all[berth], luck.branch(seed, berth)))
-  Cellar { day: 0, cheeses, brush: Brush.clean() }
+  Cellar { day: 0, cheeses, brush: Brush.clean(), switches: [false; 4] }
 }
 
 // A new cellar, after each of these deeds in turn.
@@ -91,6 +98,25 @@ pub fn Cellar.cheese(self, recipe: Recipe) -> read Cheese {
   @cheeses[Int(recipe)]
 }
 
+pub fn Cellar.keeps_turned(self, recipe: Recipe) -> Bool { @switches[Int(recipe)] }
+
+// Whether the cellar would tip her, if the day were to pass now.
+pub fn Cellar.owes_a_tip(self, recipe: Recipe) -> Bool {
+  cheese = @cheese(recipe)
+  @keeps_turned(recipe) and not cheese.is_cut and cheese.days_unturned() >= days_between_tips
+}
+
+// How she would lie for the day, if it were to pass now.
+pub fn Cellar.pose_for_the_day(self, recipe: Recipe) -> Pose {
+  pose = @cheese(recipe).pose
+  if @owes_a_tip(recipe) { pose.after(:tip) } else { pose }
+}
+
+// The cheese as the day would find her, after any tip that she's owed.
+pub spec fn readied(cellar: Cellar, recipe: Recipe) -> Cheese {
+  Cheese { ..cellar.cheese(recipe), pose: cellar.pose_for_the_day(recipe) }
+}
+
 pub fn Cellar.is_full(self, place: Place) -> Bool {
   claim result == (kept_in(@cheeses, place) >= place.capacity)
 
@@ -109,7 +135,8 @@ fn Cellar.space_taken(self, recipe: Recipe, place: Place) -> Int {
 
 pub fn Cellar.allows(self, deed: Deed) -> Bool {
   match deed {
-    :turn(recipe, _) | :tend(recipe, _, _) | :cut(recipe) => not @cheese(recipe).is_cut
+    :turn(recipe, _) | :tend(recipe, _, _) | :cut(recipe) | :keep_turned(recipe, _) =>
+      not @cheese(recipe).is_cut
     :move(recipe, place) => @cheese(recipe).could_go_to(place) and not @is_full(place)
     :rinse_brush => true
     :wait_a_day => @day < last_day and @cheeses.any(cheese => not cheese.is_cut)
@@ -140,7 +167,7 @@ pub spec fn cheese_after(cellar: Cellar, deed: Deed, cheese: Cheese) -> Cheese {
       ..cheese,
       place,
     }
-    :wait_a_day if cheese.age() < last_day => a_day_older(cheese)
+    :wait_a_day if cheese.age() < last_day => a_day_older(readied(cellar, cheese.recipe))
     else => cheese
   }
 }
@@ -164,6 +191,12 @@ pub fn Cellar.apply(edit self, deed: Deed) {
 
   claim @brush == brush_after(old self, deed)
   claim @day == old @day + if deed == :wait_a_day and old @allows(deed) { 1 } else { 0 }
+  claim every recipe: Recipe {
+    @keeps_turned(recipe) == match deed {
+      :keep_turned(named, is_on) if named == recipe and not old @cheese(recipe).is_cut => is_on
+      else => old @keeps_turned(recipe)
+    }
+  }
 
   // The brush gains a passenger only by touching it, and a rinse leaves it none.
   claim every kind: Kind {
@@ -207,9 +240,12 @@ pub fn Cellar.apply(edit self, deed: Deed) {
     :tend(recipe, tool, reach) => @cheeses[Int(recipe)].tend(tool, reach, edit @brush)
     :cut(recipe) => @cheeses[Int(recipe)].is_cut = true
     :move(recipe, place) => @cheeses[Int(recipe)].place = place
+    :keep_turned(recipe, is_on) => @switches[Int(recipe)] = is_on
     :rinse_brush => @brush = Brush.clean()
     :wait_a_day => {
-      for edit cheese in @cheeses {
+      poses = Recipe.all.map(recipe => @pose_for_the_day(recipe))
+      for berth, edit cheese in @cheeses {
+        cheese.pose = poses[berth]
         if not cheese.is_cut { cheese.pass_day() }
       }
 

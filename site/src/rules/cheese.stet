@@ -1,6 +1,6 @@
 // One cheese: its rind, its paste, where it's kept and how it lies.
 import ./brush { Brush }
-import ./cube { Face, Spot, SpotIndex, spot_at, spot_count }
+import ./cube { Face, Spot, SpotIndex, middle_of, spot_at, spot_count }
 import ./kinds { Kind, Level }
 import ./luck
 import ./paste { Care, Layer, Paste, Ring, last_day, thinnest }
@@ -35,6 +35,13 @@ pub fn Cheese.new(recipe: Recipe, seed: u32) -> Cheese {
 
 // In days.
 pub fn Cheese.age(self) -> Int { @paste.rings.size }
+
+// How long the face that's against the board has been there.
+pub fn Cheese.days_unturned(self) -> Int {
+  underside = middle_of(@pose.underside()).index()
+  last_in_air = @paste.rings.find_last_where(ring => not ring.layers[underside].was_on_board)
+  @age() - 1 - (last_in_air else -1)
+}
 
 // Whether a move would take her there, given room.
 pub fn Cheese.could_go_to(self, place: Place) -> Bool { not @is_cut and @place != place }
