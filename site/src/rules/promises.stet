@@ -331,7 +331,7 @@ pub proof fn the_forecast_comes_true(cellar: Cellar, recipe: Recipe, spot: Spot,
 
   spec waited = after_a_wait(applied(cellar, :move(recipe, place)), recipe)
   claim gauge_figure(waited.rind.at(spot).climate.moisture)
-    == gauge_tomorrow(cellar.cheese(recipe), spot, place)
+    == gauge_tomorrow(cellar, recipe, spot, place)
 
   a_move_only_moves_her(cellar, recipe, place)
 }

@@ -4,6 +4,7 @@ import ../art/easel { Pen }
 import ../art/microbes { draw_microbes, lens_size }
 import ../bench
 import ../hand
+import ../keeper
 import ../motion
 import ../rules/cube { Face }
 import ../rules/figures { gauge_figure }
@@ -36,7 +37,9 @@ pub view Lens() {
         <Gauge name="Acidity" level={@patch.climate.acidity} color="#c6d655"/>
       </div>
     </div>
-    if forecast(bench.cheese, @spot) is some(words) { <p class="forecast">{words}</p> }
+    if forecast(keeper.cellar, bench.chosen, @spot) is some(words) {
+      <p class="forecast">{words}</p>
+    }
     <ul class="residents">
       for kind in Kind.all {
         amount = @patch.life.of(kind)
