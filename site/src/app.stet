@@ -18,6 +18,7 @@ import ./views/shelf { Shelf }
 import ./views/slicer { Slicer }
 import ./views/stage { Stage }
 import ./views/toolbar { Toolbar }
+import ./views/turner { Turner }
 import ./views/verdict { Verdict }
 
 const config = site.Config { base: "./", wasm: ["site/src/art/painter"] }
@@ -61,6 +62,7 @@ view Page() {
         if bench.cheese.is_cut {
           <Slicer/>
         } else {
+          <Turner/>
           <Mover/>
           <Toolbar/>
         }

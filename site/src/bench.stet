@@ -13,6 +13,7 @@ import ./rules/recipes { Recipe }
 pub var chosen = Recipe.blanche
 pub var overlay = Overlay.rind
 pub live cheese = keeper.cellar.cheese(@chosen)
+pub live is_kept_turned = keeper.cellar.keeps_turned(@chosen)
 
 // How far the board is spun. Whichever side is nearest to the visitor counts as the front.
 pub var yaw = resting_yaw
@@ -101,6 +102,8 @@ pub fn spin_by(angle: F32) {
     @yaw -= quarter_turn * @yaw.sign()
   }
 }
+
+pub fn keep_turned(is_on: Bool) { keeper.perform(:keep_turned(@chosen, is_on)) }
 
 pub fn move_to(place: Place) {
   // Asking this catches up with any other tab, which may have made room or taken it.

@@ -14,6 +14,7 @@ pub type Shortcut =
   | use_all_over
   | rinse
   | turn(Turn)
+  | switch_turning
   | move(Place)
   | wait
 
@@ -32,6 +33,7 @@ pub const commands: List<Command<Shortcut>> = [
   Command { id: :turn(:spin_right), label: "Spin right", keys: "e" },
   Command { id: :turn(:tip), label: "Tip", keys: "t" },
   Command { id: :turn(:flip), label: "Flip", keys: "f" },
+  Command { id: :switch_turning, label: "Keep her turned", keys: "k" },
   Command { id: :move(:open_shelf), label: "To the open shelf", keys: "o" },
   Command { id: :move(:drying_room), label: "To the drying room", keys: "y" },
   Command { id: :move(:damp_box), label: "To the damp box", keys: "x" },
@@ -50,6 +52,7 @@ pub fn hear(event: KeyEvent) {
     :use_all_over => hand.use_all_over()
     :rinse => keeper.perform(:rinse_brush)
     :turn(turn) => bench.turn_cheese(turn)
+    :switch_turning => bench.keep_turned(not bench.is_kept_turned)
     :move(place) => bench.move_to(place)
     :wait => bench.pass_days(1)
   }

@@ -66,8 +66,9 @@ test "no key does more than one deed while it's held" {
     expect (key, stored_logbook(tab).deeds.size) == (key, once.size)
   }
 
-  // Those are all over, the rinse, four turns, two moves off the open shelf, the wait and two dabs.
-  expect stored_logbook(tab).deeds.size == 11
+  // Those are all over, the rinse, four turns, the switch, two moves off the open shelf, the wait
+  // and two dabs.
+  expect stored_logbook(tab).deeds.size == 12
 }
 
 test "the arrow keys find the slice again after the knife has moved" {

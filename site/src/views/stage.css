@@ -1,5 +1,6 @@
 .stage {
   position: relative;
+  grid-area: 1 / 1;
   min-height: 0;
   container-type: size;
   overflow: clip;
