@@ -1,4 +1,4 @@
-// The field guide: how the cellar works, who lives in it, its places, and the keys.
+// The field guide: how the cellar works, who lives in it, its places, the switch and the keys.
 import icons { Icon }
 import widgets/dialog
 import widgets/shortcuts
@@ -56,6 +56,12 @@ pub view Guide(on.close) {
         </li>
       }
     </ul>
+    <h3>"Keep her turned"</h3>
+    <p class="turning">
+      "A cheese does best when she's tipped every third day, and her switch has the cellar do it while you wait. "
+      "Just before each day passes, she's tipped once if the face on the board has lain there for each of the last three days, even if the switch was off for them. "
+      "A spin doesn't restart the count. The tip comes after all else that you did that day, and the lens's forecast allows for it."
+    </p>
     <h3>"Keys"</h3>
     <p>"Tab to the cheese, move over it with the arrow keys, and press Enter to use the tool."</p>
     <shortcuts.Sheet commands={commands}/>

@@ -23,3 +23,10 @@ test "the guide explains each place, and gives its key" {
   expect words[2].starts_with("It holds one. A patch rests 25 points wetter, and goes a twentieth")
   expect tab.has_text(css(".shortcuts"), "To the drying room")
 }
+
+test "the guide explains the switch, and gives its key" {
+  tab = open_cellar()
+  tab.click("Field guide")
+  expect tab.has_text(css(".turning"), "has lain there for each of the last three days")
+  expect tab.has_text(css(".shortcuts"), "Keep her turned")
+}
