@@ -4,6 +4,7 @@ import ./art/camera { Camera, quarter_turn, resting_yaw }
 import ./art/look { Look, looks_of }
 import ./art/overlay { Overlay }
 import ./art/painter { Cut, Sitting, cut_of }
+import ./hand
 import ./keeper { Batch }
 import ./motion { glide }
 import ./rules/places { Place }
@@ -59,7 +60,7 @@ pub fn show(choice: Overlay) { @overlay = choice }
 pub fn choose(recipe: Recipe) {
   @chosen = recipe
   @yesterday = none
-  turn_cheese.stop()
+  show_turn.stop()
   cut_open.stop()
   @slice_at = 0
   @yaw = if keeper.cellar.cheese(recipe).is_cut { slicing_yaw } else { resting_yaw }
@@ -75,16 +76,19 @@ table undoing(turn: Turn) -> (F32, F32) {
   :flip       => (0, 2)
 }
 
-pub action turn_cheese(turn: Turn) {
+pub fn turn_cheese(turn: Turn) {
+  // A cut cheese can't be turned, but a spin swings her board a little, as a drag does.
+  if @cheese.is_cut { return spin_by(-undoing(turn).0 * quarter_turn / 8) }
+  keeper.perform(:turn(@chosen, turn))
+  show_turn(turn)
+}
+
+action show_turn(turn: Turn) {
   restart if running
 
   @swing = 0
   @roll = 0
   (swings, rolls) = undoing(turn)
-
-  // A cut cheese can't be turned, but a spin swings her board a little, as a drag does.
-  if @cheese.is_cut { return spin_by(-swings * quarter_turn / 8) }
-  keeper.perform(:turn(@chosen, turn))
   await glide(if turn == :flip { 800ms } else { 500ms }, progress => {
     left_to_go = smoothstep(1, 0, progress) * quarter_turn
     @swing = swings * left_to_go
@@ -138,11 +142,21 @@ action ripen(batch: Batch, count: Int) {
   for _ in 0..count {
     if not keeper.is_current(batch) or not keeper.cellar.allows(:wait_a_day) { break }
     @yesterday = @looks_today
-    keeper.perform(:wait_a_day)
+    pass_a_day()
     await glide(if count == 1 { 700ms } else { 350ms }, progress => @dawn = progress)
   }
 
   @yesterday = none
+}
+
+// If the cellar tips her, the lens goes round with its patch, to read what was forecast for it.
+fn pass_a_day() {
+  (is_tipped, watched) = (keeper.cellar.owes_a_tip(@chosen), @cheese.pose.own_spot(hand.aim))
+  keeper.perform(:wait_a_day)
+  if is_tipped {
+    hand.aim_at(@cheese.pose.seen_spot(watched))
+    show_turn(:tip)
+  }
 }
 
 pub fn start_over() {

@@ -10,7 +10,7 @@ import ./rules/tools { Reach, Tool }
 pub var tool: Tool? = none
 
 // The spot that the hand is over, named by the side that it's on now. So it keeps its place in the
-// picture when the cheese is turned.
+// picture when the visitor turns the cheese.
 pub var aim = cube.middle_of(:front)
 
 // Where the hand last was on a cut face, in the picture, and the point of the paste that's there.

@@ -89,6 +89,18 @@ pub fn Pose.own_spot(self, seen: Spot) -> Spot {
   }
 }
 
+// The other way round: where one of her own spots is seen now.
+pub fn Pose.seen_spot(self, own: Spot) -> Spot {
+  claim result.center() == @position_of(own)
+
+  (face, position) = (@side_of(own.face), @position_of(own))
+  Spot {
+    face,
+    column: line_at(position.toward(across(face))),
+    row: line_at(position.toward(down(face))),
+  }
+}
+
 // However a cheese has been turned, a step leads to a spot that it touches in the cellar, and to
 // every such spot.
 pub proof fn neighbors_survive_turning(pose: Pose, a: Spot, b: Spot) {

@@ -29,3 +29,7 @@ test "turns undo each other as a real cube's do" (turns: List<Turn>) {
   expect pose.after(:tip).after(:tip) == pose.after(:flip)
   expect pose.after(:flip).after(:flip) == pose
 }
+
+test "a spot is seen where it lies" (pose: Pose, spot: Spot) {
+  expect pose.own_spot(pose.seen_spot(spot)) == spot
+}

@@ -126,3 +126,28 @@ test "a turned cheese's last forecast comes true, and on day 42 there's none" {
   expect words.ends_with(", {tab.texts(css(".gauge b"))[0]} in the damp box.")
   expect tab.count(css(".forecast")) == 0
 }
+
+test "the lens goes round with its patch when the cellar tips her, and reads what was forecast" {
+  set_time_limit(120s)
+  (steps_down, side) = each((0, "against the board"), (12, "on the back"))
+  deeds = [Deed.keep_turned(:blanche, true)] + List.filled(3, Deed.wait_a_day)
+  tab = open_logbook(Logbook { seed: 5, deeds })
+  for _ in 0..2 { tab.press_in(css(".easel"), "left") }
+  for _ in 0..steps_down { tab.press_in(css(".easel"), "down") }
+  words = tab.texts(css(".forecast"))[0]
+
+  // Without her switch, she'd spend the day as she lies.
+  tab.press("k")
+  expect tab.texts(css(".forecast"))[0] != words
+  tab.press("k")
+  leave_for(tab, "Wait a day")
+  expect tab.texts(css(".lens h2")) == ["A patch {side}"]
+  expect words.starts_with("Tomorrow: {tab.texts(css(".gauge b"))[0]} on the open shelf")
+}
+
+test "the lens stays put when the cellar tips another cheese" {
+  deeds = [Deed.keep_turned(:indigo, true)] + List.filled(3, Deed.wait_a_day)
+  tab = open_logbook(Logbook { seed: 5, deeds })
+  leave_for(tab, "Wait a day")
+  expect tab.texts(css(".lens h2")) == ["A patch on the front"]
+}
