@@ -243,9 +243,15 @@ pub fn Cellar.apply(edit self, deed: Deed) {
     :keep_turned(recipe, is_on) => @switches[Int(recipe)] = is_on
     :rinse_brush => @brush = Brush.clean()
     :wait_a_day => {
-      poses = Recipe.all.map(recipe => @pose_for_the_day(recipe))
-      for berth, edit cheese in @cheeses {
-        cheese.pose = poses[berth]
+      for done, recipe in Recipe.all {
+        invariant every berth, before in old @cheeses {
+          @cheeses[berth] == if berth < done { readied(old self, before.recipe) } else { before }
+        }
+
+        @cheeses[Int(recipe)].pose = @pose_for_the_day(recipe)
+      }
+
+      for edit cheese in @cheeses {
         if not cheese.is_cut { cheese.pass_day() }
       }
 

@@ -1,5 +1,5 @@
 // The spec's rules, as a visitor meets them: by what a deed does to the cellar.
-import ./cellar { Cellar, Deed, applied, brushes_against, grown }
+import ./cellar { Cellar, Deed, applied, brushes_against, grown, readied }
 import ./cheese { Cheese, at_noon, is_reached }
 import ./cube { Face, Spot, SpotIndex, are_touching, spots_across }
 import ./figures { gauge_figure }
@@ -17,7 +17,7 @@ spec fn after_a_wait(cellar: Cellar, recipe: Recipe) -> Cheese {
   applied(cellar, :wait_a_day).cheese(recipe)
 }
 
-spec fn is_ripening(cellar: Cellar, recipe: Recipe) -> Bool {
+pub spec fn is_ripening(cellar: Cellar, recipe: Recipe) -> Bool {
   cellar.day < last_day and not cellar.cheese(recipe).is_cut
 }
 
@@ -27,7 +27,7 @@ spec fn touch(cheese: Cheese, a: Spot, b: Spot) -> Bool {
 
 // Until the six weeks are up, a wait really does grow each cheese that hasn't been cut.
 pub proof fn a_wait_is_two_rounds_of_growth(cellar: Cellar, recipe: Recipe) {
-  spec cheese = cellar.cheese(recipe)
+  spec cheese = readied(cellar, recipe)
   claim after_a_wait(cellar, recipe).rind
     == if is_ripening(cellar, recipe) {
       cheese.rind
@@ -47,7 +47,7 @@ spec fn is_at_hand(cheese: Cheese, kind: Kind, spot: Spot) -> Bool {
 
 // In a day, nothing but yeast turns up more than two patches from where it was.
 pub proof fn a_wait_never_jumps(cellar: Cellar, recipe: Recipe, spot: Spot, kind: Kind) {
-  spec cheese = cellar.cheese(recipe)
+  spec cheese = readied(cellar, recipe)
 
   require kind != :yeast and after_a_wait(cellar, recipe).rind.amount(kind, spot) > 0
 
@@ -83,7 +83,7 @@ pub proof fn a_wait_crosses_every_border(
   to: Spot,
   kind: Kind,
 ) {
-  spec cheese = cellar.cheese(recipe)
+  spec cheese = readied(cellar, recipe)
 
   require is_ripening(cellar, recipe) and touch(cheese, to, from)
   require cheese.rind.amount(kind, from) >= thriving and has_room(kind, cheese.rind.at(to).life)
@@ -106,7 +106,7 @@ pub proof fn a_wait_crosses_every_border(
 
 // A kind with a foothold gains on a patch that favors it in both halves of the day.
 pub proof fn a_wait_favors_the_suited(cellar: Cellar, recipe: Recipe, spot: Spot, kind: Kind) {
-  spec cheese = cellar.cheese(recipe)
+  spec cheese = readied(cellar, recipe)
 
   require is_ripening(cellar, recipe) and foothold <= cheese.rind.amount(kind, spot) < full
   require welcomes(cheese, cheese.rind, spot, kind)
@@ -123,7 +123,7 @@ pub proof fn a_wait_favors_the_suited(cellar: Cellar, recipe: Recipe, spot: Spot
 
 // A kind dwindles on a patch that suits it in neither half of the day.
 pub proof fn a_wait_lets_each_patch_decide(cellar: Cellar, recipe: Recipe, spot: Spot, kind: Kind) {
-  spec cheese = cellar.cheese(recipe)
+  spec cheese = readied(cellar, recipe)
 
   require is_ripening(cellar, recipe)
   require not welcomes(cheese, cheese.rind, spot, kind)
@@ -249,7 +249,7 @@ spec fn days_lain(seed: u32, deeds: [Deed], recipe: Recipe, face: Face) -> Int {
   last = deeds.last() else return 0
   earlier = deeds[..deeds.size - 1]
   cellar = grown(seed, earlier)
-  is_lying = is_ripening(cellar, recipe) and cellar.cheese(recipe).pose.underside() == face
+  is_lying = is_ripening(cellar, recipe) and cellar.pose_for_the_day(recipe).underside() == face
   days_lain(seed, earlier, recipe, face) + if last == :wait_a_day and is_lying { 1 } else { 0 }
 }
 
