@@ -72,6 +72,7 @@ pub fn Logbook.replay(self) -> Cellar {
 
   var cellar = Cellar(@seed)
   for at, deed in @deeds {
+    // So far, it's the cellar that the earlier deeds grow.
     invariant cellar == grown(@seed, @deeds[..at])
 
     cellar.apply(deed)

@@ -146,7 +146,7 @@ proof fn the_tips_by_hand(by_hand: Cellar, cellar: Cellar, recipe: Recipe) {
   claim ready.brush == cellar.brush and ready.day == cellar.day
   claim not ready.keeps_turned(recipe) and readied(ready, recipe) == readied(cellar, recipe)
 
-  prove ready.cheese(recipe) == readied(cellar, recipe) by { cases recipe }
+  prove ready.cheese(recipe) == readied(cellar, recipe)
 }
 
 proof fn a_wait_after_the_tips(ready: Cellar, cellar: Cellar) {
@@ -159,8 +159,6 @@ proof fn a_wait_after_the_tips(ready: Cellar, cellar: Cellar) {
 
   prove every berth in 0..4 {
     applied(ready, :wait_a_day).cheeses[berth] == applied(cellar, :wait_a_day).cheeses[berth]
-  } by {
-    prove readied(ready, Recipe.all[berth]) == readied(cellar, Recipe.all[berth])
   }
 }
 
@@ -177,8 +175,6 @@ proof fn one_deed_by_hand(by_hand: Cellar, cellar: Cellar, deed: Deed) {
   } else {
     prove every recipe: Recipe {
       done_by_hand(by_hand, cellar, deed).cheese(recipe) == applied(cellar, deed).cheese(recipe)
-    } by {
-      cases deed
     }
   }
 }
