@@ -2,8 +2,12 @@
 // of the other's writes late. So here each is in a browser of its own, and the test carries them.
 import json
 import test_tabs { BrowserTab, css, open_blank_tab, wait }
-import ./helpers { day_shown, drag, stored_logbook }
+import ./helpers { cut_open, day_shown, drag, gauges, point_at, stored_logbook }
 import ./rules/cellar { Deed, Logbook }
+import ./rules/cube
+import ./rules/luck
+import ./rules/pose { Pose }
+import ./rules/recipes { Recipe }
 
 with test_tabs
 
@@ -131,5 +135,155 @@ test "salt that's rubbed on while a week passes in another window is kept, and s
     tab = windows.tab(number)
     expect stored_logbook(tab).deeds == List.filled(7, Deed.wait_a_day) + dabs
     expect day_shown(tab) == "Day 7 of 42" and messages(tab).is_empty()
+  }
+}
+
+type Move = wait_a_day | tip | dab | hear(count: Int) | close_and_reopen
+
+// Opening a page is slow, so these are a few long histories, and not hundreds of short ones.
+fn moves_from(seed: u32) -> List<(Int, Move)> {
+  List.filled_by(24, at => {
+    move: Move = match luck.draw(seed, at) {
+      0..=199 => :wait_a_day
+      200..=349 => :tip
+      350..=499 => :dab
+      500..=919 => :hear(1 + luck.draw(seed, at + 100) % 5)
+      else => :close_and_reopen
+    }
+
+    (luck.draw(seed, -at - 1) / 500, move)
+  })
+}
+
+test "however late each window hears of the other, every deed is kept once, in the order done" {
+  set_time_limit(180s)
+  seed = u32(each(0..8))
+  var windows = open_windows([]), done = List<Deed>(), poses = [Pose {}; 2]
+  for (number, move) in moves_from(seed) {
+    // Each window tends a cheese of its own, so that the save tells whose deed is whose.
+    (key, recipe) = (number + 1, Recipe.all[number])
+    match move {
+      :wait_a_day => {
+        windows.press(number, "d")
+        done.push(:wait_a_day)
+      }
+      :tip => {
+        windows.press(number, "{key} t")
+        done.push(:turn(recipe, :tip))
+        poses[number] = poses[number].after(:tip)
+      }
+      :dab => {
+        windows.press(number, "{key} s")
+        windows.act(number, tab => tab.press_in(css(".easel"), "enter"))
+        done.push(:tend(recipe, :salt, :around(poses[number].own_spot(cube.middle_of(:front)))))
+      }
+      :hear(count) => for _ in 0..count { windows.hear_one(number) }
+      :close_and_reopen => {
+        windows.close(number)
+        windows.reopen(number)
+      }
+    }
+  }
+
+  // In half of the histories, neither window stays open for long enough to hear the rest.
+  if seed % 2 == 1 {
+    for number in 0..2 { windows.close(number) }
+    for number in 0..2 { windows.reopen(number) }
+  }
+
+  windows.settle()
+  expect_everywhere(windows, done)
+}
+
+// Each window has these deeds in its save, and shows what they grow.
+fn expect_everywhere(windows: Windows, deeds: [Deed]) {
+  cellar = Logbook { seed: 5, deeds }.replay()
+  for view in windows.views {
+    expect stored_logbook(view.tab) == Logbook { seed: 5, deeds }
+    expect day_shown(view.tab) == "Day {cellar.day} of 42" and messages(view.tab).is_empty()
+    for berth, cheese in cellar.cheeses[..2] {
+      view.tab.press("{berth + 1}")
+      climate = cheese.rind.at(cheese.pose.own_spot(cube.middle_of(:front))).climate
+      expect gauges(view.tab) == [climate.moisture, climate.salt, climate.acidity]
+    }
+  }
+}
+
+// Every way in which one window's deed can leave no room for another's.
+table Clash  | words: Str {
+  last_day   | "Your wait was lost, since another window had already ended the ripening."
+  last_space | "The damp box is full."
+  turn       | "Another window had already cut Blanche, so what you did to her was lost."
+  salt       | "Another window had already cut Blanche, so what you did to her was lost."
+  switch     | "Another window had already cut Blanche, so what you did to her was lost."
+  move       | "Another window had already cut Blanche, so what you did to her was lost."
+  new_batch  | "Another window has started a new batch, so what you just did was lost."
+}
+
+fn clear_the_shelf(tab: BrowserTab) {
+  tab.click("New batch")
+  tab.click("Clear the shelf")
+}
+
+test "a deed that another window has made impossible is owned up to, once, in its own window" {
+  set_time_limit(120s)
+  clash = Clash.all[each(0..Clash.all.size)]
+  var windows = open_windows(List.filled(if clash == :last_day { 41 } else { 0 }, Deed.wait_a_day))
+  match clash {
+    :last_day => windows.press(0, "d")
+    :last_space => windows.press(0, "2 x")
+    :turn | :salt | :switch | :move => windows.act(0, tab => cut_open(tab))
+    :new_batch => windows.act(0, tab => clear_the_shelf(tab))
+  }
+
+  first = stored_logbook(windows.tab(0))
+  windows.press(1, match clash {
+    :last_day | :new_batch => "d"
+    :last_space | :move => "x"
+    :turn => "t"
+    :salt => "s a"
+    :switch => "k"
+  })
+
+  windows.settle()
+  expect messages(windows.tab(0)).is_empty() and messages(windows.tab(1)) == [clash.words]
+  for view in windows.views { expect stored_logbook(view.tab).replay() == first.replay() }
+
+  // Another crossing has each window grow the cellar again.
+  windows.tab(1).click(css(".toast button"))
+  windows.press(0, "3 t")
+  windows.press(1, "4 t")
+  windows.settle()
+  expect windows.views.all(view => messages(view.tab).is_empty())
+}
+
+test "a stroke that's under way when another window cuts her, or clears the shelf, is owned up to" {
+  set_time_limit(120s)
+  clash = each(Clash.salt, Clash.new_batch)
+  var windows = open_windows([])
+  windows.press(1, "s")
+  point_at(windows.tab(1), 0.4, 0.42)
+  windows.tab(1).pointer_down()
+  windows.act(0, tab => if clash == :salt { cut_open(tab) } else { clear_the_shelf(tab) })
+  windows.settle()
+  expect messages(windows.tab(1)) == [clash.words]
+}
+
+test "a new batch and its first deeds outlast a late save of the old one" {
+  set_time_limit(120s)
+  var windows = open_windows([:wait_a_day])
+  windows.act(0, tab => clear_the_shelf(tab))
+  windows.press(0, "t")
+  next = stored_logbook(windows.tab(0))
+  windows.press(1, "d")
+  if each(false, true) {
+    for number in 0..2 { windows.close(number) }
+    for number in 0..2 { windows.reopen(number) }
+  }
+
+  windows.settle()
+  expect next.seed != 5 and next.deeds == [Deed.turn(:blanche, :tip)]
+  for view in windows.views {
+    expect stored_logbook(view.tab) == next and day_shown(view.tab) == "Day 0 of 42"
   }
 }
