@@ -7,6 +7,7 @@ import ./art/painter { Cut, Sitting, cut_of }
 import ./hand
 import ./keeper { Batch }
 import ./motion { glide }
+import ./rules/cellar { Deed }
 import ./rules/places { Place }
 import ./rules/pose { Pose, Turn }
 import ./rules/recipes { Recipe }
@@ -110,9 +111,9 @@ pub fn spin_by(angle: F32) {
 pub fn keep_turned(is_on: Bool) { keeper.perform(:keep_turned(@chosen, is_on)) }
 
 pub fn move_to(place: Place) {
-  // Asking this catches up with any other tab, which may have made room or taken it.
-  batch = keeper.batch
-  if keeper.is_current(batch) { keeper.perform(:move(@chosen, place)) }
+  // Asking about the batch catches up with any other tab, which may have made room.
+  (batch, deed) = (keeper.batch, Deed.move(@chosen, place))
+  if keeper.cellar.allows(deed) or keeper.is_current(batch) { keeper.perform(deed) }
 }
 
 const slicing_yaw: F32 = 0.2

@@ -4,6 +4,7 @@ import ./helpers {
   cut_open, day_shown, drag, gauges, leave_for, open_cellar, open_logbook, open_on_save, point_at,
   stored_logbook,
 }
+import ./rules/cellar { Logbook }
 import ./rules/luck
 
 with test_tabs
