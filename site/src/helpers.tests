@@ -1,6 +1,6 @@
 import json
 import test_tabs { BrowserTab, TestColor, css, open_blank_tab, wait }
-import ./rules/cellar { Logbook }
+import ./rules/cellar { Deed, Logbook }
 
 // Opens the page without its animations, so that each step takes effect at once.
 pub fn open_cellar() -> BrowserTab { open_on_save(none) }
@@ -81,4 +81,15 @@ pub fn open_logbook(logbook: Logbook) -> BrowserTab {
 
 pub fn stored_logbook(tab: BrowserTab) -> Logbook {
   json.decode<Logbook>(tab.stored(:local, "living-rind") else panic("nothing is saved"))
+}
+
+// Opens the page on a touch screen of this size, on a cellar of seed 5 with these deeds.
+pub fn open_phone(width: Int, height: Int, deeds: [Deed] = []) -> BrowserTab {
+  tab = open_blank_tab()
+  tab.store(:local, "living-rind", json.encode(Logbook { seed: 5, deeds }))
+  tab.add_touch_screen()
+  tab.resize(width, height)
+  tab.set_reduced_motion(true)
+  tab.visit("/")
+  tab
 }
