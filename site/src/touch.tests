@@ -46,3 +46,63 @@ test "on a phone held sideways, swipes over the picture reach her card, and the 
     expect is_in_sight(tab, goal, height)
   }
 }
+
+// All that the lens or the card says of the point that's being looked at.
+fn reading(tab: BrowserTab) -> List<Text> { tab.texts(css(".lens h2, .gauge, .reading")) }
+
+type Grip = looking | salting | slicing
+
+test "on any screen, a swipe up or down that isn't a stroke scrolls, and does nothing else" {
+  set_time_limit(180s)
+  (width, height) = each((320, 480), (480, 320), (568, 320), (667, 375), (844, 390))
+  grip = Grip.all[each(0..3)]
+  deeds = if grip == :slicing { cut_on_day_20() } else { [] }
+  tab = open_phone(width, height, deeds: deeds)
+  if grip == :salting { tab.press("s") }
+  (before, y) = (reading(tab), F64(height) / 2)
+  sides: List<F64> = [30, F64(width) - 30]
+  for x in if grip == :salting { sides } else { sides + [F64(width) * 0.4] } {
+    for distance in [-60.0, 60.0] {
+      center_picture(tab, height)
+      top = scrolled(tab)
+      swipe(tab, (x, y), (x, y + distance))
+      expect (top - scrolled(tab)) / distance > 0.5
+      expect reading(tab) == before and stored_logbook(tab).deeds == deeds
+    }
+  }
+}
+
+test "a finger rubs her in any direction, and the page stays still" {
+  set_time_limit(120s)
+  to = each((284.0, 240.0), (284.0, 80.0), (364.0, 160.0))
+  tab = open_phone(568, 320)
+  tab.press("s")
+  center_picture(tab, 320)
+  top = scrolled(tab)
+  swipe(tab, (284, 160), to)
+  deeds = stored_logbook(tab).deeds
+  expect deeds.size >= 4 and deeds.all(deed => deed is :tend(:blanche, :salt, _))
+  expect scrolled(tab) == top
+}
+
+test "a finger spins her by a drag to the side" {
+  tab = open_phone(568, 320)
+  center_picture(tab, 320)
+  swipe(tab, (384, 160), (184, 170))
+  expect stored_logbook(tab).deeds == [Deed.turn(:blanche, :spin_left)]
+}
+
+test "a tap reads a ring's day, which is still there after a swipe to her card" {
+  set_time_limit(120s)
+  (width, height) = each((667, 375), (640, 360), (568, 320))
+  tab = open_phone(width, height, deeds: cut_on_day_20())
+  center_picture(tab, height)
+  (box, before) = (tab.bounding_box(css(".easel")), reading(tab))
+  (ring, heart) = (box.x + box.width * 0.32, box.x + box.width * 0.5)
+  y = F64(height) / 2
+  swipe(tab, (ring, y), (ring, y))
+  tapped = reading(tab)
+  expect tapped != before and tapped[0].starts_with("Day ")
+  swipe(tab, (heart, y), (heart, y - 100))
+  expect reading(tab) == tapped
+}
