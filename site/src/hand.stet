@@ -63,9 +63,10 @@ fn nudge(heading: Heading, on_screen: Vec2) {
 
 // A drag follows one pointer, and ignores any other that comes down meanwhile. It's a stroke if it
 // began on the cheese with a tool in hand, and otherwise it spins the board.
-data Drag { pointer: Int, last: Vec2, is_stroke: Bool }
+data Drag { pointer: Int, last: Vec2, is_stroke: Bool, aim_before: Spot, probe_before: Vec2 }
 
 var drag: Drag? = none
+pub live is_stroking = @drag is some(held) and held.is_stroke
 
 // A drag across the whole picture spins the board by this angle.
 const spin_per_width: F32 = 4
@@ -85,7 +86,7 @@ pub fn press(event: PointerEvent) {
   if event.button != 0 or @drag is some(other) and other.pointer != event.id { return }
   at = position_of(event)
   is_stroke = @tool is not none and spot_under(at) is not none
-  @drag = Drag { pointer: event.id, last: at, is_stroke }
+  @drag = Drag { pointer: event.id, last: at, is_stroke, aim_before: @aim, probe_before: @probe }
   hover(at)
   if is_stroke { use_at_aim() }
 }
@@ -112,6 +113,15 @@ fn stroke(from: Vec2, to: Vec2) {
     @aim = spot
     use_at_aim()
   }
+}
+
+// A finger that the browser takes for scrolling wasn't pointing at anything.
+pub fn cancel(event: PointerEvent) {
+  if @drag is some(held) and held.pointer == event.id and not held.is_stroke {
+    (@aim, @probe) = (held.aim_before, held.probe_before)
+  }
+
+  lift(event)
 }
 
 pub fn lift(event: PointerEvent) {

@@ -22,7 +22,8 @@ hgroup p { max-width: 27cqw; margin: 0; color: #d8c6ab; font-size: 0.85rem; line
   aspect-ratio: 1;
   translate: -50% -50%;
   cursor: grab;
-  touch-action: none;
+  /* It can fill a small screen, so a swipe up or down has to scroll. Only a stroke stops that. */
+  touch-action: pan-y;
   user-select: none;
 }
 

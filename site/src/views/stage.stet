@@ -32,8 +32,9 @@ pub view Stage() {
       on.pointerdown={hand.press(event)}
       on.pointermove={hand.move(event)}
       on.pointerup={hand.lift(event)}
-      on.pointercancel={hand.lift(event)}
+      on.pointercancel={hand.cancel(event)}
       on.lostpointercapture={hand.lift(event)}
+      on.touchmove={if hand.is_stroking { event.prevent_default() }}
     >
       <canvas
         width={fine_size}
