@@ -1,5 +1,8 @@
 import test_tabs { BrowserTab, TestColor, css, wait }
-import ../helpers { colors_near, drag, is_orange, leave_for, open_cellar, point_at }
+import ../helpers {
+  colors_near, drag, is_orange, leave_for, open_cellar, open_logbook, point_at, stored_logbook,
+}
+import ../rules/cellar { Deed, Logbook }
 
 with test_tabs
 
@@ -70,4 +73,49 @@ test "the scenery follows the chosen cheese, and each small picture has her own"
   tab.press("1")
   tab.click("Open shelf")
   expect scene_in(tab, ".stage") == "stone" and tab.count(css(".berth .backdrop")) == 0
+}
+
+// Blanche is due a tip, and the page has its animations.
+fn due_a_tip() -> BrowserTab {
+  deeds = [Deed.keep_turned(:blanche, true)] + List.filled(3, Deed.wait_a_day)
+  tab = open_logbook(Logbook { seed: 5, deeds })
+  tab.set_reduced_motion(false)
+  tab.set_frame_rate(10)
+  tab
+}
+
+fn new_deeds(tab: BrowserTab) -> List<Deed> { stored_logbook(tab).deeds[4..] }
+
+// Drags across her middle from left to right, for a second.
+fn rub(tab: BrowserTab) {
+  point_at(tab, 0.3, 0.45)
+  tab.pointer_down()
+  for step in 1..=10 {
+    wait(100ms)
+    point_at(tab, 0.3 + F64(step) * 0.04, 0.45)
+  }
+
+  tab.pointer_up()
+}
+
+test "a rub that begins while she rolls salts her, and with no tool it spins her" {
+  set_time_limit(120s)
+  (button, deed) = each(
+    ("Flip", Deed.turn(:blanche, :flip)),
+    ("Tip", Deed.turn(:blanche, :tip)),
+    ("Wait a day", Deed.wait_a_day),
+  )
+  tool = each("Salt", "Look")
+  tab = due_a_tip()
+  tab.click(tool)
+  tab.click(button)
+  wait(300ms)
+  rub(tab)
+  deeds = new_deeds(tab)
+  if tool == "Look" {
+    expect deeds == [deed, :turn(:blanche, :spin_right)]
+  } else {
+    expect deeds[0] == deed and deeds.size > 3
+    expect deeds[1..].all(dab => dab is :tend(:blanche, :salt, _))
+  }
 }
