@@ -119,3 +119,39 @@ test "a rub that begins while she rolls salts her, and with no tool it spins her
     expect deeds[1..].all(dab => dab is :tend(:blanche, :salt, _))
   }
 }
+
+test "at any moment of any turn, a drag with a tool is a stroke just if it begins on her picture" {
+  set_time_limit(180s)
+  key = each("q", "e", "t", "f")
+  tab = due_a_tip()
+  size = tab.bounding_box(css(".easel")).width
+  var strokes = 0, spins = 0
+  for trial in 0..12 {
+    tab.press(["s", "w", "b"][trial % 3])
+    tab.press(key)
+    wait(100ms * (1 + trial % 4))
+
+    // These points go round her outline, which swings in and out as she rolls. It's drawn roughly
+    // then, so one that's within three pixels of it could count either way.
+    angle = F64(trial) * 2.4
+    (x, y) = (0.5 + 0.33 * angle.cos(), 0.44 + 0.33 * angle.sin())
+    covered = [(-3.0, -3.0), (-3.0, 3.0), (3.0, -3.0), (3.0, 3.0)].count(
+      ((dx, dy)) => tab.color_at(css("#portrait"), x * size + dx, y * size + dy).a == 255
+    )
+    known = stored_logbook(tab).deeds.size
+    drag(tab, (x, y), (x + 0.4, y))
+    deeds = stored_logbook(tab).deeds[known..]
+    if covered == 4 {
+      // She's still rolling, so there's no patch under the hand to leave anything on.
+      expect deeds.is_empty()
+      strokes += 1
+    } else if covered == 0 {
+      expect deeds == [Deed.turn(:blanche, :spin_right)]
+      spins += 1
+    }
+
+    wait(1s)
+  }
+
+  expect strokes > 0 and spins > 0
+}
