@@ -82,13 +82,16 @@ fn spot_under(at: Vec2) -> Spot? {
   if bench.is_settling or bench.cheese.is_cut { none } else { bench.visitor.spot_under(at) }
 }
 
+// It goes by how she's drawn, so it holds while she rolls too.
+fn is_on_rind(at: Vec2) -> Bool { not bench.cheese.is_cut and bench.camera.spot_under(at) is not none }
+
 pub fn press(event: PointerEvent) {
   if event.button != 0 or @drag is some(other) and other.pointer != event.id { return }
   at = position_of(event)
-  is_stroke = @tool is not none and spot_under(at) is not none
+  is_stroke = @tool is not none and is_on_rind(at)
   @drag = Drag { pointer: event.id, last: at, is_stroke, aim_before: @aim, probe_before: @probe }
   hover(at)
-  if is_stroke { use_at_aim() }
+  if is_stroke and spot_under(at) is not none { use_at_aim() }
 }
 
 pub fn move(event: PointerEvent) {
