@@ -30,3 +30,17 @@ test "the guide explains the switch, and gives its key" {
   expect tab.has_text(css(".turning"), "has lain there for each of the last three days")
   expect tab.has_text(css(".shortcuts"), "Keep her turned")
 }
+
+test "the guide says what turning costs, and doesn't promise that it's best" {
+  tab = open_cellar()
+  tab.click("Field guide")
+  expect not tab.has_text(css(".guide"), "does best")
+  for words in [
+    "gives the underside air, but each face comes off the board wet",
+    "An orange smear likes that",
+    "white fuzz and blue mold can lose by it on the open shelf",
+    "do better turned in the drying room",
+  ] {
+    expect tab.has_text(css(".turning"), words)
+  }
+}
