@@ -4,6 +4,7 @@ import ./census { census }
 import ./cheese { Cheese }
 import ./cube { Face, middle_of }
 import ./diary { diary }
+import ./kinds { Kind }
 import ./places { Place }
 import ./pose { Turn }
 import ./recipes { Recipe }
@@ -165,4 +166,37 @@ test "the cellar turns her just as a visitor would" (starts_on: Bool, steps: Ste
   }
 
   expect by_switch.cheeses == by_hand.cheeses
+}
+
+// What each cheese's own kind holds after six weeks, if Blanche and Indigo spend them in this
+// place.
+fn harvest(seed: u32, place: Place, is_on: Bool) -> List<Int> {
+  deeds = [Deed.move(:blanche, place), :move(:indigo, place), :cut(:foundling)]
+    + Recipe.all.map(recipe => Deed.keep_turned(recipe, is_on))
+  cellar = Logbook { seed, deeds: deeds + days(42) }.replay()
+  [(Recipe.blanche, Kind.white), (:marigold, :orange), (:indigo, :blue)].map(
+    ((recipe, kind)) => share_of(cellar.cheese(recipe), kind)
+  )
+}
+
+fn share_of(cheese: Cheese, kind: Kind) -> Int {
+  census(cheese.rind).first_where(holding => holding.kind == kind)?.percent() else 0
+}
+
+test "each thing that the field guide says of turning comes true" {
+  set_time_limit(120s)
+  seed = u32(each(5, 6, 7))
+  (left, turned) = (harvest(seed, :open_shelf, false), harvest(seed, :open_shelf, true))
+  (left_dry, turned_dry) = (harvest(seed, :drying_room, false), harvest(seed, :drying_room, true))
+  expect turned[Int(Recipe.marigold)] > left[Int(Recipe.marigold)]
+  for mold in [Int(Recipe.blanche), Int(Recipe.indigo)] {
+    expect turned[mold] < left[mold]
+    expect turned_dry[mold] > max(left[mold], left_dry[mold])
+  }
+}
+
+test "six weeks of turning on the open shelf leave Blanche a third cat's fur" {
+  set_time_limit(120s)
+  blanche = copy after(switch_on(:blanche) + days(42)).cheese(:blanche)
+  expect (share_of(blanche, :white), share_of(blanche, :fur)) == (65, 35)
 }
