@@ -58,7 +58,9 @@ pub view Guide(on.close) {
     </ul>
     <h3>"Keep her turned"</h3>
     <p class="turning">
-      "A cheese does best when she's tipped every third day, and her switch has the cellar do it while you wait. "
+      "Her switch has the cellar tip her every third day while you wait. "
+      "Turning gives the underside air, but each face comes off the board wet. "
+      "An orange smear likes that, while white fuzz and blue mold can lose by it on the open shelf, and do better turned in the drying room. "
       "Just before each day passes, she's tipped once if the face on the board has lain there for each of the last three days, even if the switch was off for them. "
       "A spin doesn't restart the count. The tip comes after all else that you did that day, and the lens's forecast allows for it."
     </p>
