@@ -1,6 +1,6 @@
 // Where the controls are, at every width from a narrow phone's up.
 import test_tabs { BoundingBox, css, role }
-import ./helpers { open_phone, stored_logbook }
+import ./helpers { cut_open, open_cellar, open_phone, stored_logbook }
 import ./rules/cellar { Deed }
 
 with test_tabs
@@ -24,4 +24,27 @@ test "on a narrow phone, the turns and Cut are all in sight, and a tap on Spin r
   tab.tap("Spin right")
   expect stored_logbook(tab).deeds == [Deed.turn(:blanche, :spin_right)]
   expect tab.count(role(:dialog)) == 0
+}
+
+// Every 4 pixels across the phones, and then more thinly, with both sides of the page's own steps.
+fn widths() -> List<Int> {
+  List.filled_by(29, at => 320 + 4 * at) + List.filled_by(24, at => 460 + 40 * at) + [991, 992]
+}
+
+test "from 320 pixels up, no control covers another, leaves the screen or spills its words" {
+  set_time_limit(240s)
+  (is_touch, is_cut) = (each(true, false), each(false, true))
+  tab = if is_touch { open_phone(320, 740) } else { open_cellar() }
+  if is_cut { cut_open(tab) } else { tab.press("b") }
+  controls = css("button, .turner, input[type=range]")
+  for width in widths() {
+    tab.resize(width, 800)
+    boxes = tab.bounding_boxes(controls)
+    for at, box in boxes {
+      expect box.x >= 0 and box.x + box.width <= F64(width)
+      expect boxes[..at].filter(other => other.overlaps(box)) == []
+    }
+
+    expect not tab.overflows_horizontally(css("button:not(.berth)"))
+  }
 }
