@@ -34,14 +34,22 @@ hgroup p { max-width: 27cqw; margin: 0; color: #d8c6ab; font-size: 0.85rem; line
 .easel.is-close { top: 61%; width: min(130cqw, 118cqh) }
 .easel.is-armed { cursor: crosshair }
 
-.cut { position: absolute; right: 0.6rem; bottom: 0.6rem }
-
-.controls {
+/* The buttons share one row, so they can't overlap. If it's too short, Cut goes above the rest. */
+.ledge {
   position: absolute;
-  bottom: 0.6rem;
-  left: 0.6rem;
+  inset: auto 0.6rem 0.6rem;
   display: flex;
+  flex-wrap: wrap-reverse;
   gap: 0.3rem;
+  pointer-events: none;
+}
+
+.ledge > * { pointer-events: auto }
+.controls { display: flex; gap: 0.3rem }
+.cut { margin-inline-start: auto }
+
+@container bench (width < 23rem) {
+  .ledge button:not(.icon) { gap: 0.2rem; padding-inline: 0.35rem }
 }
 
 @media (width < 62rem) {

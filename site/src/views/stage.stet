@@ -49,8 +49,10 @@ pub view Stage() {
       }
     </div>
     if not bench.cheese.is_cut {
-      <Turns/>
-      <button class="cut" on.click={await ask_to_cut()}><Icon name={icons.slice}/>"Cut"</button>
+      <div class="ledge">
+        <Turns/>
+        <button class="cut" on.click={await ask_to_cut()}><Icon name={icons.slice}/>"Cut"</button>
+      </div>
     }
   </section>
 }
