@@ -1,4 +1,4 @@
-import test_tabs { css }
+import test_tabs { BrowserTab, css }
 import ../helpers { gauges, leave_for, open_cellar, open_logbook, point_at }
 import ../rules/cellar { Deed, Logbook }
 import ../rules/cube
@@ -150,4 +150,23 @@ test "the lens stays put when the cellar tips another cheese" {
   tab = open_logbook(Logbook { seed: 5, deeds })
   leave_for(tab, "Wait a day")
   expect tab.texts(css(".lens h2")) == ["A patch on the front"]
+}
+
+fn lens(tab: BrowserTab) -> List<Text> { tab.texts(css(".lens h2, .gauge, .residents li")) }
+
+fn blanche_due() -> BrowserTab {
+  deeds = [Deed.keep_turned(:blanche, true)] + List.filled(3, Deed.wait_a_day)
+  open_logbook(Logbook { seed: 5, deeds })
+}
+
+test "the lens keeps its patch when the cellar tips her while another cheese is on show" {
+  set_time_limit(120s)
+  tab = blanche_due()
+  expect tab.texts(css(".forecast"))
+    == ["Tomorrow: 85.0% on the open shelf, 85.0% in the drying room, 85.0% in the damp box."]
+  tab.press("2")
+  leave_for(tab, "Wait a day")
+  tab.press("1")
+  expect tab.texts(css(".lens h2")) == ["A patch against the board"]
+  expect gauges(tab) == [850, 194, 892]
 }
