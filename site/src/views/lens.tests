@@ -2,6 +2,8 @@ import test_tabs { BrowserTab, css }
 import ../helpers { gauges, leave_for, open_cellar, open_logbook, point_at }
 import ../rules/cellar { Deed, Logbook }
 import ../rules/cube
+import ../rules/luck
+import ../rules/recipes { Recipe }
 
 with test_tabs
 
@@ -152,8 +154,6 @@ test "the lens stays put when the cellar tips another cheese" {
   expect tab.texts(css(".lens h2")) == ["A patch on the front"]
 }
 
-fn lens(tab: BrowserTab) -> List<Text> { tab.texts(css(".lens h2, .gauge, .residents li")) }
-
 fn blanche_due() -> BrowserTab {
   deeds = [Deed.keep_turned(:blanche, true)] + List.filled(3, Deed.wait_a_day)
   open_logbook(Logbook { seed: 5, deeds })
@@ -169,4 +169,53 @@ test "the lens keeps its patch when the cellar tips her while another cheese is 
   tab.press("1")
   expect tab.texts(css(".lens h2")) == ["A patch against the board"]
   expect gauges(tab) == [850, 194, 892]
+}
+
+test "whichever cheeses are on show as days pass, each one's lens ends on the patch that it left" {
+  set_time_limit(120s)
+  seed = u32(each(0..4))
+
+  // They fall due on different days, and one never does.
+  deeds = [Deed.wait_a_day, :turn(:marigold, :flip), :wait_a_day, :turn(:indigo, :spin_left)]
+    + Recipe.all.map(recipe => Deed.keep_turned(recipe, Int(recipe) != Int(seed)))
+  tab = open_logbook(Logbook { seed: 5, deeds })
+  for key in ["left", "left", "up"] { tab.press_in(css(".easel"), key) }
+  aim = cube.middle_of(:front).step(:west).step(:west).step(:north)
+  var cellar = Logbook { seed: 5, deeds }.replay()
+  watched = cellar.cheeses.map(cheese => cheese.pose.own_spot(aim))
+  for key in ["1", "2", "3", "4"] { tab.press(key) }
+
+  for visit in 0..6 {
+    (button, days) = [("Wait a day", 1), ("3 days", 3), ("A week", 7)][luck.draw(seed, visit) % 3]
+    leave_for(tab, button)
+    for _ in 0..days { cellar.apply(:wait_a_day) }
+    berth = luck.draw(seed, -visit - 1) % 4
+    tab.press("{berth + 1}")
+    (cheese, spot) = (cellar.cheeses[berth], watched[berth])
+    climate = cheese.rind.at(spot).climate
+    expect gauges(tab) == [climate.moisture, climate.salt, climate.acidity]
+    expect tab.texts(css(".lens h2")) == ["A patch {where_is(cheese.pose.side_of(spot.face))}"]
+  }
+}
+
+// What can come between leaving Blanche, who is due a tip, and choosing her again.
+type Meanwhile = pointing | arrow_key | unfolded_cube | wait_elsewhere | new_batch
+
+test "after pointing, another tab's wait or a new batch, the lens keeps its place in the picture" {
+  set_time_limit(120s)
+  meanwhile = Meanwhile.all[each(0..Meanwhile.all.size)]
+  tab = blanche_due()
+  tab.press("2")
+  leave_for(if meanwhile == :wait_elsewhere { open_cellar() } else { tab }, "Wait a day")
+  match meanwhile {
+    :pointing => point_at(tab, 0.5, 0.2)
+    :arrow_key => tab.press_in(css(".easel"), "up")
+    :unfolded_cube => tab.hover(css(".net"))
+    :wait_elsewhere => {}
+    :new_batch => for button in ["New batch", "Clear the shelf"] { tab.click(button) }
+  }
+
+  place = tab.texts(css(".lens h2"))
+  tab.press("1")
+  expect tab.texts(css(".lens h2")) == place and place != ["A patch against the board"]
 }
