@@ -59,6 +59,7 @@ pub live sitting = Sitting {
 pub fn show(choice: Overlay) { @overlay = choice }
 
 pub fn choose(recipe: Recipe) {
+  hand.change_cheese(@chosen, recipe)
   @chosen = recipe
   @yesterday = none
   show_turn.stop()
@@ -150,18 +151,16 @@ action ripen(batch: Batch, count: Int) {
   @yesterday = none
 }
 
-// If the cellar tips her, the lens goes round with its patch, to read what was forecast for it.
 fn pass_a_day() {
-  (is_tipped, watched) = (keeper.cellar.owes_a_tip(@chosen), @cheese.pose.own_spot(hand.aim))
+  tipped = Recipe.all.filter(recipe => keeper.cellar.owes_a_tip(recipe))
   keeper.perform(:wait_a_day)
-  if is_tipped {
-    hand.aim_at(@cheese.pose.seen_spot(watched))
-    show_turn(:tip)
-  }
+  for recipe in tipped { hand.follow_tip(recipe) }
+  if tipped.has(@chosen) { show_turn(:tip) }
 }
 
 pub fn start_over() {
   ripen.stop()
   keeper.start_new_batch()
+  hand.forget_other_cheeses()
   choose(:blanche)
 }

@@ -4,6 +4,8 @@ import ./art/probe { nudged, paste_under }
 import ./bench
 import ./keeper
 import ./rules/cube { Heading, Spot }
+import ./rules/pose { Pose }
+import ./rules/recipes { Recipe }
 import ./rules/tools { Reach, Tool }
 
 // With no tool in hand, the visitor is just looking.
@@ -13,6 +15,9 @@ pub var tool: Tool? = none
 // picture when the visitor turns the cheese.
 pub var aim = cube.middle_of(:front)
 
+// The same for each cheese that has been put back since the visitor last pointed at anything.
+var aims_left = Map<Recipe, Spot>()
+
 // Where the hand last was on a cut face, in the picture, and the point of the paste that's there.
 pub var probe = vec2(0.5, 0.25)
 pub live probed = paste_at(@probe)
@@ -21,12 +26,29 @@ fn paste_at(at: Vec2) -> Vec3? { paste_under(bench.camera, try bench.cut, at) }
 
 fn hover(at: Vec2) {
   if paste_at(at) is not none { @probe = at }
-  @aim = spot_under(at) else return
+  aim_at(spot_under(at) else return)
 }
 
 pub fn pick_up(choice: Tool?) { @tool = choice }
 
-pub fn aim_at(spot: Spot) { @aim = spot }
+pub fn aim_at(spot: Spot) {
+  @aim = spot
+  forget_other_cheeses()
+}
+
+pub fn forget_other_cheeses() { @aims_left.clear() }
+
+pub fn change_cheese(from: Recipe, to: Recipe) {
+  @aims_left[from] = @aim
+  @aim = @aims_left.swap_remove(to) else return
+}
+
+// The lens goes round with its patch, on show or not, to read what was forecast for it.
+pub fn follow_tip(recipe: Recipe) {
+  tipped = Pose {}.after(:tip)
+  if recipe == bench.chosen { @aim = tipped.seen_spot(@aim) }
+  if @aims_left.get(recipe) is some(spot) { @aims_left[recipe] = tipped.seen_spot(spot) }
+}
 
 pub fn use_all_over() {
   use_tool(:all_over)
@@ -63,7 +85,8 @@ fn nudge(heading: Heading, on_screen: Vec2) {
 
 // A drag follows one pointer, and ignores any other that comes down meanwhile. It's a stroke if it
 // began on the cheese with a tool in hand, and otherwise it spins the board.
-data Drag { pointer: Int, last: Vec2, is_stroke: Bool, aim_before: Spot, probe_before: Vec2 }
+data Drag { pointer: Int, last: Vec2, is_stroke: Bool, before: Pointing }
+data Pointing { aim: Spot, aims_left: Map<Recipe, Spot>, probe: Vec2 }
 
 var drag: Drag? = none
 pub live is_stroking = @drag is some(held) and held.is_stroke
@@ -89,7 +112,8 @@ pub fn press(event: PointerEvent) {
   if event.button != 0 or @drag is some(other) and other.pointer != event.id { return }
   at = position_of(event)
   is_stroke = @tool is not none and is_on_rind(at)
-  @drag = Drag { pointer: event.id, last: at, is_stroke, aim_before: @aim, probe_before: @probe }
+  before = Pointing { aim: @aim, aims_left: @aims_left, probe: @probe }
+  @drag = Drag { pointer: event.id, last: at, is_stroke, before }
   hover(at)
   if is_stroke and spot_under(at) is not none { use_at_aim() }
 }
@@ -113,7 +137,7 @@ fn stroke(from: Vec2, to: Vec2) {
   for step in 1..=steps {
     spot = spot_under(from.mix(to, F32(step) / F32(steps))) else continue
     if spot == @aim { continue }
-    @aim = spot
+    aim_at(spot)
     use_at_aim()
   }
 }
@@ -121,7 +145,7 @@ fn stroke(from: Vec2, to: Vec2) {
 // A finger that the browser takes for scrolling wasn't pointing at anything.
 pub fn cancel(event: PointerEvent) {
   if @drag is some(held) and held.pointer == event.id and not held.is_stroke {
-    (@aim, @probe) = (held.aim_before, held.probe_before)
+    (@aim, @aims_left, @probe) = (held.before.aim, held.before.aims_left, held.before.probe)
   }
 
   lift(event)

@@ -106,3 +106,15 @@ test "a tap reads a ring's day, which is still there after a swipe to her card" 
   swipe(tab, (heart, y), (heart, y - 100))
   expect reading(tab) == tapped
 }
+
+test "a swipe over another cheese's picture doesn't lose the patch that the lens was left on" {
+  set_time_limit(120s)
+  deeds = [Deed.keep_turned(:blanche, true)] + List.filled(3, Deed.wait_a_day)
+  tab = open_phone(568, 320, deeds: deeds)
+  tab.press("2")
+  center_picture(tab, 320)
+  swipe(tab, (284, 160), (284, 220))
+  for key in ["d", "1"] { tab.press(key) }
+  expect reading(tab)
+    == ["A patch against the board", "Moisture 85.0%", "Salt 19.4%", "Acidity 89.2%"]
+}
