@@ -1,6 +1,6 @@
 // Where the controls are, at every width from a narrow phone's up.
-import test_tabs { BoundingBox, css, role }
-import ./helpers { cut_open, open_cellar, open_phone, stored_logbook }
+import test_tabs { BoundingBox, css, role, wait }
+import ./helpers { cut_open, day_shown, open_cellar, open_phone, stored_logbook }
 import ./rules/cellar { Deed }
 
 with test_tabs
@@ -47,4 +47,17 @@ test "from 320 pixels up, no control covers another, leaves the screen or spills
 
     expect not tab.overflows_horizontally(css("button:not(.berth)"))
   }
+}
+
+test "two taps on the same spot of a phone pass two weeks" {
+  set_time_limit(120s)
+  tab = open_phone(412, 800, deeds: List.filled(7, Deed.wait_a_day))
+  week = tab.bounding_box("A week")
+  for _ in 0..2 {
+    tab.finger_down(css("body"), week.x + week.width / 2, week.y + week.height / 2)
+    tab.finger_up()
+    wait(500ms)
+  }
+
+  expect day_shown(tab) == "Day 21 of 42"
 }
