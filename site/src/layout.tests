@@ -1,5 +1,5 @@
 // Where the controls are, at every width from a narrow phone's up.
-import test_tabs { BoundingBox, css, role, wait }
+import test_tabs { BoundingBox, becomes_true, css, role, wait }
 import ./helpers { cut_open, day_shown, open_cellar, open_phone, stored_logbook }
 import ./rules/cellar { Deed }
 
@@ -60,4 +60,21 @@ test "two taps on the same spot of a phone pass two weeks" {
   }
 
   expect day_shown(tab) == "Day 21 of 42"
+}
+
+test "at any one width, the waits stay put from day 0 to day 42" {
+  set_time_limit(240s)
+  tab = if each(true, false) { open_phone(320, 740) } else { open_cellar() }
+  every_width = List.filled_by(111, at => 320 + at) + widths().filter(width => width > 430)
+  var on_day_0 = Map<Int, List<BoundingBox>>(), day = 0
+  for next in [0, 9, 10, 41, 42] {
+    for _ in day..next { tab.press("d") }
+    day = next
+    expect becomes_true(5s, () => day_shown(tab) == "Day {day} of 42")
+    for width in every_width {
+      tab.resize(width, 800)
+      waits = tab.bounding_boxes(css(".calendar button"))
+      expect waits.size == 3 and waits == on_day_0.get_or_insert(width, waits)
+    }
+  }
 }
