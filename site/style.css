@@ -27,8 +27,10 @@ h2, h3 { font-family: var(--font-heading) }
 .cellar > header { display: flex; flex-wrap: wrap; align-items: center; gap: 0.5rem 1rem }
 h1 { margin: 0 auto 0 0; color: var(--parchment); font-size: 1.7rem; font-weight: normal }
 
-.calendar { --gap: 0.4rem }
-.day { margin-inline-end: 0.5rem; color: var(--muted-foreground); font-variant-numeric: tabular-nums }
+.calendar, .waits { --gap: 0.4rem }
+
+/* Its size doesn't depend on the day, or it would push the waits out from under a finger. */
+.day { width: 6.9rem; white-space: nowrap; color: var(--muted-foreground); font-variant-numeric: tabular-nums }
 .day strong { color: var(--parchment); font: 1.3rem var(--font-heading) }
 
 main {

@@ -9,10 +9,12 @@ pub view Calendar() {
 
   <div class="calendar row" role="group" aria-label="Time">
     <p class="day" role="status"><strong>"Day {keeper.cellar.day}"</strong>" of {last_day}"</p>
-    <button class="primary" disabled={not @can_leave} on.click={bench.pass_days(1)}>
-      <Icon name={icons.moon}/>"Wait a day"
-    </button>
-    <button disabled={not @can_leave} on.click={bench.pass_days(3)}>"3 days"</button>
-    <button disabled={not @can_leave} on.click={bench.pass_days(7)}>"A week"</button>
+    <div class="waits row">
+      <button class="primary" disabled={not @can_leave} on.click={bench.pass_days(1)}>
+        <Icon name={icons.moon}/>"Wait a day"
+      </button>
+      <button disabled={not @can_leave} on.click={bench.pass_days(3)}>"3 days"</button>
+      <button disabled={not @can_leave} on.click={bench.pass_days(7)}>"A week"</button>
+    </div>
   </div>
 }
