@@ -88,3 +88,21 @@ test "nothing that a visitor does at random breaks the page" {
   set_time_limit(240s)
   open_cellar().run_random_steps(40)
 }
+
+test "a hidden tab's wait pauses until it's shown, and a reload ends a wait where it is" {
+  set_time_limit(120s)
+  tab = open_tab("/")
+  tab.set_frame_rate(4)
+  tab.click("3 days")
+  tab.hide()
+  wait(1m)
+  expect day_shown(tab) == "Day 1 of 42"
+  tab.show()
+  wait(3s)
+  expect day_shown(tab) == "Day 3 of 42"
+
+  tab.click("A week")
+  tab.reload()
+  wait(2s)
+  expect day_shown(tab) == "Day 4 of 42"
+}
