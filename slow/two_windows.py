@@ -121,7 +121,7 @@ def expect_everywhere(browser, windows, day, is_right):
     reopened.until_day(day)
     for window in windows + [reopened]:
         assert is_right(window.deeds()), window.deeds()
-        assert not window.text(".toast"), window.text(".toast")
+        assert not window.text(".notice"), window.text(".notice")
 
 
 def dabs_of_a_lone_stroke():

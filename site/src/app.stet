@@ -13,7 +13,7 @@ import ./views/guide { Guide }
 import ./views/lens { Lens }
 import ./views/map { SixFaces }
 import ./views/mover { Mover }
-import ./views/notice { UnreadSaveNotice }
+import ./views/notice { Notices }
 import ./views/shelf { Shelf }
 import ./views/slicer { Slicer }
 import ./views/stage { Stage }
@@ -53,7 +53,7 @@ view Page() {
         <Icon name={icons.rotate_ccw}/><span class="wide-only">"New batch"</span>
       </button>
       <Calendar/>
-      <UnreadSaveNotice/>
+      <Notices/>
     </header>
     <main>
       <Shelf/>

@@ -24,7 +24,7 @@ var last_seen = Stored { save: Storage.get(:local, save_key) }
 // Whether the page opened on text that it couldn't read. The slot keeps that text at the next save.
 pub var was_save_unreadable = @saved.is_unreadable
 
-var history = @saved.found?.history() else History(new_seed())
+var history = @saved.found?.history() else History(random_number())
 pub var cellar = @history.logbook().replay()
 
 // The deeds that have been done since the history's last, which storage doesn't have yet.
@@ -32,6 +32,9 @@ var unsaved = List<Deed>()
 
 // The entries that this tab has to speak up for, if another's deeds undo them.
 var own_entries = Set<Stamp>()
+
+// What this tab has to say of deeds that it couldn't keep, until the visitor dismisses it.
+pub var losses = List<Text>()
 
 // It tells one batch from the next.
 pub type Batch = distinct u32
@@ -45,7 +48,7 @@ pub fn is_current(asked_of: Batch) -> Bool {
   asked_of == @batch
 }
 
-fn new_seed() -> u32 { u32(Random.below(1 << 32)) }
+fn random_number() -> u32 { u32(Random.below(1 << 32)) }
 
 pub fn perform(deed: Deed) {
   perform_unsaved(deed)
@@ -65,32 +68,29 @@ fn explain_refusal(deed: Deed) {
   }
 }
 
-// These deeds were allowed when they were done, but another tab's have turned out to come first.
-fn explain_losses(deeds: [Deed]) {
-  var said = Set<Text>()
-  for deed in deeds {
-    words: Text = match deed {
-      :wait_a_day => "Your wait was lost, since another window had already ended the ripening."
-      :turn(recipe, _)
-          | :tend(recipe, _, _)
-          | :cut(recipe)
-          | :keep_turned(recipe, _)
-          | :move(recipe, _) if @cellar.cheese(recipe).is_cut =>
-            "Another window had already cut {recipe.title}, so what you did to her was lost."
-      else => {
-        explain_refusal(deed)
-        continue
-      }
-    }
-
-    if said.add(words) { own_up(words) }
+// The deed was allowed when it was done, but another tab's have turned out to come first.
+fn explain_loss(deed: Deed) {
+  match deed {
+    :wait_a_day =>
+      own_up("Your wait was lost, since another window had already ended the ripening.")
+    :move(recipe, _) if not @cellar.cheese(recipe).is_cut => explain_refusal(deed)
+    :move(recipe, _)
+      | :turn(recipe, _)
+      | :tend(recipe, _, _)
+      | :cut(recipe)
+      | :keep_turned(recipe, _) =>
+        own_up("Another window had already cut {recipe.title}, so what you did to her was lost.")
+    :rinse_brush => {}
   }
 }
 
 const lost_to_new_batch = "Another window has started a new batch, so what you just did was lost."
 
-// It stays until it's dismissed, since the visitor may be looking at the other window.
-fn own_up(words: Str) { toasts.show(words, duration: 0s) }
+fn own_up(words: Text) {
+  if not @losses.has(words) { @losses.push(words) }
+}
+
+pub fn dismiss(words: Str) { @losses.retain(other => other != words) }
 
 pub fn save() {
   follow_other_tabs()
@@ -98,7 +98,7 @@ pub fn save() {
 }
 
 fn save_entry() {
-  entry = Entry { stamp: @history.next_stamp(Clock.now().ms(), new_seed()), deeds: @unsaved }
+  entry = Entry { stamp: @history.next_stamp(Clock.now().ms(), random_number()), deeds: @unsaved }
   var next = @history
   next.add(entry)
   if not overwrite(next) { return }
@@ -161,7 +161,7 @@ task save_on_leaving {
 }
 
 pub fn start_new_batch() {
-  @history = History(new_seed(), batch_number: @history.batch_number + 1)
+  @history = History(random_number(), batch_number: @history.batch_number + 1)
   @cellar = Cellar(@history.seed)
   @unsaved.clear()
   @own_entries.clear()
@@ -210,11 +210,10 @@ fn catch_up(take newest: History) {
     @cellar = Cellar(logbook.seed)
   }
 
-  var lost = List<Deed>()
   for at in start..logbook.deeds.size {
     deed = logbook.deeds[at]
     if not @cellar.allows(deed) and newest.stamp_of(at) is some(stamp) {
-      if @own_entries.swap_remove(stamp) { lost.push(deed) }
+      if @own_entries.swap_remove(stamp) { explain_loss(deed) }
     }
 
     @cellar.apply(deed)
@@ -222,10 +221,8 @@ fn catch_up(take newest: History) {
 
   @history = newest
   for deed in replace(edit @unsaved, []) {
-    if @cellar.allows(deed) { perform_unsaved(deed) } else { lost.push(deed) }
+    if @cellar.allows(deed) { perform_unsaved(deed) } else { explain_loss(deed) }
   }
-
-  explain_losses(lost)
 }
 
 // The tab that started the new batch has discarded each slip that it had heard of.

@@ -1,7 +1,7 @@
 // Two windows that act at once. In a real browser, each has its own copy of the storage, and hears
 // of the other's writes late. So here each is in a browser of its own, and the test carries them.
 import json
-import test_tabs { BrowserTab, css, open_blank_tab, wait }
+import test_tabs { BrowserTab, css, open_blank_tab, role, wait }
 import ./helpers { cut_open, day_shown, drag, gauges, point_at, stored_logbook }
 import ./rules/cellar { Deed, Logbook }
 import ./rules/cube
@@ -100,7 +100,7 @@ fn Windows.reopen(edit self, number: Int) {
 }
 
 fn messages(tab: BrowserTab) -> List<Text> {
-  tab.texts(css(".toast")).map(text => text.replace(" ×", ""))
+  tab.texts(css(".toast, .notice")).map(text => text.replace(" ×", ""))
 }
 
 test "a day's wait in each of two windows at once passes two days, and tips her once" {
@@ -250,7 +250,7 @@ test "a deed that another window has made impossible is owned up to, once, in it
   for view in windows.views { expect stored_logbook(view.tab).replay() == first.replay() }
 
   // Another crossing has each window grow the cellar again.
-  windows.tab(1).click(css(".toast button"))
+  windows.tab(1).click("Dismiss")
   windows.press(0, "3 t")
   windows.press(1, "4 t")
   windows.settle()
@@ -261,12 +261,20 @@ test "a stroke that's under way when another window cuts her, or clears the shel
   set_time_limit(120s)
   clash = each(Clash.salt, Clash.new_batch)
   var windows = open_windows([])
+  windows.tab(1).resize(800, 500)
   windows.press(1, "s")
   point_at(windows.tab(1), 0.4, 0.42)
   windows.tab(1).pointer_down()
   windows.act(0, tab => if clash == :salt { cut_open(tab) } else { clear_the_shelf(tab) })
   windows.settle()
-  expect messages(windows.tab(1)) == [clash.words]
+  wait(1m)
+  tab = windows.tab(1)
+  expect messages(tab) == [clash.words]
+
+  // The page had been scrolled down to her, but the words are in sight, and cover nothing.
+  box = tab.bounding_box(role(:alert))
+  expect box.y >= 0 and box.y + box.height <= 500
+  expect tab.bounding_boxes(css("main, button")).all(other => not other.overlaps(box))
 }
 
 test "a new batch and its first deeds outlast a late save of the old one" {

@@ -1,24 +1,32 @@
-// Tells the visitor that their save couldn't be read. It has a row of its own, and covers nothing.
+// Tells the visitor of a save that couldn't be read, or a deed that couldn't be kept. Each notice
+// has a row of its own, and covers nothing.
+import browser
 import icons { Icon }
 import ../keeper
 
-pub view UnreadSaveNotice() {
-  var is_shown = false
+pub view Notices() {
+  var is_unread_shown = false
 
   // A screen reader announces an alert that's added to a page, but may skip one that came with it.
   task appear {
     await next_draw()
-    @is_shown = keeper.was_save_unreadable
+    @is_unread_shown = keeper.was_save_unreadable
   }
 
-  if @is_shown {
-    <div class="alert warning unread">
-      <p role="alert">
-        "Your saved cellar couldn't be read, so this is a fresh batch. The old save has been kept."
-      </p>
-      <button class="ghost icon" aria-label="Dismiss" on.click={@is_shown = false}>
-        <Icon name={icons.x}/>
-      </button>
-    </div>
+  if @is_unread_shown {
+    <Notice
+      words="Your saved cellar couldn't be read, so this is a fresh batch. The old save has been kept."
+      on.dismiss={@is_unread_shown = false}
+    />
   }
+  for words in keeper.losses { <Notice words={words} on.dismiss={keeper.dismiss(words)}/> }
+}
+
+view Notice(words: Str, on.dismiss) {
+  <div class="alert warning notice" on.mount={element.scroll_into_view(block: :nearest)}>
+    <p role="alert">{words}</p>
+    <button class="ghost icon" aria-label="Dismiss" on.click={on.dismiss()}>
+      <Icon name={icons.x}/>
+    </button>
+  </div>
 }
