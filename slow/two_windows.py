@@ -83,13 +83,19 @@ class Window:
             Math.max(0, {at * 1000} - Date.now()))""")
 
     def rub(self):
-        """Drags across the cheese for half a second."""
+        """Drags across the cheese for half a second.
+
+        It keeps to one row of patches. A busy browser merges moves, which changes whether a stroke
+        that clips a patch's corner dabs it.
+        """
         box = self.run("document.querySelector('.easel').getBoundingClientRect().toJSON()")
         kinds = ["mousePressed"] + ["mouseMoved"] * 10 + ["mouseReleased"]
         for step, kind in enumerate(kinds):
+            progress = min(step, 10) / 10
             self.send("Input.dispatchMouseEvent", type=kind, button="left", clickCount=1,
-                      buttons=int(kind != "mouseReleased"), y=box["y"] + box["height"] * 0.5,
-                      x=box["x"] + box["width"] * (0.3 + 0.02 * min(step, 10)))
+                      buttons=int(kind != "mouseReleased"),
+                      x=box["x"] + box["width"] * (0.3 + 0.2 * progress),
+                      y=box["y"] + box["height"] * (0.487 + 0.055 * progress))
             time.sleep(0.05)
 
     def deeds(self):
