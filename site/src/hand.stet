@@ -106,7 +106,9 @@ fn spot_under(at: Vec2) -> Spot? {
 }
 
 // It goes by how she's drawn, so it holds while she rolls too.
-fn is_on_rind(at: Vec2) -> Bool { not bench.cheese.is_cut and bench.camera.spot_under(at) is not none }
+fn is_on_rind(at: Vec2) -> Bool {
+  not bench.cheese.is_cut and bench.camera.spot_under(at) is not none
+}
 
 pub fn press(event: PointerEvent) {
   if event.button != 0 or @drag is some(other) and other.pointer != event.id { return }

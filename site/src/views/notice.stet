@@ -19,7 +19,9 @@ pub view Notices() {
       on.dismiss={@is_unread_shown = false}
     />
   }
-  for words in keeper.losses { <Notice words={words} on.dismiss={keeper.dismiss(words)}/> }
+  for words in keeper.losses {
+    <Notice words={words} on.dismiss={keeper.dismiss(words)}/>
+  }
 }
 
 view Notice(words: Str, on.dismiss) {
