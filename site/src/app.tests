@@ -1,6 +1,7 @@
 import test_tabs { css, open_tab, wait }
 import ./rules/cellar { Deed, Logbook }
 import ./helpers { cut_open, day_shown, leave_for, open_cellar, open_logbook }
+import ./rules/samples { days }
 
 with test_tabs
 
@@ -62,8 +63,8 @@ test "all six faces show on a short laptop screen" {
 
 test "the longest note is the chosen cheese's, and leaves all six faces on a short laptop screen" {
   set_time_limit(120s)
-  five_days = List.filled(5, Deed.wait_a_day) + [Deed.turn(:marigold, :tip)]
-  deeds = [Deed.move(:blanche, :damp_box)] + five_days + five_days + List.filled(2, Deed.wait_a_day)
+  five_days = days(5) + [Deed.turn(:marigold, :tip)]
+  deeds = [Deed.move(:blanche, :damp_box)] + five_days + five_days + days(2)
   tab = open_logbook(Logbook { seed: 5, deeds })
   tab.resize(1366, 680)
   tab.click("Marigold")
@@ -76,7 +77,7 @@ test "the longest note is the chosen cheese's, and leaves all six faces on a sho
 
 test "the days run out after six weeks, and the cheeses can still be cut" {
   set_time_limit(120s)
-  tab = open_logbook(Logbook { seed: 5, deeds: List.filled(40, :wait_a_day) })
+  tab = open_logbook(Logbook { seed: 5, deeds: days(40) })
   leave_for(tab, "A week")
   expect day_shown(tab) == "Day 42 of 42" and tab.is_disabled("Wait a day")
   expect tab.has_text(css(".advice"), "Six weeks are up")

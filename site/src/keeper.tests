@@ -6,6 +6,7 @@ import ./helpers {
 }
 import ./rules/cellar { Logbook }
 import ./rules/luck
+import ./rules/samples { days }
 
 with test_tabs
 
@@ -102,7 +103,7 @@ test "a stroke outlasts a reload" {
 
 test "a tab that slept through a week doesn't undo it" {
   tab = open_logbook(Logbook { seed: 5 })
-  week = Logbook { seed: 5, deeds: List.filled(7, :wait_a_day) }
+  week = Logbook { seed: 5, deeds: days(7) }
   tab.store(:local, "living-rind", json.encode(week), is_heard: false)
   tab.click("Tip")
   expect day_shown(tab) == "Day 7 of 42"

@@ -2,6 +2,7 @@
 import test_tabs { BoundingBox, becomes_true, css, role, wait }
 import ./helpers { cut_open, day_shown, open_cellar, open_phone, stored_logbook }
 import ./rules/cellar { Deed }
+import ./rules/samples { days }
 
 with test_tabs
 
@@ -51,7 +52,7 @@ test "from 320 pixels up, no control covers another, leaves the screen or spills
 
 test "two taps on the same spot of a phone pass two weeks" {
   set_time_limit(120s)
-  tab = open_phone(412, 800, deeds: List.filled(7, Deed.wait_a_day))
+  tab = open_phone(412, 800, deeds: days(7))
   week = tab.bounding_box("A week")
   for _ in 0..2 {
     tab.finger_down(css("body"), week.x + week.width / 2, week.y + week.height / 2)

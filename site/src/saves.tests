@@ -9,9 +9,7 @@ import ./rules/cheese { Cheese }
 import ./rules/kinds { Kind }
 import ./rules/paste { Care }
 import ./rules/recipes { Recipe }
-
-// The text of a save in which every tool, turn and resident plays a part.
-const six_weeks: Str = embed "golden/six_weeks.json"
+import ./rules/samples { after, after_six_weeks, days, six_weeks }
 
 // It changes if any figure that the rules keep does.
 fn fingerprint(cellar: Cellar) -> Text {
@@ -64,7 +62,7 @@ test "a saved cellar grows again just as it did, week by week" {
 
 test "a saved six weeks ends as it always has" {
   set_time_limit(120s)
-  cellar = json.decode<Logbook>(six_weeks).replay()
+  cellar = after_six_weeks()
   expect cellar.cheeses.map(cheese => cheese.age()) == [42, 30, 42, 42]
   expect cellar.cheeses.map(cheese => holdings_of(cheese)) == [
     "863 white, 278 mites, 50 yeast",
@@ -83,9 +81,9 @@ fn holdings_of(cheese: Cheese) -> Text {
 // salted or washed every day.
 test "a saved cellar that was treated harshly grows again just as it did" {
   set_time_limit(120s)
-  var deeds = List.filled(24, Deed.wait_a_day)
+  var deeds = days(24)
   for recipe in Recipe.all[..] + Recipe.all { deeds.push(:tend(recipe, :brush, :all_over)) }
-  var cellar = Logbook { seed: 5, deeds }.replay(), days = List<Text>()
+  var cellar = after(deeds), fingerprints = List<Text>()
   for _ in 0..6 {
     for recipe in [Recipe.blanche, :marigold, :indigo] {
       cellar.apply(:tend(recipe, :salt, :all_over))
@@ -95,10 +93,10 @@ test "a saved cellar that was treated harshly grows again just as it did" {
     for recipe in Recipe.all { cellar.apply(:tend(recipe, :brush, :all_over)) }
     cellar.apply(:turn(:indigo, :flip))
     cellar.apply(:wait_a_day)
-    days.push(fingerprint(cellar))
+    fingerprints.push(fingerprint(cellar))
   }
 
-  expect days == ["fb01fb46", "ccf8815c", "b35cb56d", "9bdc886c", "bd816946", "702179da"]
+  expect fingerprints == ["fb01fb46", "ccf8815c", "b35cb56d", "9bdc886c", "bd816946", "702179da"]
 }
 
 // Neither save meets every one of these.

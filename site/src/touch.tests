@@ -2,10 +2,11 @@
 import test_tabs { BrowserTab, css, wait }
 import ./helpers { open_phone, stored_logbook }
 import ./rules/cellar { Deed }
+import ./rules/samples { days, due_a_tip }
 
 with test_tabs
 
-fn cut_on_day_20() -> List<Deed> { List.filled(20, Deed.wait_a_day) + [Deed.cut(:blanche)] }
+fn cut_on_day_20() -> List<Deed> { days(20) + [Deed.cut(:blanche)] }
 
 fn scrolled(tab: BrowserTab) -> F64 { -tab.bounding_box(css("body")).y }
 
@@ -109,7 +110,7 @@ test "a tap reads a ring's day, which is still there after a swipe to her card" 
 
 test "a swipe over another cheese's picture doesn't lose the patch that the lens was left on" {
   set_time_limit(120s)
-  deeds = [Deed.keep_turned(:blanche, true)] + List.filled(3, Deed.wait_a_day)
+  deeds = due_a_tip(:blanche)
   tab = open_phone(568, 320, deeds: deeds)
   tab.press("2")
   center_picture(tab, 320)

@@ -8,6 +8,7 @@ import ./rules/cube
 import ./rules/luck
 import ./rules/pose { Pose }
 import ./rules/recipes { Recipe }
+import ./rules/samples { after, days, due_a_tip }
 
 with test_tabs
 
@@ -105,7 +106,7 @@ fn messages(tab: BrowserTab) -> List<Text> {
 
 test "a day's wait in each of two windows at once passes two days, and tips her once" {
   set_time_limit(120s)
-  three_days = [Deed.keep_turned(:blanche, true)] + List.filled(3, Deed.wait_a_day)
+  three_days = due_a_tip(:blanche)
   var windows = open_windows(three_days)
   for number in 0..2 { windows.press(number, "d") }
   windows.settle()
@@ -133,7 +134,7 @@ test "salt that's rubbed on while a week passes in another window is kept, and s
 
   for number in 0..2 {
     tab = windows.tab(number)
-    expect stored_logbook(tab).deeds == List.filled(7, Deed.wait_a_day) + dabs
+    expect stored_logbook(tab).deeds == days(7) + dabs
     expect day_shown(tab) == "Day 7 of 42" and messages(tab).is_empty()
   }
 }
@@ -197,7 +198,7 @@ test "however late each window hears of the other, every deed is kept once, in t
 
 // Each window has these deeds in its save, and shows what they grow.
 fn expect_everywhere(windows: Windows, deeds: [Deed]) {
-  cellar = Logbook { seed: 5, deeds }.replay()
+  cellar = after(deeds)
   for view in windows.views {
     expect stored_logbook(view.tab) == Logbook { seed: 5, deeds }
     expect day_shown(view.tab) == "Day {cellar.day} of 42" and messages(view.tab).is_empty()
@@ -228,7 +229,7 @@ fn clear_the_shelf(tab: BrowserTab) {
 test "a deed that another window has made impossible is owned up to, once, in its own window" {
   set_time_limit(120s)
   clash = Clash.all[each(0..Clash.all.size)]
-  var windows = open_windows(List.filled(if clash == :last_day { 41 } else { 0 }, Deed.wait_a_day))
+  var windows = open_windows(days(if clash == :last_day { 41 } else { 0 }))
   match clash {
     :last_day => windows.press(0, "d")
     :last_space => windows.press(0, "2 x")

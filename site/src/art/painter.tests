@@ -1,13 +1,13 @@
-import ../rules/cellar { Logbook }
 import ../rules/cube { Face }
 import ../rules/luck
+import ../rules/samples { after }
 import ../rules/tools { Tool }
 import ./camera { direction_of, knife_limit, knife_step }
 import ./look { looks_of }
 import ./specimen { all_poses, diet_of, specimen_deeds, target_in_cellar }
 
 fn specimen_in(pose: Pose) -> Sitting {
-  cheese = copy Logbook { seed: 5, deeds: specimen_deeds(pose) }.replay().cheese(:blanche)
+  cheese = copy after(specimen_deeds(pose)).cheese(:blanche)
   Sitting { looks: looks_of(cheese), camera: Camera(cheese.pose), cut: cut_of(cheese) }
 }
 

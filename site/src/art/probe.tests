@@ -1,10 +1,7 @@
-import json
 import shading { vec2 }
-import ../rules/cellar { Logbook }
 import ../rules/cheese { Cheese }
+import ../rules/samples { after_six_weeks }
 import ./camera { knife_limit, quarter_turn }
-
-const six_weeks: Str = embed "../golden/six_weeks.json"
 
 const arrows = [vec2(0, -1), vec2(0, 1), vec2(-1, 0), vec2(1, 0)]
 
@@ -16,7 +13,7 @@ fn day_under(camera: Camera, cut: Cut, at: Vec2) -> Int {
 
 test "from any knife place and angle, each arrow finds the slice and misses no day up to the rind" {
   set_time_limit(120s)
-  for cheese in json.decode<Logbook>(six_weeks).replay().cheeses {
+  for cheese in after_six_weeks().cheeses {
     var cut = painter.cut_of(Cheese { ..cheese, is_cut: true }) else panic("it's cut")
     for place in -9..=9 {
       cut.knife = cut.knife.slid_to(F64(place) * knife_limit / 9)

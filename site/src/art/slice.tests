@@ -1,17 +1,10 @@
-import json
 import shading { vec3 }
 import ../rules/brush { Brush }
-import ../rules/cellar { Logbook }
+import ../rules/samples { after_six_weeks, aged }
 import ./painter
 
-fn aged(days: Int) -> Cheese {
-  var cheese = Cheese(:marigold, 5)
-  for _ in 0..days { cheese.pass_day() }
-  cheese
-}
-
 test "the layers run inward from each face, day after day, with none left out" {
-  strata = strata_of(aged(6))
+  strata = strata_of(aged(:marigold, 6))
   for side in cube.Face.all { expect days_met(strata, side) == [0, 1, 2, 3, 4, 5, none] }
 }
 
@@ -26,11 +19,11 @@ fn days_met(strata: Strata, side: cube.Face) -> List<Size?> {
 }
 
 test "a cheese that's cut on its first day is all chalk" {
-  expect strata_of(aged(0)).day_at(vec3(0, 0.999, 0)) is none
+  expect strata_of(aged(:marigold, 0)).day_at(vec3(0, 0.999, 0)) is none
 }
 
 test "a wash leaves its line in that day's layer, under the washed face alone" {
-  var cheese = aged(2), brush = Brush.clean()
+  var cheese = aged(:marigold, 2), brush = Brush.clean()
   cheese.tend(:cloth, :around(cube.middle_of(:left)), edit brush)
   for _ in 0..3 { cheese.pass_day() }
   strata = strata_of(cheese)
@@ -61,25 +54,23 @@ fn russet_pixels(cheese: Cheese) -> Int {
 }
 
 test "the rind doesn't hide a wash on the first day" {
-  var cheese = aged(0), brush = Brush.clean()
+  var cheese = aged(:marigold, 0), brush = Brush.clean()
   cheese.tend(:cloth, :all_over, edit brush)
   for _ in 0..2 { cheese.pass_day() }
 
   // The line runs along three sides, which are each some 200 pixels long.
-  expect russet_pixels(cheese) > 150 and russet_pixels(aged(2)) == 0
+  expect russet_pixels(cheese) > 150 and russet_pixels(aged(:marigold, 2)) == 0
 }
 
 test "a wash on the day of the cut is drawn too" {
-  var cheese = aged(2), brush = Brush.clean()
+  var cheese = aged(:marigold, 2), brush = Brush.clean()
   cheese.tend(:cloth, :all_over, edit brush)
   expect russet_pixels(cheese) > 150
 }
 
-const six_weeks: Str = embed "../golden/six_weeks.json"
-
 test "after six weeks, each layer under a patch is still drawn in its turn, with its own color" {
   set_time_limit(120s)
-  for cheese in json.decode<Logbook>(six_weeks).replay().cheeses {
+  for cheese in after_six_weeks().cheeses {
     (strata, rings) = (strata_of(cheese), cheese.history())
     for index in 0..spot_count by 7 {
       center = cube.spot_at(index).center()

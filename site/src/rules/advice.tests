@@ -1,11 +1,11 @@
 import ./cellar { Logbook }
 import ./census { census }
 import ./kinds { Level, Life }
+import ./samples { after, aged }
 
 // The cheese has just been tipped, so that the advice can be about something else.
-fn tipped_after(recipe: Recipe, days: Int) -> Cheese {
-  var cheese = Cheese(recipe, 5)
-  for _ in 0..days { cheese.pass_day() }
+fn tipped_after(recipe: Recipe, age: Int) -> Cheese {
+  var cheese = aged(recipe, age)
   cheese.pose = cheese.pose.after(:tip)
   cheese
 }
@@ -61,7 +61,7 @@ test "a visitor who follows the notes to the drying room is well paid" {
 
 test "a note that names a full place asks for room, until a cut makes some" {
   set_time_limit(120s)
-  var cellar = Logbook { seed: 5, deeds: [:move(:blanche, :damp_box)] }.replay()
+  var cellar = after([:move(:blanche, :damp_box)])
   tend_until(edit cellar, 12, [:marigold])
   on_smear = "Her orange smear is getting dry. Wash her with brine to keep it going."
   expect note_on(cellar, :marigold) == "{on_smear} Or try the damp box. You'll have to make room."

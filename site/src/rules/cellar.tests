@@ -1,8 +1,5 @@
 import ./cube
-
-fn after(deeds: [Deed]) -> Cellar { Logbook { seed: 5, deeds }.replay() }
-
-fn days(count: Size) -> List<Deed> { List.filled(count, Deed.wait_a_day) }
+import ./samples { after, days }
 
 fn patches_with(cellar: Cellar, recipe: Recipe, kind: Kind) -> Int {
   cellar.cheese(recipe).rind.patches.count(patch => patch.life.of(kind) > 0)

@@ -1,8 +1,4 @@
-fn aged(recipe: Recipe, days: Int) -> Cheese {
-  var cheese = Cheese(recipe, 5)
-  for _ in 0..days { cheese.pass_day() }
-  cheese
-}
+import ./samples { aged }
 
 fn middle(face: Face) -> SpotIndex { cube.middle_of(face).index() }
 

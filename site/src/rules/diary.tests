@@ -2,6 +2,7 @@ import ./cellar { Cellar, Deed, Logbook }
 import ./cube { Spot }
 import ./pose { Turn }
 import ./recipes { Recipe }
+import ./samples { after }
 import ./tools { Reach, Tool }
 import ../art/specimen { all_poses, specimen_deeds }
 
@@ -92,7 +93,7 @@ test "the diary agrees with one that's written as things happen" (steps: Steps) 
 test "the diary is the same in every pose, but for the turn before the cut" {
   set_time_limit(120s)
   for pose in all_poses() {
-    cellar = Logbook { seed: 5, deeds: specimen_deeds(pose) }.replay()
+    cellar = after(specimen_deeds(pose))
     care = diary(cellar.cheese(:blanche))
       .map(entry => (entry.day, entry.events.filter(event => event is not :first_seen(_))))
     busy_day: List<Event> = [:turned, :salted, :washed, :brushed]

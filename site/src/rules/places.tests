@@ -1,13 +1,7 @@
 import ./cellar { Cellar, Deed, Logbook }
-import ./census { census }
 import ./kinds { Kind }
 import ./recipes { Recipe }
-
-fn after(deeds: [Deed]) -> Cellar { Logbook { seed: 5, deeds }.replay() }
-
-fn share(cellar: Cellar, recipe: Recipe, kind: Kind) -> Int? {
-  census(cellar.cheese(recipe).rind).first_where(holding => holding.kind == kind)?.percent()
-}
+import ./samples { after, days, share_of }
 
 const three_moves: List<Deed> = [
   :move(:blanche, :drying_room), :move(:indigo, :drying_room), :move(:marigold, :damp_box),
@@ -25,14 +19,14 @@ test "good care pays in the right air, and not on the open shelf" {
     cellar.apply(:wait_a_day)
   }
 
-  shares = [(Recipe.blanche, Kind.white), (:indigo, :blue), (:marigold, :orange)].filter_map(
-    ((recipe, kind)) => share(cellar, recipe, kind)
+  shares = [(Recipe.blanche, Kind.white), (:indigo, :blue), (:marigold, :orange)].map(
+    ((recipe, kind)) => share_of(cellar.cheese(recipe), kind)
   )
   expect shares == if is_moved { [99, 93, 83] } else { [50, 36, 44] }
 }
 
 test "nothing passes between cheeses that share a place" {
-  week = List.filled(7, Deed.wait_a_day)
+  week = days(7)
   alone = after([Deed.move(:blanche, :drying_room)] + week)
   together = after([Deed.move(:blanche, :drying_room), :move(:foundling, :drying_room)] + week)
   expect alone.cheese(:blanche) == together.cheese(:blanche)

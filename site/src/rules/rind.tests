@@ -51,7 +51,7 @@ test "a colony crosses an edge to a partly covered patch, but not to a full one"
   expect after.amount(:white, open) > 0 and after.amount(:white, crowded) == 0
 }
 
-fn aged(recipe: Recipe, seed: u32, days: Int) -> Rind {
+fn grown_rind(recipe: Recipe, seed: u32, days: Int) -> Rind {
   var rind = recipe.fresh_rind(seed)
   for round in 0..2 * days {
     rind = rind.later(Pose {}, :open_shelf, luck.branch(seed, 100 + round))
@@ -66,13 +66,13 @@ fn ruled_by(rind: Rind, kind: Kind) -> Int {
 
 test "yeast settles first, and then each cheese's own culture takes over" {
   for (recipe, culture) in [(Recipe.blanche, Kind.white), (:marigold, :orange), (:indigo, :blue)] {
-    young = aged(recipe, 5, 3)
+    young = grown_rind(recipe, 5, 3)
     expect ruled_by(young, :yeast) > spot_count / 2 and spots_with(young, culture).is_empty()
-    expect ruled_by(aged(recipe, 5, 18), culture) > spot_count / 2
+    expect ruled_by(grown_rind(recipe, 5, 18), culture) > spot_count / 2
   }
 }
 
 test "mites come late, once there's mold to graze" {
-  expect spots_with(aged(:foundling, 5, 7), :mites).is_empty()
-  expect ruled_by(aged(:foundling, 5, 28), :mites) > 100
+  expect spots_with(grown_rind(:foundling, 5, 7), :mites).is_empty()
+  expect ruled_by(grown_rind(:foundling, 5, 28), :mites) > 100
 }

@@ -1,12 +1,9 @@
 import ./cellar { Deed, Logbook }
 import ./diary { diary }
 import ./recipes { Recipe }
+import ./samples { after, days }
 
-fn cheese_after(recipe: Recipe, deeds: [Deed]) -> Cheese {
-  Logbook { seed: 5, deeds }.replay().cheese(recipe)
-}
-
-fn days(count: Size) -> List<Deed> { List.filled(count, Deed.wait_a_day) }
+fn cheese_after(recipe: Recipe, deeds: [Deed]) -> Cheese { after(deeds).cheese(recipe) }
 
 test "a cheese that's cut on the first day is a fresh curd, with an empty diary" {
   cheese = cheese_after(:blanche, [])
@@ -20,7 +17,7 @@ test "a cheese that's cut on the first day is a fresh curd, with an empty diary"
 }
 
 test "each recipe grows into its own style" {
-  cellar = Logbook { seed: 5, deeds: days(21) }.replay()
+  cellar = after(days(21))
   expect cellar.cheeses[..3].map(cheese => taste(cheese).style)
     == ["A bloomy rind", "A washed rind", "A blue coat"]
   expect taste(cheese_after(:indigo, days(4))).style == "A young, wrinkled rind"

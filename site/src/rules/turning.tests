@@ -8,11 +8,8 @@ import ./kinds { Kind }
 import ./places { Place }
 import ./pose { Turn }
 import ./recipes { Recipe }
+import ./samples { after, days, due_a_tip, share_of }
 import ./tools { Tool }
-
-fn after(deeds: [Deed]) -> Cellar { Logbook { seed: 5, deeds }.replay() }
-
-fn days(count: Size) -> List<Deed> { List.filled(count, Deed.wait_a_day) }
 
 fn switch_on(recipe: Recipe) -> List<Deed> { [:keep_turned(recipe, true)] }
 
@@ -106,9 +103,7 @@ test "two flips don't put off her tip, and a cut does away with it" {
 
 test "the tip comes after the day's salt" {
   cellar = after(
-    switch_on(:blanche)
-      + days(3)
-      + [Deed.tend(:blanche, :salt, :all_over), :wait_a_day, :cut(:blanche)]
+    due_a_tip(:blanche) + [Deed.tend(:blanche, :salt, :all_over), :wait_a_day, :cut(:blanche)]
   )
   blanche = cellar.cheese(:blanche)
   stories = [Face.front, :bottom].map(
@@ -173,14 +168,10 @@ test "the cellar turns her just as a visitor would" (starts_on: Bool, steps: Ste
 fn harvest(seed: u32, place: Place, is_on: Bool) -> List<Int> {
   deeds = [Deed.move(:blanche, place), :move(:indigo, place), :cut(:foundling)]
     + Recipe.all.map(recipe => Deed.keep_turned(recipe, is_on))
-  cellar = Logbook { seed, deeds: deeds + days(42) }.replay()
+  cellar = after(deeds + days(42), seed: seed)
   [(Recipe.blanche, Kind.white), (:marigold, :orange), (:indigo, :blue)].map(
     ((recipe, kind)) => share_of(cellar.cheese(recipe), kind)
   )
-}
-
-fn share_of(cheese: Cheese, kind: Kind) -> Int {
-  census(cheese.rind).first_where(holding => holding.kind == kind)?.percent() else 0
 }
 
 test "each thing that the field guide says of turning comes true" {

@@ -4,6 +4,7 @@ import ../rules/cellar { Deed, Logbook }
 import ../rules/cube
 import ../rules/luck
 import ../rules/recipes { Recipe }
+import ../rules/samples { after, days, due_a_tip }
 
 with test_tabs
 
@@ -63,8 +64,7 @@ test "a click salts the patch that the lens is on, and a turn carries it away" {
 test "the lens and the legend give the cellar's own figures" {
   logbook = Logbook {
     seed: 5,
-    deeds: List.filled(12, Deed.wait_a_day)
-      + [Deed.tend(:foundling, :brush, :all_over), :turn(:foundling, :tip)],
+    deeds: days(12) + [Deed.tend(:foundling, :brush, :all_over), :turn(:foundling, :tip)],
   }
 
   tab = open_logbook(logbook)
@@ -109,7 +109,7 @@ test "the forecast is the same wherever she is, and comes true" {
 
 test "the forecast follows the lens, and the air doesn't reach the face on the board" {
   set_time_limit(120s)
-  tab = open_logbook(Logbook { seed: 5, deeds: List.filled(15, :wait_a_day) })
+  tab = open_logbook(Logbook { seed: 5, deeds: days(15) })
   tab.click("Indigo")
   expect gauges(tab)[0] == 555
   expect tab.texts(css(".forecast"))
@@ -121,7 +121,7 @@ test "the forecast follows the lens, and the air doesn't reach the face on the b
 
 test "a turned cheese's last forecast comes true, and on day 42 there's none" {
   set_time_limit(120s)
-  deeds = List.filled(41, Deed.wait_a_day) + [Deed.turn(:blanche, :tip), :move(:blanche, :damp_box)]
+  deeds = days(41) + [Deed.turn(:blanche, :tip), :move(:blanche, :damp_box)]
   tab = open_logbook(Logbook { seed: 5, deeds })
   words = tab.texts(css(".forecast"))[0]
   leave_for(tab, "Wait a day")
@@ -132,7 +132,7 @@ test "a turned cheese's last forecast comes true, and on day 42 there's none" {
 test "the lens goes round with its patch when the cellar tips her, and reads what was forecast" {
   set_time_limit(120s)
   (steps_down, side) = each((0, "against the board"), (12, "on the back"))
-  deeds = [Deed.keep_turned(:blanche, true)] + List.filled(3, Deed.wait_a_day)
+  deeds = due_a_tip(:blanche)
   tab = open_logbook(Logbook { seed: 5, deeds })
   for _ in 0..2 { tab.press_in(css(".easel"), "left") }
   for _ in 0..steps_down { tab.press_in(css(".easel"), "down") }
@@ -148,20 +148,15 @@ test "the lens goes round with its patch when the cellar tips her, and reads wha
 }
 
 test "the lens stays put when the cellar tips another cheese" {
-  deeds = [Deed.keep_turned(:indigo, true)] + List.filled(3, Deed.wait_a_day)
+  deeds = due_a_tip(:indigo)
   tab = open_logbook(Logbook { seed: 5, deeds })
   leave_for(tab, "Wait a day")
   expect tab.texts(css(".lens h2")) == ["A patch on the front"]
 }
 
-fn blanche_due() -> BrowserTab {
-  deeds = [Deed.keep_turned(:blanche, true)] + List.filled(3, Deed.wait_a_day)
-  open_logbook(Logbook { seed: 5, deeds })
-}
-
 test "the lens keeps its patch when the cellar tips her while another cheese is on show" {
   set_time_limit(120s)
-  tab = blanche_due()
+  tab = open_logbook(Logbook { seed: 5, deeds: due_a_tip(:blanche) })
   expect tab.texts(css(".forecast"))
     == ["Tomorrow: 85.0% on the open shelf, 85.0% in the drying room, 85.0% in the damp box."]
   tab.press("2")
@@ -181,14 +176,14 @@ test "whichever cheeses are on show as days pass, each one's lens ends on the pa
   tab = open_logbook(Logbook { seed: 5, deeds })
   for key in ["left", "left", "up"] { tab.press_in(css(".easel"), key) }
   aim = cube.middle_of(:front).step(:west).step(:west).step(:north)
-  var cellar = Logbook { seed: 5, deeds }.replay()
+  var cellar = after(deeds)
   watched = cellar.cheeses.map(cheese => cheese.pose.own_spot(aim))
   for key in ["1", "2", "3", "4"] { tab.press(key) }
 
   for visit in 0..6 {
-    (button, days) = [("Wait a day", 1), ("3 days", 3), ("A week", 7)][luck.draw(seed, visit) % 3]
+    (button, count) = [("Wait a day", 1), ("3 days", 3), ("A week", 7)][luck.draw(seed, visit) % 3]
     leave_for(tab, button)
-    for _ in 0..days { cellar.apply(:wait_a_day) }
+    for _ in 0..count { cellar.apply(:wait_a_day) }
     berth = luck.draw(seed, -visit - 1) % 4
     tab.press("{berth + 1}")
     (cheese, spot) = (cellar.cheeses[berth], watched[berth])
@@ -204,7 +199,7 @@ type Meanwhile = pointing | arrow_key | unfolded_cube | wait_elsewhere | new_bat
 test "after pointing, another tab's wait or a new batch, the lens keeps its place in the picture" {
   set_time_limit(120s)
   meanwhile = Meanwhile.all[each(0..Meanwhile.all.size)]
-  tab = blanche_due()
+  tab = open_logbook(Logbook { seed: 5, deeds: due_a_tip(:blanche) })
   tab.press("2")
   leave_for(if meanwhile == :wait_elsewhere { open_cellar() } else { tab }, "Wait a day")
   match meanwhile {

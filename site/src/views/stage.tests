@@ -3,6 +3,7 @@ import ../helpers {
   colors_near, drag, is_orange, leave_for, open_cellar, open_logbook, point_at, stored_logbook,
 }
 import ../rules/cellar { Deed, Logbook }
+import ../rules/samples { due_a_tip }
 
 with test_tabs
 
@@ -76,9 +77,8 @@ test "the scenery follows the chosen cheese, and each small picture has her own"
 }
 
 // Blanche is due a tip, and the page has its animations.
-fn due_a_tip() -> BrowserTab {
-  deeds = [Deed.keep_turned(:blanche, true)] + List.filled(3, Deed.wait_a_day)
-  tab = open_logbook(Logbook { seed: 5, deeds })
+fn open_animated() -> BrowserTab {
+  tab = open_logbook(Logbook { seed: 5, deeds: due_a_tip(:blanche) })
   tab.set_reduced_motion(false)
   tab.set_frame_rate(10)
   tab
@@ -106,7 +106,7 @@ test "a rub that begins while she rolls salts her, and with no tool it spins her
     ("Wait a day", Deed.wait_a_day),
   )
   tool = each("Salt", "Look")
-  tab = due_a_tip()
+  tab = open_animated()
   tab.click(tool)
   tab.click(button)
   wait(300ms)
@@ -123,7 +123,7 @@ test "a rub that begins while she rolls salts her, and with no tool it spins her
 test "at any moment of any turn, a drag with a tool is a stroke just if it begins on her picture" {
   set_time_limit(180s)
   key = each("q", "e", "t", "f")
-  tab = due_a_tip()
+  tab = open_animated()
   size = tab.bounding_box(css(".easel")).width
   var strokes = 0, spins = 0
   for trial in 0..12 {

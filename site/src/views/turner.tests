@@ -5,6 +5,7 @@ import ../helpers {
 }
 import ../rules/cellar { Deed, Logbook }
 import ../rules/cube
+import ../rules/samples { days, due_a_tip }
 
 with test_tabs
 
@@ -46,7 +47,7 @@ test "a switch outlasts a move and a reload, shows in every tab, and is off in a
 
 test "the keys work the switch, in no time and without turning her, even while it has the focus" {
   set_time_limit(120s)
-  tab = open_logbook(Logbook { seed: 5, deeds: List.filled(3, :wait_a_day) })
+  tab = open_logbook(Logbook { seed: 5, deeds: days(3) })
   before = gauges(tab)
   tab.focus(label)
   for (key, is_on) in [("k", true), ("k", false), ("space", true), ("k", false)] {
@@ -110,7 +111,7 @@ fn gauges_underneath(tab: BrowserTab) -> List<Int> {
 
 test "two tabs that each wait a day, unknown to the other, tip her only once" {
   set_time_limit(120s)
-  three_days = [blanche_on] + List.filled(3, Deed.wait_a_day)
+  three_days = due_a_tip(:blanche)
   logbook = Logbook { seed: 5, deeds: three_days }
   (first, second) = (open_logbook(logbook), open_logbook(logbook))
 

@@ -9,6 +9,7 @@ import ../helpers {
 import ../rules/cellar { Deed, Logbook }
 import ../rules/cube { Face }
 import ../rules/pose { Pose }
+import ../rules/samples { days }
 import ../rules/tools { Tool }
 
 with test_tabs
@@ -63,7 +64,7 @@ test "care on the day of the cut is the core sample's last layer" {
 
 test "the card doesn't praise a cheese that was never turned" {
   set_time_limit(120s)
-  tab = open_logbook(Logbook { seed: 5, deeds: List.filled(21, :wait_a_day) })
+  tab = open_logbook(Logbook { seed: 5, deeds: days(21) })
   tab.click("Indigo")
   cut_open(tab)
   notes = tab.texts(css(".notes"))[0]
