@@ -1,6 +1,6 @@
 import test_tabs { css, open_tab, wait }
 import ./rules/cellar { Deed, Logbook }
-import ./helpers { cut_open, day_shown, leave_for, open_cellar, open_logbook }
+import ./helpers { cut_open, day_shown, leave_for, open_after, open_cellar }
 import ./rules/samples { days }
 
 with test_tabs
@@ -65,7 +65,7 @@ test "the longest note is the chosen cheese's, and leaves all six faces on a sho
   set_time_limit(120s)
   five_days = days(5) + [Deed.turn(:marigold, :tip)]
   deeds = [Deed.move(:blanche, :damp_box)] + five_days + five_days + days(2)
-  tab = open_logbook(Logbook { seed: 5, deeds })
+  tab = open_after(deeds)
   tab.resize(1366, 680)
   tab.click("Marigold")
   expect tab.texts(css(".advice")) == [
@@ -77,7 +77,7 @@ test "the longest note is the chosen cheese's, and leaves all six faces on a sho
 
 test "the days run out after six weeks, and the cheeses can still be cut" {
   set_time_limit(120s)
-  tab = open_logbook(Logbook { seed: 5, deeds: days(40) })
+  tab = open_after(days(40))
   leave_for(tab, "A week")
   expect day_shown(tab) == "Day 42 of 42" and tab.is_disabled("Wait a day")
   expect tab.has_text(css(".advice"), "Six weeks are up")

@@ -1,18 +1,56 @@
+// What the page tests share: opening the page, acting on it and reading it back.
 import json
 import test_tabs { BrowserTab, TestColor, css, open_blank_tab, wait }
 import ./rules/cellar { Deed, Logbook }
 
-// Opens the page without its animations, so that each step takes effect at once.
-pub fn open_cellar() -> BrowserTab { open_on_save(none) }
+// Windows in the same browser share its storage.
+pub data Device {
+  browser: Text = "shared",
+  width: Int = 1280,
+  height: Int = 800,
+  has_touch: Bool = false,
+}
 
-// The same, with this text already in storage.
-pub fn open_on_save(text: Str?) -> BrowserTab {
-  tab = open_blank_tab()
-  if text is not none { tab.store(:local, "living-rind", text) }
-  tab.resize(1280, 800)
+// It has no page yet, and no animations, so that each step will take effect at once.
+pub fn blank_window(device: Device = Device {}) -> BrowserTab {
+  tab = open_blank_tab(browser: device.browser)
+  if device.has_touch { tab.add_touch_screen() }
+  tab.resize(device.width, device.height)
   tab.set_reduced_motion(true)
+  tab
+}
+
+// Opens the page on whatever is saved. In a test's first window, that's a first visit.
+pub fn open_cellar() -> BrowserTab {
+  tab = blank_window()
   tab.visit("/")
   tab
+}
+
+// Stores this text as the save, and then opens the page.
+pub fn open_on_save(text: Str, device: Device = Device {}) -> BrowserTab {
+  tab = blank_window(device: device)
+  tab.store(:local, "living-rind", text)
+  tab.visit("/")
+  tab
+}
+
+// Opens the page on a cellar of seed 5 with these deeds.
+pub fn open_after(deeds: [Deed], device: Device = Device {}) -> BrowserTab {
+  open_on_save(json.encode(Logbook { seed: 5, deeds }), device: device)
+}
+
+pub fn open_phone(width: Int, height: Int, deeds: [Deed] = []) -> BrowserTab {
+  open_after(deeds, device: Device { width, height, has_touch: true })
+}
+
+// Another window saves these deeds. This one isn't told, unless `is_heard`.
+pub fn save_elsewhere(tab: BrowserTab, deeds: [Deed], seed: u32 = 5, is_heard: Bool = false) {
+  tab.store(:local, "living-rind", json.encode(Logbook { seed, deeds }), is_heard: is_heard)
+}
+
+pub fn stored_logbook(tab: BrowserTab) -> Logbook {
+  json.decode<Logbook>(tab.stored(:local, "living-rind") else panic("nothing is saved"))
 }
 
 pub fn leave_for(tab: BrowserTab, button: Str) {
@@ -72,24 +110,12 @@ pub fn cut_open(tab: BrowserTab) {
   wait(100ms)
 }
 
-// Opens the page on a cellar with this history.
-pub fn open_logbook(logbook: Logbook) -> BrowserTab {
-  tab = open_cellar()
-  tab.store(:local, "living-rind", json.encode(logbook))
-  tab
+pub fn clear_the_shelf(tab: BrowserTab) {
+  tab.click("New batch")
+  tab.click("Clear the shelf")
 }
 
-pub fn stored_logbook(tab: BrowserTab) -> Logbook {
-  json.decode<Logbook>(tab.stored(:local, "living-rind") else panic("nothing is saved"))
-}
-
-// Opens the page on a touch screen of this size, on a cellar of seed 5 with these deeds.
-pub fn open_phone(width: Int, height: Int, deeds: [Deed] = []) -> BrowserTab {
-  tab = open_blank_tab()
-  tab.store(:local, "living-rind", json.encode(Logbook { seed: 5, deeds }))
-  tab.add_touch_screen()
-  tab.resize(width, height)
-  tab.set_reduced_motion(true)
-  tab.visit("/")
-  tab
+// The words of the toasts and the notices, without their buttons.
+pub fn messages(tab: BrowserTab) -> List<Text> {
+  tab.texts(css(".toast, .notice")).map(text => text.replace(" ×", ""))
 }

@@ -1,8 +1,7 @@
-import json
 import test_tabs { BrowserTab, css, open_tab, role, wait }
 import ./helpers {
-  cut_open, day_shown, drag, gauges, leave_for, open_cellar, open_logbook, open_on_save, point_at,
-  stored_logbook,
+  clear_the_shelf, cut_open, day_shown, drag, gauges, leave_for, messages, open_after, open_cellar,
+  open_on_save, point_at, save_elsewhere, stored_logbook,
 }
 import ./rules/cellar { Logbook }
 import ./rules/luck
@@ -45,8 +44,7 @@ test "two tabs tend the same cellar" {
   expect day_shown(second) == "Day 4 of 42" and closeup(second) == closeup(first)
   expect gauges(first)[1] > 300
 
-  second.click("New batch")
-  second.click("Clear the shelf")
+  clear_the_shelf(second)
   wait(100ms)
   expect day_shown(first) == "Day 0 of 42" and closeup(second) == closeup(first)
 }
@@ -94,17 +92,27 @@ test "a stroke outlasts a save in another tab, even on the first visit" {
 }
 
 test "a stroke outlasts a reload" {
-  tab = open_logbook(Logbook { seed: 5 })
+  tab = open_after([])
   salt = begin_salting(tab)
   tab.reload()
   point_at(tab, 0.4, 0.42)
   expect gauges(tab)[1] == salt
 }
 
+test "a window takes up a save that replaces its own, and shows what a reload does" {
+  set_time_limit(120s)
+  tab = open_cellar()
+  deeds = days(12) + [Deed.tend(:foundling, :brush, :all_over), :move(:indigo, :damp_box)]
+  save_elsewhere(tab, deeds + [Deed.turn(:blanche, :tip), :cut(:marigold)], is_heard: true)
+  seen = tab.screen()
+  expect day_shown(tab) == "Day 12 of 42" and messages(tab).is_empty()
+  tab.reload()
+  expect tab.screen() == seen
+}
+
 test "a tab that slept through a week doesn't undo it" {
-  tab = open_logbook(Logbook { seed: 5 })
-  week = Logbook { seed: 5, deeds: days(7) }
-  tab.store(:local, "living-rind", json.encode(week), is_heard: false)
+  tab = open_after([])
+  save_elsewhere(tab, days(7))
   tab.click("Tip")
   expect day_shown(tab) == "Day 7 of 42"
   tab.reload()
@@ -112,20 +120,18 @@ test "a tab that slept through a week doesn't undo it" {
 }
 
 test "a tab that couldn't save keeps its own deeds, and another tab's too" {
-  tab = open_logbook(Logbook { seed: 5 })
+  tab = open_after([])
   tab.set_storage_full(true)
   tab.click("Flip")
   tab.set_storage_full(false)
-  a_day = Logbook { seed: 5, deeds: [:wait_a_day] }
-  tab.store(:local, "living-rind", json.encode(a_day), is_heard: each(true, false))
+  save_elsewhere(tab, days(1), is_heard: each(true, false))
   tab.click("Tip")
   expect stored_logbook(tab).deeds == [:wait_a_day, :turn(:blanche, :flip), :turn(:blanche, :tip)]
 }
 
 test "the same deed in two tabs counts twice" {
-  tab = open_logbook(Logbook { seed: 5 })
-  a_day = Logbook { seed: 5, deeds: [:wait_a_day] }
-  tab.store(:local, "living-rind", json.encode(a_day), is_heard: false)
+  tab = open_after([])
+  save_elsewhere(tab, days(1))
   leave_for(tab, "Wait a day")
   expect day_shown(tab) == "Day 2 of 42" and stored_logbook(tab).deeds.size == 2
 }
@@ -160,7 +166,7 @@ fn name_of(deed: Deed) -> Text? {
 
 test "the save ends with every deed of both tabs, once each and in order" {
   set_time_limit(120s)
-  tab = open_logbook(Logbook { seed: 5 })
+  tab = open_after([])
   var ours = List<Text>(), theirs = List<Deed>(), is_pressed = false, is_full = false
   for step in steps_from(u32(each(0..12))) {
     match step {
@@ -182,9 +188,7 @@ test "the save ends with every deed of both tabs, once each and in order" {
       }
       :elsewhere(is_a_wait, is_heard) => {
         deed: Deed = if is_a_wait { :wait_a_day } else { :turn(:indigo, :tip) }
-        var newest = stored_logbook(tab)
-        newest.deeds.push(deed)
-        tab.store(:local, "living-rind", json.encode(newest), is_heard: is_heard)
+        save_elsewhere(tab, stored_logbook(tab).deeds + [deed], is_heard: is_heard)
         theirs.push(deed)
       }
       :fill_or_free_storage => {
@@ -226,8 +230,7 @@ test "a new batch needs a yes, and stops the days that were still to come" {
   tab.set_frame_rate(4)
   tab.click("A week")
   tab.click("A week")
-  tab.click("New batch")
-  tab.click("Clear the shelf")
+  clear_the_shelf(tab)
   wait(3s)
   expect day_shown(tab) == "Day 0 of 42"
 }
@@ -242,11 +245,6 @@ test "a damaged logbook gives a fresh cellar, and its text is kept" {
   tab.reload()
   expect day_shown(tab) == "Day 1 of 42"
   expect tab.stored(:local, "living-rind.unread") == damaged
-}
-
-fn clear_the_shelf(tab: BrowserTab) {
-  tab.click("New batch")
-  tab.click("Clear the shelf")
 }
 
 test "the rest of a week doesn't age a batch that another tab has started since" {
@@ -279,7 +277,7 @@ type Errand = week | queued_day | cut | clear | stroke | failed_save
 test "nothing that was begun on one batch changes the next" {
   set_time_limit(120s)
   errand = Errand.all[each(0..6)]
-  tab = open_logbook(Logbook { seed: 5, deeds: [:wait_a_day] })
+  tab = open_after([:wait_a_day])
   tab.set_reduced_motion(false)
   tab.set_frame_rate(4)
   match errand {
@@ -296,7 +294,7 @@ test "nothing that was begun on one batch changes the next" {
   }
 
   next = Logbook { seed: 6, deeds: [:turn(:indigo, :tip)] }
-  tab.store(:local, "living-rind", json.encode(next), is_heard: each(true, false))
+  save_elsewhere(tab, next.deeds, seed: next.seed, is_heard: each(true, false))
   match errand {
     :week | :queued_day => {}
     :cut => tab.click("Cut her open")

@@ -2,7 +2,7 @@
 // fail, the change also alters every cellar that a visitor has saved.
 import json
 import test_tabs { css }
-import ./helpers { day_shown, gauges, open_cellar }
+import ./helpers { day_shown, gauges, open_on_save }
 import ./rules/cellar { Cellar, Deed, Logbook }
 import ./rules/census { census }
 import ./rules/cheese { Cheese }
@@ -116,9 +116,7 @@ test "each kind has the limits that saved cellars were grown with" {
 
 test "the page opens a saved six weeks as it always has" with test_tabs {
   set_time_limit(120s)
-  tab = open_cellar()
-  tab.store(:local, "living-rind", six_weeks)
-  tab.reload()
+  tab = open_on_save(six_weeks)
   expect day_shown(tab) == "Day 42 of 42"
   expect tab.texts(css(".tag")) == ["Blanche, cut", "Marigold, cut", "Indigo, cut", "Foundling"]
   expect tab.texts(css(".tasting h2, .facts")) == ["A bloomy rind", "Cut after 42 days, 61% ripe"]

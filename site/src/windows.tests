@@ -2,7 +2,10 @@
 // of the other's writes late. So here each is in a browser of its own, and the test carries them.
 import json
 import test_tabs { BrowserTab, css, open_blank_tab, role, wait }
-import ./helpers { cut_open, day_shown, drag, gauges, point_at, stored_logbook }
+import ./helpers {
+  Device, blank_window, clear_the_shelf, cut_open, day_shown, drag, gauges, messages, open_after,
+  point_at, stored_logbook,
+}
 import ./rules/cellar { Deed, Logbook }
 import ./rules/cube
 import ./rules/luck
@@ -18,30 +21,26 @@ data Write { from: Int, key: Text, value: Text? }
 data View { tab: BrowserTab, stored: Map<Text, Text> = Map(), heard: Int = 0 }
 data Windows { views: List<View>, writes: List<Write> = [] }
 
-fn blank_window(number: Int) -> BrowserTab {
-  tab = open_blank_tab(browser: "window {number}")
-  tab.set_reduced_motion(true)
-  tab
-}
+fn own_browser(number: Int) -> Device { Device { browser: "window {number}" } }
 
 fn open_windows(deeds: [Deed]) -> Windows {
-  var windows = Windows { views: List.filled_by(2, number => View { tab: blank_window(number) }) }
-  text = json.encode(Logbook { seed: 5, deeds })
-  for edit view in windows.views {
-    view.tab.store(:local, "living-rind", text)
-    view.stored["living-rind"] = text
-    view.tab.visit("/")
-  }
+  views = List.filled_by(2, number => {
+    tab = open_after(deeds, device: own_browser(number))
+    View { tab, stored: all_stored(tab) }
+  })
 
-  windows
+  Windows { views }
+}
+
+fn all_stored(tab: BrowserTab) -> Map<Text, Text> {
+  Map.of(tab.stored_keys(:local), key => (key, tab.stored(:local, key) else ""))
 }
 
 fn Windows.tab(self, number: Int) -> BrowserTab { @views[number].tab }
 
 // Notes what a window has written since it was last looked at.
 fn Windows.collect(edit self, from: Int) {
-  tab = @tab(from)
-  stored = Map.of(tab.stored_keys(:local), key => (key, tab.stored(:local, key) else ""))
+  stored = all_stored(@tab(from))
   for key in @views[from].stored.keys() {
     if not stored.has(key) { @writes.push(Write { from, key, value: none }) }
   }
@@ -90,7 +89,7 @@ fn Windows.settle(edit self) {
 
 fn Windows.close(edit self, number: Int) {
   @tab(number).close()
-  @views[number].tab = blank_window(number)
+  @views[number].tab = blank_window(device: own_browser(number))
   @collect(number)
 }
 
@@ -98,10 +97,6 @@ fn Windows.close(edit self, number: Int) {
 fn Windows.reopen(edit self, number: Int) {
   while @views[number].heard < @writes.size { @hear_one(number) }
   @act(number, tab => tab.visit("/"))
-}
-
-fn messages(tab: BrowserTab) -> List<Text> {
-  tab.texts(css(".toast, .notice")).map(text => text.replace(" ×", ""))
 }
 
 test "a day's wait in each of two windows at once passes two days, and tips her once" {
@@ -219,11 +214,6 @@ table Clash  | words: Str {
   switch     | "Another window had already cut Blanche, so what you did to her was lost."
   move       | "Another window had already cut Blanche, so what you did to her was lost."
   new_batch  | "Another window has started a new batch, so what you just did was lost."
-}
-
-fn clear_the_shelf(tab: BrowserTab) {
-  tab.click("New batch")
-  tab.click("Clear the shelf")
 }
 
 test "a deed that another window has made impossible is owned up to, once, in its own window" {

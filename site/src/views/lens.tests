@@ -1,5 +1,5 @@
 import test_tabs { BrowserTab, css }
-import ../helpers { gauges, leave_for, open_cellar, open_logbook, point_at }
+import ../helpers { clear_the_shelf, gauges, leave_for, open_after, open_cellar, point_at }
 import ../rules/cellar { Deed, Logbook }
 import ../rules/cube
 import ../rules/luck
@@ -62,16 +62,12 @@ test "a click salts the patch that the lens is on, and a turn carries it away" {
 }
 
 test "the lens and the legend give the cellar's own figures" {
-  logbook = Logbook {
-    seed: 5,
-    deeds: days(12) + [Deed.tend(:foundling, :brush, :all_over), :turn(:foundling, :tip)],
-  }
-
-  tab = open_logbook(logbook)
+  deeds = days(12) + [Deed.tend(:foundling, :brush, :all_over), :turn(:foundling, :tip)]
+  tab = open_after(deeds)
   tab.click("Foundling")
 
   // The lens starts on the middle of the front, and a tip has brought the top there.
-  rind = copy logbook.replay().cheese(:foundling).rind
+  rind = copy after(deeds).cheese(:foundling).rind
   patch = rind.at(cube.middle_of(:top))
   expect gauges(tab) == [patch.climate.moisture, patch.climate.salt, patch.climate.acidity]
   expect tab.texts(css(".residents .amount"))
@@ -83,7 +79,7 @@ test "the lens and the legend give the cellar's own figures" {
 
 test "a patch that's just too dry doesn't read as within the guide's limit" {
   set_time_limit(120s)
-  tab = open_logbook(Logbook { seed: 5 })
+  tab = open_after([])
   tab.click("Indigo")
   fresh = tab.texts(css(".gauge b"))
   for button in ["A week", "A week", "Wait a day"] { leave_for(tab, button) }
@@ -95,7 +91,7 @@ test "a patch that's just too dry doesn't read as within the guide's limit" {
 }
 
 test "the forecast is the same wherever she is, and comes true" {
-  tab = open_logbook(Logbook { seed: 5, deeds: [:move(:indigo, :damp_box)] })
+  tab = open_after([:move(:indigo, :damp_box)])
   for _ in 0..2 {
     expect gauges(tab)[0] == 783
     expect tab.texts(css(".forecast"))
@@ -109,7 +105,7 @@ test "the forecast is the same wherever she is, and comes true" {
 
 test "the forecast follows the lens, and the air doesn't reach the face on the board" {
   set_time_limit(120s)
-  tab = open_logbook(Logbook { seed: 5, deeds: days(15) })
+  tab = open_after(days(15))
   tab.click("Indigo")
   expect gauges(tab)[0] == 555
   expect tab.texts(css(".forecast"))
@@ -122,7 +118,7 @@ test "the forecast follows the lens, and the air doesn't reach the face on the b
 test "a turned cheese's last forecast comes true, and on day 42 there's none" {
   set_time_limit(120s)
   deeds = days(41) + [Deed.turn(:blanche, :tip), :move(:blanche, :damp_box)]
-  tab = open_logbook(Logbook { seed: 5, deeds })
+  tab = open_after(deeds)
   words = tab.texts(css(".forecast"))[0]
   leave_for(tab, "Wait a day")
   expect words.ends_with(", {tab.texts(css(".gauge b"))[0]} in the damp box.")
@@ -133,7 +129,7 @@ test "the lens goes round with its patch when the cellar tips her, and reads wha
   set_time_limit(120s)
   (steps_down, side) = each((0, "against the board"), (12, "on the back"))
   deeds = due_a_tip(:blanche)
-  tab = open_logbook(Logbook { seed: 5, deeds })
+  tab = open_after(deeds)
   for _ in 0..2 { tab.press_in(css(".easel"), "left") }
   for _ in 0..steps_down { tab.press_in(css(".easel"), "down") }
   words = tab.texts(css(".forecast"))[0]
@@ -149,14 +145,14 @@ test "the lens goes round with its patch when the cellar tips her, and reads wha
 
 test "the lens stays put when the cellar tips another cheese" {
   deeds = due_a_tip(:indigo)
-  tab = open_logbook(Logbook { seed: 5, deeds })
+  tab = open_after(deeds)
   leave_for(tab, "Wait a day")
   expect tab.texts(css(".lens h2")) == ["A patch on the front"]
 }
 
 test "the lens keeps its patch when the cellar tips her while another cheese is on show" {
   set_time_limit(120s)
-  tab = open_logbook(Logbook { seed: 5, deeds: due_a_tip(:blanche) })
+  tab = open_after(due_a_tip(:blanche))
   expect tab.texts(css(".forecast"))
     == ["Tomorrow: 85.0% on the open shelf, 85.0% in the drying room, 85.0% in the damp box."]
   tab.press("2")
@@ -173,7 +169,7 @@ test "whichever cheeses are on show as days pass, each one's lens ends on the pa
   // They fall due on different days, and one never does.
   deeds = [Deed.wait_a_day, :turn(:marigold, :flip), :wait_a_day, :turn(:indigo, :spin_left)]
     + Recipe.all.map(recipe => Deed.keep_turned(recipe, Int(recipe) != Int(seed)))
-  tab = open_logbook(Logbook { seed: 5, deeds })
+  tab = open_after(deeds)
   for key in ["left", "left", "up"] { tab.press_in(css(".easel"), key) }
   aim = cube.middle_of(:front).step(:west).step(:west).step(:north)
   var cellar = after(deeds)
@@ -199,7 +195,7 @@ type Meanwhile = pointing | arrow_key | unfolded_cube | wait_elsewhere | new_bat
 test "after pointing, another tab's wait or a new batch, the lens keeps its place in the picture" {
   set_time_limit(120s)
   meanwhile = Meanwhile.all[each(0..Meanwhile.all.size)]
-  tab = open_logbook(Logbook { seed: 5, deeds: due_a_tip(:blanche) })
+  tab = open_after(due_a_tip(:blanche))
   tab.press("2")
   leave_for(if meanwhile == :wait_elsewhere { open_cellar() } else { tab }, "Wait a day")
   match meanwhile {
@@ -207,7 +203,7 @@ test "after pointing, another tab's wait or a new batch, the lens keeps its plac
     :arrow_key => tab.press_in(css(".easel"), "up")
     :unfolded_cube => tab.hover(css(".net"))
     :wait_elsewhere => {}
-    :new_batch => for button in ["New batch", "Clear the shelf"] { tab.click(button) }
+    :new_batch => clear_the_shelf(tab)
   }
 
   place = tab.texts(css(".lens h2"))

@@ -1,6 +1,8 @@
-import json
 import test_tabs { BrowserTab, css, role, wait }
-import ../helpers { cut_open, day_shown, gauges, open_logbook, stored_logbook }
+import ../helpers {
+  clear_the_shelf, cut_open, day_shown, gauges, messages, open_after, save_elsewhere,
+  stored_logbook,
+}
 import ../rules/cellar { Deed, Logbook }
 
 with test_tabs
@@ -17,24 +19,19 @@ fn names(tab: BrowserTab) -> List<Text> {
   spoken
 }
 
-// The toasts' words, without their buttons.
-fn messages(tab: BrowserTab) -> List<Text> {
-  tab.texts(css(".toast")).map(text => text.replace(" ×", ""))
-}
-
 test "a full place turns a cheese away, until a cut or a new batch makes room" {
   set_time_limit(120s)
-  tab = open_logbook(Logbook { seed: 5 })
+  tab = open_after([])
   move(tab, 1, "Drying room")
   move(tab, 3, "Drying room")
   move(tab, 2, "Damp box")
   expect messages(tab).is_empty()
 
   move(tab, 4, "Drying room")
-  expect messages(tab) == ["The drying room is full."]
+  expect messages(tab) == ["The drying room is full."] and tab.count(css(".notice")) == 0
   expect tab.texts(css(".mover [aria-pressed=true]")) == ["Open shelf"]
   move(tab, 1, "Damp box")
-  expect messages(tab) == ["The damp box is full."]
+  expect messages(tab) == ["The damp box is full."] and tab.count(css(".notice")) == 0
   expect tab.texts(css(".mover [aria-pressed=true]")) == ["Drying room"]
   expect names(tab) == [
     "Blanche, in the drying room",
@@ -54,14 +51,13 @@ test "a full place turns a cheese away, until a cut or a new batch makes room" {
   tab.reload()
   expect names(tab)[2..] == ["Indigo, cut, in the drying room", "Foundling, in the drying room"]
 
-  tab.click("New batch")
-  tab.click("Clear the shelf")
+  clear_the_shelf(tab)
   wait(100ms)
   expect names(tab) == ["Blanche", "Marigold", "Indigo", "Foundling"]
 }
 
 test "each key moves her, in no time and as she lies, and her own place isn't called full" {
-  tab = open_logbook(Logbook { seed: 5, deeds: [:turn(:blanche, :tip), :wait_a_day] })
+  tab = open_after([:turn(:blanche, :tip), :wait_a_day])
   before = gauges(tab)
   for (key, place) in [
     ("y", "Drying room"), ("x", "Damp box"), ("x", "Damp box"), ("o", "Open shelf"),
@@ -84,7 +80,7 @@ test "six weeks in the right air show under the unfolded cube, and again after a
     deeds.push(:wait_a_day)
   }
 
-  tab = open_logbook(Logbook { seed: 5, deeds })
+  tab = open_after(deeds)
   for _ in 0..2 {
     for (key, share) in [
       ("1", "White fuzz 99%"), ("3", "Blue mold 93%"), ("2", "Orange smear 83%"),
@@ -97,19 +93,14 @@ test "six weeks in the right air show under the unfolded cube, and again after a
   }
 }
 
-// Another tab saves these deeds, and this one isn't told.
-fn save_elsewhere(tab: BrowserTab, deeds: [Deed], seed: u32 = 5) {
-  tab.store(:local, "living-rind", json.encode(Logbook { seed, deeds }), is_heard: false)
-}
-
 const blanche_boxed = Deed.move(:blanche, :damp_box)
 
 test "of two tabs that take the last space, the one that saves first gets it" {
   set_time_limit(120s)
-  (first, second) = (open_logbook(Logbook { seed: 5 }), open_logbook(Logbook { seed: 5 }))
+  (first, second) = (open_after([]), open_after([]))
   save_elsewhere(second, [blanche_boxed])
   move(second, 2, "Damp box")
-  expect messages(second) == ["The damp box is full."]
+  expect messages(second) == ["The damp box is full."] and second.count(css(".notice")) == 0
   for tab in [first, second] {
     expect names(tab)[..2] == ["Blanche, in the damp box", "Marigold"]
     tab.reload()
@@ -120,7 +111,7 @@ test "of two tabs that take the last space, the one that saves first gets it" {
 }
 
 test "a move that couldn't be saved loses its space to one that was, and the page says so" {
-  tab = open_logbook(Logbook { seed: 5 })
+  tab = open_after([])
   tab.set_storage_full(true)
   move(tab, 2, "Damp box")
   expect names(tab)[..2] == ["Blanche", "Marigold, in the damp box"]
@@ -128,19 +119,19 @@ test "a move that couldn't be saved loses its space to one that was, and the pag
   save_elsewhere(tab, [blanche_boxed])
   tab.click("Tip")
   expect names(tab)[..2] == ["Blanche, in the damp box", "Marigold"]
-  expect messages(tab) == ["The damp box is full."]
+  expect messages(tab) == ["The damp box is full."] and tab.count(css(".notice")) == 0
   expect stored_logbook(tab).deeds == [blanche_boxed, :turn(:marigold, :tip)]
 }
 
 test "a space that another tab has freed can be taken at once" {
-  tab = open_logbook(Logbook { seed: 5, deeds: [blanche_boxed] })
+  tab = open_after([blanche_boxed])
   save_elsewhere(tab, [blanche_boxed, :move(:blanche, :open_shelf)])
   move(tab, 2, "Damp box")
   expect names(tab)[..2] == ["Blanche", "Marigold, in the damp box"] and messages(tab).is_empty()
 }
 
 test "a move that was meant for one batch doesn't reach the next" {
-  tab = open_logbook(Logbook { seed: 5 })
+  tab = open_after([])
   save_elsewhere(tab, [], seed: 6)
   tab.click("Damp box")
   expect stored_logbook(tab) == Logbook { seed: 6 } and names(tab)[0] == "Blanche"
@@ -149,7 +140,7 @@ test "a move that was meant for one batch doesn't reach the next" {
 test "a finger can move her, and neither the buttons nor the message cover what she's tended by" {
   set_time_limit(120s)
   (width, height) = each((320, 568), (360, 740), (740, 360), (1024, 768), (1280, 800))
-  tab = open_logbook(Logbook { seed: 5, deeds: [:move(:marigold, :damp_box)] })
+  tab = open_after([:move(:marigold, :damp_box)])
   tab.resize(width, height)
   tab.tap("Drying room")
   for _ in 0..3 { tab.tap("Damp box") }

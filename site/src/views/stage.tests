@@ -1,6 +1,6 @@
 import test_tabs { BrowserTab, TestColor, css, wait }
 import ../helpers {
-  colors_near, drag, is_orange, leave_for, open_cellar, open_logbook, point_at, stored_logbook,
+  colors_near, drag, is_orange, leave_for, open_after, open_cellar, point_at, stored_logbook,
 }
 import ../rules/cellar { Deed, Logbook }
 import ../rules/samples { due_a_tip }
@@ -78,7 +78,7 @@ test "the scenery follows the chosen cheese, and each small picture has her own"
 
 // Blanche is due a tip, and the page has its animations.
 fn open_animated() -> BrowserTab {
-  tab = open_logbook(Logbook { seed: 5, deeds: due_a_tip(:blanche) })
+  tab = open_after(due_a_tip(:blanche))
   tab.set_reduced_motion(false)
   tab.set_frame_rate(10)
   tab

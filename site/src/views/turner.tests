@@ -1,7 +1,7 @@
-import json
 import test_tabs { BrowserTab, css, role, wait }
 import ../helpers {
-  cut_open, day_shown, gauges, leave_for, open_cellar, open_logbook, stored_logbook,
+  clear_the_shelf, cut_open, day_shown, gauges, leave_for, open_after, open_cellar, save_elsewhere,
+  stored_logbook,
 }
 import ../rules/cellar { Deed, Logbook }
 import ../rules/cube
@@ -27,7 +27,7 @@ fn days_turned(tab: BrowserTab) -> List<Int> {
 
 test "a switch outlasts a move and a reload, shows in every tab, and is off in a new batch" {
   set_time_limit(120s)
-  first = open_logbook(Logbook { seed: 5 })
+  first = open_after([])
   expect switches(first) == [false, false, false, false]
   first.click("Marigold")
   first.click(label)
@@ -39,15 +39,14 @@ test "a switch outlasts a move and a reload, shows in every tab, and is off in a
   // Both tabs are looking at Foundling.
   second.click(label)
   expect first.is_checked(label)
-  first.click("New batch")
-  first.click("Clear the shelf")
+  clear_the_shelf(first)
   wait(100ms)
   for tab in [first, second] { expect switches(tab) == [false, false, false, false] }
 }
 
 test "the keys work the switch, in no time and without turning her, even while it has the focus" {
   set_time_limit(120s)
-  tab = open_logbook(Logbook { seed: 5, deeds: days(3) })
+  tab = open_after(days(3))
   before = gauges(tab)
   tab.focus(label)
   for (key, is_on) in [("k", true), ("k", false), ("space", true), ("k", false)] {
@@ -60,7 +59,7 @@ test "the keys work the switch, in no time and without turning her, even while i
 
 test "a week's tips are in her diary alone, and a cut cheese has no switch" {
   set_time_limit(120s)
-  tab = open_logbook(Logbook { seed: 5 })
+  tab = open_after([])
   tab.click(label)
   leave_for(tab, "A week")
   for key in ["1", "2", "3", "4"] {
@@ -77,7 +76,7 @@ test "a week's tips are in her diary alone, and a cut cheese has no switch" {
 
 test "six weeks of turning show under the unfolded cube, and again after a reload" {
   set_time_limit(120s)
-  tab = open_logbook(Logbook { seed: 5 })
+  tab = open_after([])
   for key in ["1", "y", "k", "3", "y", "k", "2", "x", "k"] { tab.press(key) }
   for _ in 0..6 { leave_for(tab, "A week") }
   for _ in 0..2 {
@@ -96,11 +95,6 @@ test "six weeks of turning show under the unfolded cube, and again after a reloa
   expect days_turned(tab) == [3, 6, 9, 12, 15, 18, 21, 24, 27, 30, 33, 36, 39]
 }
 
-// Another tab saves these deeds, and this one isn't told.
-fn save_elsewhere(tab: BrowserTab, deeds: [Deed], seed: u32 = 5) {
-  tab.store(:local, "living-rind", json.encode(Logbook { seed, deeds }), is_heard: false)
-}
-
 // What the lens reads in the middle of the face on the board.
 fn gauges_underneath(tab: BrowserTab) -> List<Int> {
   net = tab.bounding_box(css(".net"))
@@ -112,8 +106,7 @@ fn gauges_underneath(tab: BrowserTab) -> List<Int> {
 test "two tabs that each wait a day, unknown to the other, tip her only once" {
   set_time_limit(120s)
   three_days = due_a_tip(:blanche)
-  logbook = Logbook { seed: 5, deeds: three_days }
-  (first, second) = (open_logbook(logbook), open_logbook(logbook))
+  (first, second) = (open_after(three_days), open_after(three_days))
 
   // A wait catches up with the save first, so only one that can't be saved stays unknown.
   if each(true, false) {
@@ -143,7 +136,7 @@ test "two tabs that each wait a day, unknown to the other, tip her only once" {
 test "two tabs that both switch her on leave her on, and neither reaches the next batch" {
   set_time_limit(120s)
   is_new_batch = each(false, true)
-  tab = open_logbook(Logbook { seed: 5 })
+  tab = open_after([])
   if is_new_batch { save_elsewhere(tab, [], seed: 6) } else { save_elsewhere(tab, [blanche_on]) }
   if each(true, false) { tab.click(label) } else { tab.press("k") }
   for _ in 0..2 {
@@ -155,7 +148,7 @@ test "two tabs that both switch her on leave her on, and neither reaches the nex
 test "a finger can work the switch, which covers nothing else" {
   set_time_limit(120s)
   (width, height) = each((320, 568), (360, 740), (740, 360), (1024, 768), (1280, 800))
-  tab = open_logbook(Logbook { seed: 5 })
+  tab = open_after([])
   tab.resize(width, height)
   tab.tap(css(".turner"))
   expect tab.is_checked(label) and stored_logbook(tab).deeds == [blanche_on]

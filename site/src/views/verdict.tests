@@ -3,13 +3,11 @@ import test_tabs { BrowserTab, css, wait }
 import ../art/camera { Camera, knife_step }
 import ../art/slice { Strata, rim_width, strata_of }
 import ../art/specimen { all_poses, diet_of, specimen_deeds, target_in_cellar, tool_like }
-import ../helpers {
-  colors_near, cut_open, is_orange, leave_for, open_cellar, open_logbook, point_at,
-}
+import ../helpers { colors_near, cut_open, is_orange, leave_for, open_after, open_cellar, point_at }
 import ../rules/cellar { Deed, Logbook }
 import ../rules/cube { Face }
 import ../rules/pose { Pose }
-import ../rules/samples { days }
+import ../rules/samples { after, days }
 import ../rules/tools { Tool }
 
 with test_tabs
@@ -64,7 +62,7 @@ test "care on the day of the cut is the core sample's last layer" {
 
 test "the card doesn't praise a cheese that was never turned" {
   set_time_limit(120s)
-  tab = open_logbook(Logbook { seed: 5, deeds: days(21) })
+  tab = open_after(days(21))
   tab.click("Indigo")
   cut_open(tab)
   notes = tab.texts(css(".notes"))[0]
@@ -100,9 +98,9 @@ fn point_under(tab: BrowserTab, strata: Strata, pose: Pose, face: Face, day: Siz
 test "the core sample and the canvas have each face's own days, in every pose" {
   set_time_limit(10m)
   pose = all_poses()[each(0..24)]
-  logbook = Logbook { seed: 5, deeds: specimen_deeds(pose) }
-  strata = strata_of(logbook.replay().cheese(:blanche))
-  tab = open_logbook(logbook)
+  deeds = specimen_deeds(pose)
+  strata = strata_of(after(deeds).cheese(:blanche))
+  tab = open_after(deeds)
   for face in Face.all {
     diet = diet_of(face)
     (x, y) = point_under(tab, strata, pose, face, diet.washed)
@@ -148,9 +146,8 @@ test "a wash shows in its ring, even if salt and the brush were used that day" {
     deeds.push(:wait_a_day)
   }
 
-  logbook = Logbook { seed: 5, deeds }
-  strata = strata_of(logbook.replay().cheese(:blanche))
-  tab = open_logbook(logbook)
+  strata = strata_of(after(deeds).cheese(:blanche))
+  tab = open_after(deeds)
   cut_open(tab)
   wait(1s)
   for (day, tools) in care {
@@ -191,7 +188,7 @@ test "the rings, the strip and the diary tell where she was kept" {
   // Salt gives the day of the cut a ring of its own.
   is_salted = each(false, true)
   if is_salted { deeds.push(:tend(:indigo, :salt, :all_over)) }
-  tab = open_logbook(Logbook { seed: 5, deeds })
+  tab = open_after(deeds)
   tab.click("Indigo")
   tab.click("Damp box")
   cut_open(tab)
