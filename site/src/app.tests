@@ -1,5 +1,4 @@
 import test_tabs { css, open_tab, wait }
-import ./rules/cellar { Deed, Logbook }
 import ./helpers { cut_open, day_shown, leave_for, open_after, open_cellar }
 import ./rules/samples { days }
 
@@ -43,36 +42,6 @@ test "the note asks for a turn, and stops asking once it's done" {
   expect tab.has_text(css(".advice"), "on the board for 7 days")
   tab.click("Tip")
   expect not tab.has_text(css(".advice"), "on the board")
-}
-
-test "the page fits a phone, before and after a cut" {
-  tab = open_cellar()
-  tab.resize(360, 740)
-  tab.click("Brush")
-  expect not tab.overflows_horizontally(css("html"))
-  cut_open(tab)
-  expect not tab.overflows_horizontally(css("html"))
-}
-
-test "all six faces show on a short laptop screen" {
-  tab = open_cellar()
-  tab.resize(1366, 680)
-  net = tab.bounding_box(css(".net"))
-  expect net.y + net.height < 660
-}
-
-test "the longest note is the chosen cheese's, and leaves all six faces on a short laptop screen" {
-  set_time_limit(120s)
-  five_days = days(5) + [Deed.turn(:marigold, :tip)]
-  deeds = [Deed.move(:blanche, :damp_box)] + five_days + five_days + days(2)
-  tab = open_after(deeds)
-  tab.resize(1366, 680)
-  tab.click("Marigold")
-  expect tab.texts(css(".advice")) == [
-    "Her orange smear is getting dry. Wash her with brine to keep it going. Or try the damp box. You'll have to make room.",
-  ]
-  net = tab.bounding_box(css(".net"))
-  expect net.y + net.height < 660
 }
 
 test "the days run out after six weeks, and the cheeses can still be cut" {

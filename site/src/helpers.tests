@@ -119,3 +119,13 @@ pub fn clear_the_shelf(tab: BrowserTab) {
 pub fn messages(tab: BrowserTab) -> List<Text> {
   tab.texts(css(".toast, .notice")).map(text => text.replace(" ×", ""))
 }
+
+// What a screen reader calls each cheese on the rack. Her tag has to say the same.
+pub fn shelf_names(tab: BrowserTab) -> List<Text> {
+  spoken = List.filled_by(4, at => tab.name_of(css(".berth:nth-child({at + 1})")))
+  expect tab.texts(css(".tag")) == spoken.map(name => name.replace(", in the d", " D"))
+  spoken
+}
+
+pub const unread_notice =
+  "Your saved cellar couldn't be read, so this is a fresh batch. The old save has been kept."

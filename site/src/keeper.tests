@@ -1,7 +1,7 @@
 import test_tabs { BrowserTab, css, open_tab, role, wait }
 import ./helpers {
   clear_the_shelf, cut_open, day_shown, drag, gauges, leave_for, messages, open_after, open_cellar,
-  open_on_save, point_at, save_elsewhere, stored_logbook,
+  open_on_save, point_at, save_elsewhere, stored_logbook, unread_notice,
 }
 import ./rules/cellar { Logbook }
 import ./rules/luck
@@ -309,33 +309,30 @@ test "nothing that was begun on one batch changes the next" {
   expect stored_logbook(tab) == Logbook { ..next, deeds: next.deeds + [Deed.wait_a_day] }
 }
 
-const notice =
-  "Your saved cellar couldn't be read, so this is a fresh batch. The old save has been kept."
-
 test "a save that can't be read is owned up to, until the visitor has seen that" {
   set_time_limit(120s)
   broken = `{"seed":5,"deeds":["wait_a_d`
   tab = open_on_save(broken)
-  expect tab.texts(role(:alert)) == [notice] and day_shown(tab) == "Day 0 of 42"
+  expect tab.texts(role(:alert)) == [unread_notice] and day_shown(tab) == "Day 0 of 42"
   expect tab.texts(css(".tag")) == ["Blanche", "Marigold", "Indigo", "Foundling"]
   expect tab.is_visible("Nothing shows on the rind.")
 
   leave_for(tab, "Wait a day")
   wait(1m)
-  expect tab.is_visible(notice) and tab.stored(:local, "living-rind.unread") == broken
+  expect tab.is_visible(unread_notice) and tab.stored(:local, "living-rind.unread") == broken
   tab.click("Dismiss")
-  expect not tab.is_visible(notice)
+  expect not tab.is_visible(unread_notice)
 
   tab.reload()
-  expect day_shown(tab) == "Day 1 of 42" and not tab.is_visible(notice)
+  expect day_shown(tab) == "Day 1 of 42" and not tab.is_visible(unread_notice)
   expect tab.stored(:local, "living-rind.unread") == broken
 }
 
 test "a first visit has no notice" {
   tab = open_cellar()
-  expect not tab.is_visible(notice)
+  expect not tab.is_visible(unread_notice)
   tab.reload()
-  expect not tab.is_visible(notice)
+  expect not tab.is_visible(unread_notice)
 }
 
 const good_save = `{"seed":5,"deeds":["wait_a_day",{"tend":["indigo","salt",{"around":{"face":"top","column":3,"row":4}}]}]}`
@@ -358,45 +355,27 @@ test "the page opens on the saved cellar, or else says that it couldn't and keep
   // Until there's a deed to save, every opening finds the same text.
   for _ in 0..2 {
     expect day_shown(tab) == if is_good { "Day 1 of 42" } else { "Day 0 of 42" }
-    expect tab.texts(role(:alert)) == if is_good { [] } else { [notice] }
+    expect tab.texts(role(:alert)) == if is_good { [] } else { [unread_notice] }
     tab.reload()
   }
 
   tab.click("Tip")
-  expect tab.is_visible(notice) == not is_good
+  expect tab.is_visible(unread_notice) == not is_good
   expect tab.stored(:local, "living-rind.unread") == if is_good { none } else { some(text) }
-}
-
-test "the notice is in sight and covers nothing, on a phone or a laptop" {
-  set_time_limit(120s)
-  (width, height) = each((320, 568), (360, 740), (740, 360), (1366, 680))
-  tab = open_on_save("?")
-  tab.resize(width, height)
-  box = tab.bounding_box(role(:alert))
-  expect box.y >= 0 and box.y + box.height <= F64(height)
-  expect not tab.overflows_horizontally(css("html"))
-  expect tab.bounding_boxes(css("main, h1, button")).all(other => not other.overlaps(box))
-  for button in ["Indigo", "Tip", "Salt", "Salt all over"] { tab.tap(button) }
-  expect stored_logbook(tab).deeds.size == 2 and tab.is_visible(notice)
-
-  // The shortcuts go on working once the button that had the focus has gone.
-  tab.press_in("Dismiss", "enter")
-  tab.press("f")
-  expect stored_logbook(tab).deeds.size == 3 and not tab.is_visible(notice)
 }
 
 test "a save that's damaged during a visit doesn't cost the cellar, so there's no notice" {
   tab = open_on_save(good_save)
   tab.store(:local, "living-rind", "?")
   tab.click("Tip")
-  expect not tab.is_visible(notice) and stored_logbook(tab).deeds.size == 3
+  expect not tab.is_visible(unread_notice) and stored_logbook(tab).deeds.size == 3
 }
 
 test "the old save is kept even if storage is full" {
   tab = open_on_save("?")
   tab.set_storage_full(true)
   tab.click("Tip")
-  expect tab.is_visible(notice) and tab.stored(:local, "living-rind") == "?"
+  expect tab.is_visible(unread_notice) and tab.stored(:local, "living-rind") == "?"
   tab.set_storage_full(false)
   tab.click("Tip")
   expect tab.stored(:local, "living-rind.unread") == "?" and stored_logbook(tab).deeds.size == 2

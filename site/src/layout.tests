@@ -1,6 +1,9 @@
-// Where the controls are, at every width from a narrow phone's up.
+// Whether the page fits a screen, from a narrow phone's up: what's in sight, and what covers what.
 import test_tabs { BoundingBox, becomes_true, css, role, wait }
-import ./helpers { cut_open, day_shown, open_cellar, open_phone, stored_logbook }
+import ./helpers {
+  cut_open, day_shown, open_after, open_cellar, open_on_save, open_phone, shelf_names,
+  stored_logbook, unread_notice,
+}
 import ./rules/cellar { Deed }
 import ./rules/samples { days }
 
@@ -78,4 +81,85 @@ test "at any one width, the waits stay put from day 0 to day 42" {
       expect waits.size == 3 and waits == on_day_0.get_or_insert(width, waits)
     }
   }
+}
+
+test "the page fits a phone, before and after a cut" {
+  tab = open_cellar()
+  tab.resize(360, 740)
+  tab.click("Brush")
+  expect not tab.overflows_horizontally(css("html"))
+  cut_open(tab)
+  expect not tab.overflows_horizontally(css("html"))
+}
+
+test "all six faces show on a short laptop screen" {
+  tab = open_cellar()
+  tab.resize(1366, 680)
+  net = tab.bounding_box(css(".net"))
+  expect net.y + net.height < 660
+}
+
+test "the longest note is the chosen cheese's, and leaves all six faces on a short laptop screen" {
+  set_time_limit(120s)
+  five_days = days(5) + [Deed.turn(:marigold, :tip)]
+  deeds = [Deed.move(:blanche, :damp_box)] + five_days + five_days + days(2)
+  tab = open_after(deeds)
+  tab.resize(1366, 680)
+  tab.click("Marigold")
+  expect tab.texts(css(".advice")) == [
+    "Her orange smear is getting dry. Wash her with brine to keep it going. Or try the damp box. You'll have to make room.",
+  ]
+  net = tab.bounding_box(css(".net"))
+  expect net.y + net.height < 660
+}
+
+test "the notice is in sight and covers nothing, on a phone or a laptop" {
+  set_time_limit(120s)
+  (width, height) = each((320, 568), (360, 740), (740, 360), (1366, 680))
+  tab = open_on_save("?")
+  tab.resize(width, height)
+  box = tab.bounding_box(role(:alert))
+  expect box.y >= 0 and box.y + box.height <= F64(height)
+  expect not tab.overflows_horizontally(css("html"))
+  expect tab.bounding_boxes(css("main, h1, button")).all(other => not other.overlaps(box))
+  for button in ["Indigo", "Tip", "Salt", "Salt all over"] { tab.tap(button) }
+  expect stored_logbook(tab).deeds.size == 2 and tab.is_visible(unread_notice)
+
+  // The shortcuts go on working once the button that had the focus has gone.
+  tab.press_in("Dismiss", "enter")
+  tab.press("f")
+  expect stored_logbook(tab).deeds.size == 3 and not tab.is_visible(unread_notice)
+}
+
+test "a finger can move her, and neither the buttons nor the message cover what she's tended by" {
+  set_time_limit(120s)
+  (width, height) = each((320, 568), (360, 740), (740, 360), (1024, 768), (1280, 800))
+  tab = open_after([:move(:marigold, :damp_box)])
+  tab.resize(width, height)
+  tab.tap("Drying room")
+  for _ in 0..3 { tab.tap("Damp box") }
+  expect shelf_names(tab)[0] == "Blanche, in the drying room"
+  expect not tab.overflows_horizontally(css("html"))
+
+  mover = tab.bounding_box(css(".mover"))
+  others = tab.bounding_boxes(css(".controls, .cut, .toolbar, hgroup p"))
+  expect others.all(other => not other.overlaps(mover))
+  toast = tab.bounding_box(css(".toasts"))
+  expect toast.y >= 0 and toast.x >= 0 and toast.x + toast.width <= F64(width)
+  expect not toast.overlaps(mover) and not toast.overlaps(tab.bounding_box(css(".toolbar")))
+}
+
+test "a finger can work the switch, which covers nothing else" {
+  set_time_limit(120s)
+  (width, height) = each((320, 568), (360, 740), (740, 360), (1024, 768), (1280, 800))
+  tab = open_after([])
+  tab.resize(width, height)
+  tab.tap(css(".turner"))
+  expect tab.is_checked("Keep her turned")
+    and stored_logbook(tab).deeds == [Deed.keep_turned(:blanche, true)]
+  expect not tab.overflows_horizontally(css("html"))
+
+  turner = tab.bounding_box(css(".turner"))
+  others = tab.bounding_boxes(css(".controls, .cut, .mover, .toolbar, hgroup"))
+  expect turner.height >= 32 and others.all(other => not other.overlaps(turner))
 }

@@ -2,9 +2,32 @@ import ./cellar { Cellar, Deed, Logbook }
 import ./cube { Spot }
 import ./pose { Turn }
 import ./recipes { Recipe }
-import ./samples { after }
+import ./samples { after, days }
 import ./tools { Reach, Tool }
 import ../art/specimen { all_poses, specimen_deeds }
+
+test "a fresh curd's diary is empty" { expect diary(after([]).cheese(:blanche)).is_empty() }
+
+test "the diary has each visit on its own day, and leaves out spins and other cheeses" {
+  deeds = [
+    Deed.turn(:indigo, :flip), :wait_a_day, :turn(:indigo, :spin_left),
+    :tend(:blanche, :salt, :all_over),
+  ]
+    + days(1)
+    + [
+      Deed.tend(:indigo, :brush, :around(cube.middle_of(:left))),
+      :tend(:indigo, :cloth, :all_over),
+    ]
+    + days(1)
+    + [Deed.turn(:indigo, :tip), :tend(:indigo, :salt, :all_over), :wait_a_day]
+  expect diary(after(deeds).cheese(:indigo)).map(entry => "{entry.day}: {entry.sentences()}")
+    == ["0: Turned.", "1: Yeast appeared.", "2: Washed. Brushed.", "3: Turned. Salted."]
+}
+
+test "the diary has the visit on which the cheese was cut" {
+  deeds = [Deed.turn(:indigo, :flip), :tend(:indigo, :salt, :all_over), :cut(:indigo)]
+  expect diary(after(deeds).cheese(:indigo)).map(entry => entry.sentences()) == ["Turned. Salted."]
+}
 
 // The diary is Indigo's, and Blanche is there to be left out of it.
 type Whose = hers | anothers

@@ -1,19 +1,16 @@
 import ./cellar { Deed, Logbook }
-import ./diary { diary }
 import ./recipes { Recipe }
 import ./samples { after, days }
 
 fn cheese_after(recipe: Recipe, deeds: [Deed]) -> Cheese { after(deeds).cheese(recipe) }
 
-test "a cheese that's cut on the first day is a fresh curd, with an empty diary" {
+test "a cheese that's cut on the first day is a fresh curd" {
   cheese = cheese_after(:blanche, [])
   expect taste(cheese) == Tasting {
     style: "A fresh curd",
     notes: ["It tastes of milk and lemon.", "It's chalky and sharp right through."],
     ripeness: 0,
   }
-
-  expect diary(cheese).is_empty()
 }
 
 test "each recipe grows into its own style" {
@@ -76,25 +73,4 @@ test "a cheese that's only ever flipped is lopsided by how it ripened" {
 test "heavy salting can be tasted" {
   deeds = List.filled(4, Deed.tend(:blanche, :salt, :all_over))
   expect taste(cheese_after(:blanche, deeds)).notes.has("It's fiercely salty.")
-}
-
-test "the diary has each visit on its own day, and leaves out spins and other cheeses" {
-  deeds = [
-    Deed.turn(:indigo, :flip), :wait_a_day, :turn(:indigo, :spin_left),
-    :tend(:blanche, :salt, :all_over),
-  ]
-    + days(1)
-    + [
-      Deed.tend(:indigo, :brush, :around(cube.middle_of(:left))),
-      :tend(:indigo, :cloth, :all_over),
-    ]
-    + days(1)
-    + [Deed.turn(:indigo, :tip), :tend(:indigo, :salt, :all_over), :wait_a_day]
-  expect diary(cheese_after(:indigo, deeds)).map(entry => "{entry.day}: {entry.sentences()}")
-    == ["0: Turned.", "1: Yeast appeared.", "2: Washed. Brushed.", "3: Turned. Salted."]
-}
-
-test "the diary has the visit on which the cheese was cut" {
-  deeds = [Deed.turn(:indigo, :flip), :tend(:indigo, :salt, :all_over), :cut(:indigo)]
-  expect diary(cheese_after(:indigo, deeds)).map(entry => entry.sentences()) == ["Turned. Salted."]
 }

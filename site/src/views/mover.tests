@@ -1,6 +1,6 @@
 import test_tabs { BrowserTab, css, role, wait }
 import ../helpers {
-  clear_the_shelf, cut_open, day_shown, gauges, messages, open_after, save_elsewhere,
+  clear_the_shelf, cut_open, day_shown, gauges, messages, open_after, save_elsewhere, shelf_names,
   stored_logbook,
 }
 import ../rules/cellar { Deed, Logbook }
@@ -10,13 +10,6 @@ with test_tabs
 fn move(tab: BrowserTab, berth: Int, button: Str) {
   tab.press("{berth}")
   tab.click(button)
-}
-
-// What a screen reader calls each cheese on the rack. Her tag has to say the same.
-fn names(tab: BrowserTab) -> List<Text> {
-  spoken = List.filled_by(4, at => tab.name_of(css(".berth:nth-child({at + 1})")))
-  expect tab.texts(css(".tag")) == spoken.map(name => name.replace(", in the d", " D"))
-  spoken
 }
 
 test "a full place turns a cheese away, until a cut or a new batch makes room" {
@@ -33,7 +26,7 @@ test "a full place turns a cheese away, until a cut or a new batch makes room" {
   move(tab, 1, "Damp box")
   expect messages(tab) == ["The damp box is full."] and tab.count(css(".notice")) == 0
   expect tab.texts(css(".mover [aria-pressed=true]")) == ["Drying room"]
-  expect names(tab) == [
+  expect shelf_names(tab) == [
     "Blanche, in the drying room",
     "Marigold, in the damp box",
     "Indigo, in the drying room",
@@ -49,11 +42,12 @@ test "a full place turns a cheese away, until a cut or a new batch makes room" {
   move(tab, 4, "Drying room")
   expect messages(tab).is_empty() and stored_logbook(tab).deeds.size == 5
   tab.reload()
-  expect names(tab)[2..] == ["Indigo, cut, in the drying room", "Foundling, in the drying room"]
+  expect shelf_names(tab)[2..]
+    == ["Indigo, cut, in the drying room", "Foundling, in the drying room"]
 
   clear_the_shelf(tab)
   wait(100ms)
-  expect names(tab) == ["Blanche", "Marigold", "Indigo", "Foundling"]
+  expect shelf_names(tab) == ["Blanche", "Marigold", "Indigo", "Foundling"]
 }
 
 test "each key moves her, in no time and as she lies, and her own place isn't called full" {
@@ -102,9 +96,9 @@ test "of two tabs that take the last space, the one that saves first gets it" {
   move(second, 2, "Damp box")
   expect messages(second) == ["The damp box is full."] and second.count(css(".notice")) == 0
   for tab in [first, second] {
-    expect names(tab)[..2] == ["Blanche, in the damp box", "Marigold"]
+    expect shelf_names(tab)[..2] == ["Blanche, in the damp box", "Marigold"]
     tab.reload()
-    expect names(tab)[..2] == ["Blanche, in the damp box", "Marigold"]
+    expect shelf_names(tab)[..2] == ["Blanche, in the damp box", "Marigold"]
   }
 
   expect stored_logbook(second).deeds == [blanche_boxed]
@@ -114,11 +108,11 @@ test "a move that couldn't be saved loses its space to one that was, and the pag
   tab = open_after([])
   tab.set_storage_full(true)
   move(tab, 2, "Damp box")
-  expect names(tab)[..2] == ["Blanche", "Marigold, in the damp box"]
+  expect shelf_names(tab)[..2] == ["Blanche", "Marigold, in the damp box"]
   tab.set_storage_full(false)
   save_elsewhere(tab, [blanche_boxed])
   tab.click("Tip")
-  expect names(tab)[..2] == ["Blanche, in the damp box", "Marigold"]
+  expect shelf_names(tab)[..2] == ["Blanche, in the damp box", "Marigold"]
   expect messages(tab) == ["The damp box is full."] and tab.count(css(".notice")) == 0
   expect stored_logbook(tab).deeds == [blanche_boxed, :turn(:marigold, :tip)]
 }
@@ -127,30 +121,13 @@ test "a space that another tab has freed can be taken at once" {
   tab = open_after([blanche_boxed])
   save_elsewhere(tab, [blanche_boxed, :move(:blanche, :open_shelf)])
   move(tab, 2, "Damp box")
-  expect names(tab)[..2] == ["Blanche", "Marigold, in the damp box"] and messages(tab).is_empty()
+  expect shelf_names(tab)[..2] == ["Blanche", "Marigold, in the damp box"]
+    and messages(tab).is_empty()
 }
 
 test "a move that was meant for one batch doesn't reach the next" {
   tab = open_after([])
   save_elsewhere(tab, [], seed: 6)
   tab.click("Damp box")
-  expect stored_logbook(tab) == Logbook { seed: 6 } and names(tab)[0] == "Blanche"
-}
-
-test "a finger can move her, and neither the buttons nor the message cover what she's tended by" {
-  set_time_limit(120s)
-  (width, height) = each((320, 568), (360, 740), (740, 360), (1024, 768), (1280, 800))
-  tab = open_after([:move(:marigold, :damp_box)])
-  tab.resize(width, height)
-  tab.tap("Drying room")
-  for _ in 0..3 { tab.tap("Damp box") }
-  expect names(tab)[0] == "Blanche, in the drying room"
-  expect not tab.overflows_horizontally(css("html"))
-
-  mover = tab.bounding_box(css(".mover"))
-  others = tab.bounding_boxes(css(".controls, .cut, .toolbar, hgroup p"))
-  expect others.all(other => not other.overlaps(mover))
-  toast = tab.bounding_box(css(".toasts"))
-  expect toast.y >= 0 and toast.x >= 0 and toast.x + toast.width <= F64(width)
-  expect not toast.overlaps(mover) and not toast.overlaps(tab.bounding_box(css(".toolbar")))
+  expect stored_logbook(tab) == Logbook { seed: 6 } and shelf_names(tab)[0] == "Blanche"
 }

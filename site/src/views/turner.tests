@@ -144,17 +144,3 @@ test "two tabs that both switch her on leave her on, and neither reaches the nex
     tab.reload()
   }
 }
-
-test "a finger can work the switch, which covers nothing else" {
-  set_time_limit(120s)
-  (width, height) = each((320, 568), (360, 740), (740, 360), (1024, 768), (1280, 800))
-  tab = open_after([])
-  tab.resize(width, height)
-  tab.tap(css(".turner"))
-  expect tab.is_checked(label) and stored_logbook(tab).deeds == [blanche_on]
-  expect not tab.overflows_horizontally(css("html"))
-
-  turner = tab.bounding_box(css(".turner"))
-  others = tab.bounding_boxes(css(".controls, .cut, .mover, .toolbar, hgroup"))
-  expect turner.height >= 32 and others.all(other => not other.overlaps(turner))
-}

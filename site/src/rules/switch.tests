@@ -1,3 +1,5 @@
+// What "Keep her turned" does to a cellar. The code is in cellar.stet, and the proofs in
+// turning.stet.
 import json
 import ./cellar { Cellar, Deed, Logbook }
 import ./census { census }
