@@ -59,7 +59,7 @@ test "nothing that a visitor does at random breaks the page" {
   open_cellar().run_random_steps(40)
 }
 
-test "a hidden tab's wait pauses until it's shown, and a reload ends a wait where it is" {
+test "a hidden window's wait pauses until it's shown, and a reload ends a wait where it is" {
   set_time_limit(120s)
   tab = open_tab("/")
   tab.set_frame_rate(4)

@@ -1,6 +1,6 @@
 // What the page tests share: opening the page, acting on it and reading it back.
 import json
-import test_tabs { BrowserTab, TestColor, css, open_blank_tab, wait }
+import test_tabs { BrowserTab, TestColor, css, open_blank_tab, role, wait }
 import ./rules/cellar { Deed, Logbook }
 
 // Windows in the same browser share its storage.
@@ -129,3 +129,32 @@ pub fn shelf_names(tab: BrowserTab) -> List<Text> {
 
 pub const unread_notice =
   "Your saved cellar couldn't be read, so this is a fresh batch. The old save has been kept."
+
+// All that the lens says about a patch on the front, near the top.
+pub fn closeup(tab: BrowserTab) -> List<Text> {
+  point_at(tab, 0.4, 0.42)
+  tab.texts(css(".lens li, .gauge, .passengers, .legend"))
+}
+
+// Dabs salt on the patch that `closeup` reads, and holds the button down. It returns that salt.
+pub fn begin_salting(tab: BrowserTab) -> Int {
+  tab.click("Salt")
+  point_at(tab, 0.4, 0.42)
+  before = gauges(tab)[1]
+  tab.pointer_down()
+  expect gauges(tab)[1] == before + 80
+  before + 80
+}
+
+pub fn move_cheese(tab: BrowserTab, berth: Int, button: Str) {
+  tab.press("{berth}")
+  tab.click(button)
+}
+
+// Each cheese's switch, as a screen reader finds it.
+pub fn switches(tab: BrowserTab) -> List<Bool> {
+  List.filled_by(4, berth => {
+    tab.press("{berth + 1}")
+    tab.is_checked(role(:switch, "Keep her turned"))
+  })
+}

@@ -3,7 +3,7 @@
 import json
 import test_tabs { css }
 import ./helpers { day_shown, gauges, open_on_save }
-import ./rules/cellar { Cellar, Deed, Logbook }
+import ./rules/cellar { Cellar, Logbook }
 import ./rules/census { census }
 import ./rules/cheese { Cheese }
 import ./rules/kinds { Kind }

@@ -4,7 +4,6 @@ import ../rules/cheese { Cheese }
 import ../rules/cube { Face, spot_count }
 import ../rules/kinds { Kind, full }
 import ../rules/paste { Care }
-import ../rules/rind { Rind }
 import ../rules/tools { Tool }
 import ./camera { Camera, place_of }
 import ./look { looks_of }

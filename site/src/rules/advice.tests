@@ -1,4 +1,4 @@
-import ./cellar { Logbook }
+import ./cellar
 import ./census { census }
 import ./kinds { Level, Life }
 import ./samples { after, aged }

@@ -1,5 +1,5 @@
-import ./cellar { Cellar, Deed, Logbook }
-import ./cube { Spot }
+import ./cellar { Cellar, Deed }
+import ./cube
 import ./pose { Turn }
 import ./recipes { Recipe }
 import ./samples { after, days }

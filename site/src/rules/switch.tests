@@ -1,7 +1,7 @@
 // What "Keep her turned" does to a cellar. The code is in cellar.stet, and the proofs in
 // turning.stet.
 import json
-import ./cellar { Cellar, Deed, Logbook }
+import ./cellar { Deed, Logbook }
 import ./census { census }
 import ./cheese { Cheese }
 import ./cube { Face, middle_of }

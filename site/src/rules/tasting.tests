@@ -1,4 +1,4 @@
-import ./cellar { Deed, Logbook }
+import ./cellar { Deed }
 import ./recipes { Recipe }
 import ./samples { after, days }
 

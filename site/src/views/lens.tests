@@ -1,6 +1,6 @@
-import test_tabs { BrowserTab, css }
+import test_tabs { css }
 import ../helpers { clear_the_shelf, gauges, leave_for, open_after, open_cellar, point_at }
-import ../rules/cellar { Deed, Logbook }
+import ../rules/cellar { Deed }
 import ../rules/cube
 import ../rules/luck
 import ../rules/recipes { Recipe }
@@ -192,7 +192,7 @@ test "whichever cheeses are on show as days pass, each one's lens ends on the pa
 // What can come between leaving Blanche, who is due a tip, and choosing her again.
 type Meanwhile = pointing | arrow_key | unfolded_cube | wait_elsewhere | new_batch
 
-test "after pointing, another tab's wait or a new batch, the lens keeps its place in the picture" {
+test "after pointing, another window's wait or a new batch, the lens keeps its place in the picture" {
   set_time_limit(120s)
   meanwhile = Meanwhile.all[each(0..Meanwhile.all.size)]
   tab = open_after(due_a_tip(:blanche))

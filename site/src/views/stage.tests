@@ -2,7 +2,7 @@ import test_tabs { BrowserTab, TestColor, css, wait }
 import ../helpers {
   colors_near, drag, is_orange, leave_for, open_after, open_cellar, point_at, stored_logbook,
 }
-import ../rules/cellar { Deed, Logbook }
+import ../rules/cellar { Deed }
 import ../rules/samples { due_a_tip }
 
 with test_tabs

@@ -4,7 +4,7 @@ import ../art/camera { Camera, knife_step }
 import ../art/slice { Strata, rim_width, strata_of }
 import ../art/specimen { all_poses, diet_of, specimen_deeds, target_in_cellar, tool_like }
 import ../helpers { colors_near, cut_open, is_orange, leave_for, open_after, open_cellar, point_at }
-import ../rules/cellar { Deed, Logbook }
+import ../rules/cellar { Deed }
 import ../rules/cube { Face }
 import ../rules/pose { Pose }
 import ../rules/samples { after, days }
