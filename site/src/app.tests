@@ -44,6 +44,31 @@ test "the note asks for a turn, and stops asking once it's done" {
   expect not tab.has_text(css(".advice"), "on the board")
 }
 
+test "the notes tell of yeast on day 3, of mites on day 26, and of ripeness on day 32" {
+  set_time_limit(120s)
+  tab = open_after([])
+  leave_for(tab, "3 days")
+  expect tab.texts(css(".advice")) == [
+    "Yeast comes first and eats the acid. Once the rind is sweet, molds and smears can move in.",
+  ]
+
+  for button in ["A week", "A week", "A week", "Wait a day", "Wait a day"] {
+    leave_for(tab, button)
+  }
+
+  for button in ["Foundling", "Tip"] { tab.click(button) }
+  expect day_shown(tab) == "Day 26 of 42"
+  expect tab.texts(css(".advice")) == [
+    "Mites are grazing on her molds. Wash them off, or lend some to another cheese by the brush.",
+  ]
+
+  for _ in 0..2 { leave_for(tab, "3 days") }
+  for button in ["Blanche", "Tip"] { tab.click(button) }
+  expect day_shown(tab) == "Day 32 of 42"
+  expect tab.texts(css(".advice"))
+    == ["She's ripe enough to cut, whenever you want to see what your care has done inside."]
+}
+
 test "the days run out after six weeks, and the cheeses can still be cut" {
   set_time_limit(120s)
   tab = open_after(days(40))

@@ -1,8 +1,9 @@
 // What one window saves and opens. A test of what one window does to another goes in windows/.
 import test_tabs { css, role, wait }
 import ./helpers {
-  begin_salting, clear_the_shelf, closeup, cut_open, day_shown, drag, gauges, leave_for, open_after,
-  open_cellar, open_on_save, point_at, stored_logbook, unread_notice,
+  begin_salting, blank_window, clear_the_shelf, closeup, cut_open, day_shown, drag, gauges,
+  leave_for, messages, open_after, open_cellar, open_on_save, point_at, stored_logbook,
+  unread_notice,
 }
 
 with test_tabs
@@ -32,6 +33,31 @@ test "a stroke outlasts a reload" {
   tab.reload()
   point_at(tab, 0.4, 0.42)
   expect gauges(tab)[1] == salt
+}
+
+const two_entries = `{"seed":5,"deeds":["wait_a_day","wait_a_day"],"batch_number":0,"entries":[[[1000,7],1],[[3000,7],1]]}`
+
+test "a save with entries opens without its slips" {
+  tab = open_on_save(two_entries)
+  expect day_shown(tab) == "Day 2 of 42" and messages(tab).is_empty()
+  expect gauges(tab) == [701, 198, 900]
+}
+
+test "a slip that the save has missed is put back between its entries as the page opens" {
+  set_time_limit(120s)
+  slip = `{"seed":5,"batch_number":0,"entry":{"stamp":[2000,7],"deeds":[{"tend":["blanche","salt","all_over"]}]}}`
+  blank_window().store(:local, "living-rind.slip.2000.7", slip)
+  tab = open_on_save(two_entries)
+  for _ in 0..2 {
+    expect day_shown(tab) == "Day 2 of 42" and messages(tab).is_empty()
+    expect gauges(tab) == [611, 394, 900]
+    expect stored_logbook(tab).deeds
+      == [:wait_a_day, :tend(:blanche, :salt, :all_over), :wait_a_day]
+    tab.reload()
+  }
+
+  cut_open(tab)
+  expect tab.texts(css(".diary li")) == ["Day 1 Yeast appeared. Salted."]
 }
 
 test "a new batch needs a yes, and stops the days that were still to come" {

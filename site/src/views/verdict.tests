@@ -70,6 +70,29 @@ test "the card doesn't praise a cheese that was never turned" {
   expect not notes.contains("evenly")
 }
 
+test "Foundling's card tells her rind, her age and her taste, at two weeks and at six" {
+  set_time_limit(120s)
+  weeks = each(2, 6)
+  tab = open_after([])
+  for _ in 0..weeks { leave_for(tab, "A week") }
+  tab.click("Foundling")
+  cut_open(tab)
+  expect tab.texts(css(".tasting h2, .facts, .notes"))
+    == if weeks == 2 {
+      [
+        "A bloomy rind",
+        "Cut after 14 days, 15% ripe",
+        "It tastes of mushrooms and cream, and then of hay and damp earth. A thin creamline wraps a big chalky heart. It's lopsided, since one face lay on the board for 14 of its 14 days.",
+      ]
+    } else {
+      [
+        "A harlequin rind",
+        "Cut after 42 days, 65% ripe",
+        "It tastes of hazelnut and lemon peel, and then of mushrooms and cream. It's soft almost to the heart, so bring a spoon. It's lopsided, since one face lay on the board for 42 of its 42 days.",
+      ]
+    }
+}
+
 test "a fresh curd has nothing to tell, and its picture can be saved" {
   tab = open_cellar()
   cut_open(tab)

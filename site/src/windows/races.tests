@@ -28,6 +28,18 @@ test "a day's wait in each of two windows at once passes two days, and tips her 
   }
 }
 
+test "a day's wait in each of three windows at once passes three days" {
+  set_time_limit(120s)
+  var windows = open_windows([], count: 3)
+  for number in 0..3 { windows.act(number, tab => tab.click("Wait a day")) }
+  expect windows.views.all(view => day_shown(view.tab) == "Day 1 of 42")
+  windows.settle()
+
+  expect_everywhere(windows, days(3))
+  for view in windows.views { view.tab.reload() }
+  expect_everywhere(windows, days(3))
+}
+
 test "salt that's rubbed on while a week passes in another window is kept, and so is the week" {
   set_time_limit(120s)
   var windows = open_windows([])

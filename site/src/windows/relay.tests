@@ -13,8 +13,8 @@ pub data Windows { views: List<View>, writes: List<Write> = [] }
 
 fn own_browser(number: Int) -> Device { Device { browser: "window {number}" } }
 
-pub fn open_windows(deeds: [Deed]) -> Windows {
-  views = List.filled_by(2, number => {
+pub fn open_windows(deeds: [Deed], count: Size = 2) -> Windows {
+  views = List.filled_by(count, number => {
     tab = open_after(deeds, device: own_browser(number))
     View { tab, stored: all_stored(tab) }
   })
@@ -71,7 +71,7 @@ pub fn Windows.hear_one(edit self, number: Int) {
 // The windows have to stop answering each other's writes, too.
 pub fn Windows.settle(edit self) {
   for _ in 0..200 {
-    for number in 0..2 { @hear_one(number) }
+    for number in 0..@views.size { @hear_one(number) }
   }
 
   expect @views.all(view => view.heard == @writes.size)
