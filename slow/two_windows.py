@@ -1,7 +1,7 @@
 #!/usr/bin/env python3
 """Acts in two real Chromium windows at once, with the processor slowed, and checks the save.
 
-A page test can't do this, since its tabs take turns. Run it from the project's top:
+A page test can't do this, since its windows take turns. Run it from the project's top:
 
     stet build && slow/two_windows.py
 """

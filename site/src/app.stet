@@ -32,7 +32,8 @@ fn ask_to_start_over() {
     decline: "Keep them",
     is_destructive: true,
   )
-  if is_sure and keeper.is_current(batch) { bench.start_over() }
+  if not is_sure { return }
+  if keeper.try_to_resume(batch) { bench.start_over() }
 }
 
 view Page() {

@@ -7,7 +7,6 @@ import ./art/painter { Cut, Sitting, cut_of }
 import ./hand
 import ./keeper { Batch }
 import ./motion { glide }
-import ./rules/cellar { Deed }
 import ./rules/places { Place }
 import ./rules/pose { Pose, Turn }
 import ./rules/recipes { Recipe }
@@ -111,11 +110,7 @@ pub fn spin_by(angle: F32) {
 
 pub fn keep_turned(is_on: Bool) { keeper.perform(:keep_turned(@chosen, is_on)) }
 
-pub fn move_to(place: Place) {
-  // Asking about the batch catches up with any other tab, which may have made room.
-  (batch, deed) = (keeper.batch, Deed.move(@chosen, place))
-  if keeper.cellar.allows(deed) or keeper.is_current(batch) { keeper.perform(deed) }
-}
+pub fn move_to(place: Place) { keeper.move_cheese(@chosen, place) }
 
 const slicing_yaw: F32 = 0.2
 
@@ -142,7 +137,8 @@ action ripen(batch: Batch, count: Int) {
   queue if running
 
   for _ in 0..count {
-    if not keeper.is_current(batch) or not keeper.cellar.allows(:wait_a_day) { break }
+    if not keeper.try_to_resume(batch) { break }
+    if not keeper.cellar.allows(:wait_a_day) { break }
     @yesterday = @looks_today
     pass_a_day()
     await glide(if count == 1 { 700ms } else { 350ms }, progress => @dawn = progress)

@@ -22,7 +22,8 @@ pub type Deed =
 
 pub Deed is Json
 
-// A cellar is saved as its history, from which it grows again exactly as it was.
+// A seed and its deeds, from which a cellar grows again exactly as it was. What's stored is a
+// history.Save, which has these two fields and the stamps that windows share it by.
 pub data Logbook { seed: u32, deeds: List<Deed> = [] }
 pub Logbook is Json
 

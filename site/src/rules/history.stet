@@ -1,4 +1,4 @@
-// A logbook that several tabs write in. Each save adds an entry with a stamp of its own, so two
+// A logbook that several windows write in. Each save adds an entry with a stamp of its own, so two
 // copies that have drifted apart can be joined with nothing lost, and nothing done twice.
 import json { Json }
 import ./cellar { Deed, Logbook }
@@ -9,7 +9,7 @@ pub type Stamp = (Int, u32)
 pub data Entry { stamp: Stamp, deeds: List<Deed> }
 pub Entry is Json
 
-// One entry, stored by itself where no other tab's save can replace it.
+// One entry, stored by itself where no other window's save can replace it.
 pub data Slip { seed: u32, batch_number: Int, entry: Entry }
 pub Slip is Json { is_saved = true }
 

@@ -2,7 +2,8 @@
 // has a row of its own, and covers nothing.
 import browser
 import icons { Icon }
-import ../keeper
+import ../saving/losses
+import ../saving/store
 
 pub view Notices() {
   var is_unread_shown = false
@@ -10,7 +11,7 @@ pub view Notices() {
   // A screen reader announces an alert that's added to a page, but may skip one that came with it.
   task appear {
     await next_draw()
-    @is_unread_shown = keeper.was_save_unreadable
+    @is_unread_shown = store.was_save_unreadable
   }
 
   if @is_unread_shown {
@@ -19,8 +20,8 @@ pub view Notices() {
       on.dismiss={@is_unread_shown = false}
     />
   }
-  for words in keeper.losses {
-    <Notice words={words} on.dismiss={keeper.dismiss(words)}/>
+  for words in losses.notices {
+    <Notice words={words} on.dismiss={losses.dismiss(words)}/>
   }
 }
 

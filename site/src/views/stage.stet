@@ -65,7 +65,8 @@ fn ask_to_cut() {
     accept: "Cut her open",
     decline: "Not yet",
   )
-  if is_sure and keeper.is_current(batch) { bench.cut_open() }
+  if not is_sure { return }
+  if keeper.try_to_resume(batch) { bench.cut_open() }
 }
 
 view Turns() {
