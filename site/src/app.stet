@@ -6,6 +6,7 @@ import widgets/toasts
 import widgets/tooltips
 import ./bench
 import ./commands
+import ./gaze
 import ./keeper
 import ./rules/advice { note_on }
 import ./views/calendar { Calendar }
@@ -72,9 +73,7 @@ view Page() {
         if bench.cheese.is_cut {
           <Verdict/>
         } else {
-          <section class="note advice" role="status">
-            {note_on(keeper.cellar, bench.chosen)}
-          </section>
+          <section class="note advice" role="status">{note_on(keeper.cellar, gaze.chosen)}</section>
           <Lens/>
           <SixFaces/>
         }

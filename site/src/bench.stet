@@ -1,20 +1,20 @@
 // The cheese that's down on the workbench, and how it's being shown.
-import shading { mix, smoothstep }
+import shading { Vec2, Vec3, mix, smoothstep }
 import ./art/camera { Camera, quarter_turn, resting_yaw }
 import ./art/look { Look, looks_of }
 import ./art/overlay { Overlay }
 import ./art/painter { Cut, Sitting, cut_of }
-import ./hand
+import ./art/probe { paste_under }
+import ./gaze
 import ./keeper { Batch }
 import ./motion { glide }
 import ./rules/places { Place }
 import ./rules/pose { Pose, Turn }
 import ./rules/recipes { Recipe }
 
-pub var chosen = Recipe.blanche
 pub var overlay = Overlay.rind
-pub live cheese = keeper.cellar.cheese(@chosen)
-pub live is_kept_turned = keeper.cellar.keeps_turned(@chosen)
+pub live cheese = keeper.cellar.cheese(gaze.chosen)
+pub live is_kept_turned = keeper.cellar.keeps_turned(gaze.chosen)
 
 // How far the board is spun. Whichever side is nearest to the visitor counts as the front.
 pub var yaw = resting_yaw
@@ -48,6 +48,11 @@ live halved = cut_of(@cheese)
 
 pub live cut = @halved.map(half => Cut { ..half, knife: half.knife.slid_to(@slice_at) })
 
+// The point of the paste that the lens is on.
+pub live probed = paste_at(gaze.probe)
+
+pub fn paste_at(at: Vec2) -> Vec3? { paste_under(@camera, try @cut, at) }
+
 pub live sitting = Sitting {
   looks: @looks,
   camera: @camera,
@@ -58,13 +63,17 @@ pub live sitting = Sitting {
 pub fn show(choice: Overlay) { @overlay = choice }
 
 pub fn choose(recipe: Recipe) {
-  hand.change_cheese(@chosen, recipe)
-  @chosen = recipe
+  gaze.choose(recipe)
+  set_down()
+}
+
+// The chosen cheese begins at rest, with nothing left of the last one's animations.
+fn set_down() {
   @yesterday = none
   show_turn.stop()
   cut_open.stop()
   @slice_at = 0
-  @yaw = if keeper.cellar.cheese(recipe).is_cut { slicing_yaw } else { resting_yaw }
+  @yaw = if @cheese.is_cut { slicing_yaw } else { resting_yaw }
   @swing = 0
   @roll = 0
 }
@@ -80,7 +89,7 @@ table undoing(turn: Turn) -> (F32, F32) {
 pub fn turn_cheese(turn: Turn) {
   // A cut cheese can't be turned, but a spin swings her board a little, as a drag does.
   if @cheese.is_cut { return spin_by(-undoing(turn).0 * quarter_turn / 8) }
-  keeper.perform(:turn(@chosen, turn))
+  keeper.perform(:turn(gaze.chosen, turn))
   show_turn(turn)
 }
 
@@ -103,14 +112,14 @@ pub fn spin_by(angle: F32) {
   // A cut face stays toward the visitor.
   if @cheese.is_cut { @yaw = @yaw.clamp(-0.7, 0.7) }
   while @yaw.abs() > quarter_turn / 2 {
-    keeper.perform(:turn(@chosen, if @yaw > 0 { :spin_left } else { :spin_right }))
+    keeper.perform(:turn(gaze.chosen, if @yaw > 0 { :spin_left } else { :spin_right }))
     @yaw -= quarter_turn * @yaw.sign()
   }
 }
 
-pub fn keep_turned(is_on: Bool) { keeper.perform(:keep_turned(@chosen, is_on)) }
+pub fn keep_turned(is_on: Bool) { keeper.perform(:keep_turned(gaze.chosen, is_on)) }
 
-pub fn move_to(place: Place) { keeper.move_cheese(@chosen, place) }
+pub fn move_to(place: Place) { keeper.move_cheese(gaze.chosen, place) }
 
 const slicing_yaw: F32 = 0.2
 
@@ -118,7 +127,7 @@ const slicing_yaw: F32 = 0.2
 pub action cut_open() {
   restart if running
 
-  keeper.perform(:cut(@chosen))
+  keeper.perform(:cut(gaze.chosen))
   from = @yaw
   await glide(2.5s, progress => {
     @yaw = mix(from, slicing_yaw, smoothstep(0, 0.3, progress))
@@ -150,13 +159,13 @@ action ripen(batch: Batch, count: Int) {
 fn pass_a_day() {
   tipped = Recipe.all.filter(recipe => keeper.cellar.owes_a_tip(recipe))
   keeper.perform(:wait_a_day)
-  for recipe in tipped { hand.follow_tip(recipe) }
-  if tipped.has(@chosen) { show_turn(:tip) }
+  gaze.follow_tips(tipped)
+  if tipped.has(gaze.chosen) { show_turn(:tip) }
 }
 
 pub fn start_over() {
   ripen.stop()
   keeper.start_new_batch()
-  hand.forget_other_cheeses()
-  choose(:blanche)
+  gaze.start_over()
+  set_down()
 }

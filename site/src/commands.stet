@@ -1,8 +1,12 @@
-// The keyboard's shortcuts.
+// The keyboard: its shortcuts, and the keys that move over the cheese.
+import shading { Vec2, vec2 }
 import widgets/shortcuts { Command }
+import ./art/probe { nudged }
 import ./bench
+import ./gaze
 import ./hand
 import ./keeper
+import ./rules/cube { Heading }
 import ./rules/places { Place }
 import ./rules/pose { Turn }
 import ./rules/recipes { Recipe }
@@ -56,4 +60,26 @@ pub fn hear(event: KeyEvent) {
     :move(place) => bench.move_to(place)
     :wait => bench.pass_days(1)
   }
+}
+
+// The arrow keys move the lens, and Enter or Space uses the tool there, once for each press.
+pub fn hear_on_cheese(event: KeyEvent) {
+  match event.key {
+    "ArrowUp" => nudge(:north, vec2(0, -1))
+    "ArrowDown" => nudge(:south, vec2(0, 1))
+    "ArrowLeft" => nudge(:west, vec2(-1, 0))
+    "ArrowRight" => nudge(:east, vec2(1, 0))
+    "Enter" | " " => if not event.repeat {
+      hand.dab_unsaved()
+      keeper.save()
+    }
+    else => return
+  }
+
+  event.prevent_default()
+}
+
+fn nudge(heading: Heading, on_screen: Vec2) {
+  cut = bench.cut else return gaze.point_at_rind(gaze.spot.step(heading))
+  gaze.point_at_slice(nudged(bench.camera, cut, gaze.probe, on_screen))
 }

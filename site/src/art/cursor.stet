@@ -1,4 +1,4 @@
-// The ring that shows where the hand is on a cheese.
+// The ring that shows where the lens is on a cheese.
 import browser
 import math { tau }
 import shading { Vec2, direction }

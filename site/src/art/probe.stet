@@ -1,4 +1,4 @@
-// The point of a cut face that the hand is on, and how the arrow keys move it.
+// The point of a cut face that the lens is on, and how the arrow keys move it.
 import shading { Vec2, Vec3 }
 import ./camera { Camera }
 import ./painter { Cut }
@@ -11,7 +11,7 @@ pub fn paste_under(camera: Camera, cut: Cut, at: Vec2) -> Vec3? {
 const stride: F32 = 0.01
 const steps = 50
 
-// A nudge stops in the next day's ring, or at the rind. If the knife has left the hand in midair,
+// A nudge stops in the next day's ring, or at the rind. If the knife has left the lens in midair,
 // it comes back to the middle of the slice.
 pub fn nudged(camera: Camera, cut: Cut, from: Vec2, toward: Vec2) -> Vec2 {
   start =

@@ -7,7 +7,7 @@ const arrows = [vec2(0, -1), vec2(0, 1), vec2(-1, 0), vec2(1, 0)]
 
 // The chalk counts as the day after the last.
 fn day_under(camera: Camera, cut: Cut, at: Vec2) -> Int {
-  point = paste_under(camera, cut, at) else panic("the hand has left the slice")
+  point = paste_under(camera, cut, at) else panic("the lens has left the slice")
   cut.strata.day_at(point) else cut.strata.days
 }
 

@@ -1,9 +1,9 @@
-// The patch under the hand: its climate, and how each kind is doing there.
+// The patch under the lens: its climate, and how each kind is doing there.
 import browser
 import ../art/easel { Pen }
 import ../art/microbes { draw_microbes, lens_size }
 import ../bench
-import ../hand
+import ../gaze
 import ../keeper
 import ../motion
 import ../rules/cube { Face }
@@ -24,11 +24,11 @@ pub table where_is(side: Face) -> Str {
 }
 
 pub view Lens() {
-  live spot = bench.cheese.pose.own_spot(hand.aim)
+  live spot = bench.cheese.pose.own_spot(gaze.spot)
   live patch = bench.cheese.rind.at(@spot)
 
   <section class="lens">
-    <h2>"A patch {where_is(hand.aim.face)}"</h2>
+    <h2>"A patch {where_is(gaze.spot.face)}"</h2>
     <div class="closeup">
       <Microscope patch={@patch} seed={@spot.index()}/>
       <div>
@@ -37,13 +37,13 @@ pub view Lens() {
         <Gauge name="Acidity" level={@patch.climate.acidity} color="#c6d655"/>
       </div>
     </div>
-    if forecast(keeper.cellar, bench.chosen, @spot) is some(words) {
+    if forecast(keeper.cellar, gaze.chosen, @spot) is some(words) {
       <p class="forecast">{words}</p>
     }
     <ul class="residents">
       for kind in Kind.all {
         amount = @patch.life.of(kind)
-        prospects = outlook(kind, @patch, hand.aim.face != :bottom)
+        prospects = outlook(kind, @patch, gaze.spot.face != :bottom)
         <li class.is-absent={amount == 0}>
           <KindName kind={kind}/>
           <span class="amount">

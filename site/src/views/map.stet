@@ -6,7 +6,7 @@ import ../art/easel { Pen, paint_net }
 import ../art/net { net_columns, net_rows, place_on_net, position_on_net }
 import ../art/overlay { Overlay, shades }
 import ../bench
-import ../hand
+import ../gaze
 import ../rules/census { census }
 import ./swatch { KindName }
 
@@ -35,13 +35,13 @@ fn aim_at(event: PointerEvent) {
     F32(event.x / event.width * F64(net_columns)),
     F32(event.y / event.height * F64(net_rows)),
   )
-  hand.aim_at((place_on_net(at) else return).spot())
+  gaze.point_at_rind((place_on_net(at) else return).spot())
 }
 
 view Net() {
   var pen: Pen? = none
   live pose = bench.cheese.pose
-  live pin = position_on_net(middle_of(hand.aim))
+  live pin = position_on_net(middle_of(gaze.spot))
 
   task keep_painted {
     restart on @pen, bench.looks_today, bench.overlay, @pose

@@ -4,6 +4,7 @@ import ../art/cursor { draw_cursor }
 import ../art/easel { Pen }
 import ../art/herd { draw_herd, herd_on }
 import ../bench
+import ../gaze
 import ../hand
 import ../keeper
 import ../motion
@@ -21,7 +22,7 @@ pub view Marks() {
       @herd,
       @seconds,
       @passengers,
-      hand.aim,
+      gaze.spot,
       hand.tool,
       bench.visitor,
       bench.is_settling
@@ -33,7 +34,7 @@ pub view Marks() {
     draw_cursor(
       context,
       bench.visitor,
-      hand.aim,
+      gaze.spot,
       if hand.tool is none { 0.7 } else { 2.2 },
       @passengers,
     )

@@ -5,6 +5,7 @@ import ../art/look { looks_of }
 import ../art/easel { Pen, paint_aside }
 import ../art/painter { Sitting, cut_of }
 import ../bench
+import ../gaze
 import ../keeper
 import ../rules/recipes { Recipe }
 import ./backdrop { Backdrop }
@@ -39,7 +40,7 @@ view Berth(recipe: Recipe) {
   <button
     class="plain berth"
     aria-label={if @is_away { "{@name}, in {@cheese.place.noun}" } else { @name }}
-    aria-pressed={bench.chosen == recipe}
+    aria-pressed={gaze.chosen == recipe}
     on.click={bench.choose(recipe)}
   >
     // The rack itself is the open shelf.

@@ -5,8 +5,11 @@ import widgets/dialog
 import ../art/easel { Pen, paint_aside, paint_now }
 import ../art/scenery { scene_width }
 import ../bench
+import ../commands
+import ../gaze
 import ../hand
 import ../keeper
+import ../pointer
 import ./backdrop { Backdrop }
 import ./marks { Marks }
 
@@ -18,23 +21,23 @@ pub view Stage() {
   <section class="stage" aria-label="The workbench">
     <Backdrop place={bench.cheese.place} width={scene_width}/>
     <hgroup>
-      <h2>{bench.chosen.title}</h2>
-      <p>{bench.chosen.story}</p>
+      <h2>{gaze.chosen.title}</h2>
+      <p>{gaze.chosen.story}</p>
     </hgroup>
     <div
       class="easel"
       role="application"
       tabindex="0"
       aria-label="The cheese. The arrow keys move over it, and Enter uses the tool."
-      on.keydown={hand.hear(event)}
+      on.keydown={commands.hear_on_cheese(event)}
       class.is-armed={hand.tool is not none or bench.cheese.is_cut}
       class.is-close={bench.cheese.is_cut}
-      on.pointerdown={hand.press(event)}
-      on.pointermove={hand.move(event)}
-      on.pointerup={hand.lift(event)}
-      on.pointercancel={hand.cancel(event)}
-      on.lostpointercapture={hand.lift(event)}
-      on.touchmove={if hand.is_stroking { event.prevent_default() }}
+      on.pointerdown={pointer.press(event)}
+      on.pointermove={pointer.move(event)}
+      on.pointerup={pointer.lift(event)}
+      on.pointercancel={pointer.cancel(event)}
+      on.lostpointercapture={pointer.lift(event)}
+      on.touchmove={if pointer.is_stroking { event.prevent_default() }}
     >
       <canvas
         width={fine_size}
@@ -44,8 +47,8 @@ pub view Stage() {
       ></canvas>
       <Portrait/>
       if not bench.cheese.is_cut { <Marks/> }
-      if hand.probed is not none {
-        <i class="pin" style.left="{hand.probe.x * 100}%" style.top="{hand.probe.y * 100}%"></i>
+      if bench.probed is not none {
+        <i class="pin" style.left="{gaze.probe.x * 100}%" style.top="{gaze.probe.y * 100}%"></i>
       }
     </div>
     if not bench.cheese.is_cut {
@@ -60,7 +63,7 @@ pub view Stage() {
 fn ask_to_cut() {
   batch = keeper.batch
   is_sure = await dialog.confirm(
-    "Cut {bench.chosen.title} open?",
+    "Cut {gaze.chosen.title} open?",
     detail: "The slice shows all that has happened to her, but she won't ripen any further.",
     accept: "Cut her open",
     decline: "Not yet",
@@ -111,7 +114,7 @@ view Portrait() {
   <canvas
     id="portrait"
     role="img"
-    aria-label="{bench.chosen.title}, on the board"
+    aria-label="{gaze.chosen.title}, on the board"
     on.mount={@pen = element.get_context("2d")}
   ></canvas>
 }

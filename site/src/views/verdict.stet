@@ -5,7 +5,7 @@ import ../art/camera { place_of }
 import ../art/easel { paint_png }
 import ../art/slice { tint_of }
 import ../bench
-import ../hand
+import ../gaze
 import ../rules/cube { SpotIndex }
 import ../rules/diary { diary, story_of }
 import ../rules/paste { Layer }
@@ -34,17 +34,17 @@ view TastingCard() {
 }
 
 fn save_picture() {
-  name = "{bench.chosen.name}.png"
+  name = "{gaze.chosen.name}.png"
   Files.download(File([await paint_png(bench.sitting, 1400)], name, type: "image/png"))
 }
 
-// The layers on the line from the rind to the heart, through the point that the hand is on.
+// The layers on the line from the rind to the heart, through the point that the lens is on.
 view CoreSample() {
   live rings = bench.cheese.history()
 
   <section class="core">
     <h2>"From rind to heart"</h2>
-    if (hand.probed, bench.cut) is (some(point), some(cut)) {
+    if (bench.probed, bench.cut) is (some(point), some(cut)) {
       index = place_of(point).spot().index()
       layers = @rings.map(ring => ring.layers[index])
       day = cut.strata.day_at(point)
