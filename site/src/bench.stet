@@ -135,9 +135,9 @@ pub action cut_open() {
   })
 }
 
-pub fn slice(place: F64) {
+pub fn slice(percent: F64) {
   cut_open.stop()
-  @slice_at = place
+  @slice_at = percent
 }
 
 pub fn pass_days(count: Int) { ripen(keeper.batch, count) }

@@ -34,13 +34,13 @@ pub fn direction_of(face: Face) -> Vec3 {
 pub inline fn unit(direction: Vec3) -> Vec3 { direction * (1 / direction.length()) }
 
 // A position on a face's grid, in patches from its top left corner.
-pub data Place { face: Face, column: F32, row: F32 }
+pub data FacePoint { face: Face, column: F32, row: F32 }
 
 // Where a line from the heart of the cheese through this point comes out.
-pub fn place_of(point: Vec3) -> Place {
+pub fn face_point_of(point: Vec3) -> FacePoint {
   face = nearest_face(point)
   on_face = point / max(point.max_abs_component(), 0.0001)
-  Place {
+  FacePoint {
     face,
     column: (on_face.dot(direction_of(across(face))) + 1) * F32(spots_across) / 2,
     row: (on_face.dot(direction_of(down(face))) + 1) * F32(spots_across) / 2,
@@ -55,18 +55,18 @@ fn nearest_face(point: Vec3) -> Face {
   }
 }
 
-pub fn Place.spot(self) -> Spot {
-  Spot { face: @face, column: line_at(@column), row: line_at(@row) }
+pub fn FacePoint.spot(self) -> Spot {
+  Spot { face: @face, column: line_holding(@column), row: line_holding(@row) }
 }
 
-fn line_at(position: F32) -> Line { position.to_int_clamped(0, spots_across - 1) }
+fn line_holding(position: F32) -> Line { position.to_int_clamped(0, spots_across - 1) }
 
-pub fn middle_of(spot: Spot) -> Place {
-  Place { face: spot.face, column: F32(spot.column) + 0.5, row: F32(spot.row) + 0.5 }
+pub fn face_point_amid(spot: Spot) -> FacePoint {
+  FacePoint { face: spot.face, column: F32(spot.column) + 0.5, row: F32(spot.row) + 0.5 }
 }
 
-// The point of the rind that's at this place. A place beyond its face's edge is folded over it.
-pub fn Place.point(self) -> Vec3 {
+// The point of the rind that's here. Beyond its face's edge, it's folded over onto the next.
+pub fn FacePoint.point(self) -> Vec3 {
   flat = vec2(@column, @row) * 2 / F32(spots_across) - 1
   on_face = flat.map(x => x.clamp(-1, 1))
   var point = direction_of(@face) * (1 - (flat - on_face).length())
@@ -171,12 +171,12 @@ fn Ray.through_box(self) -> (F32, F32) {
 // A plane, with everything on the side that it's `facing` cut away.
 pub data Knife { facing: Vec3, offset: F32 }
 
-// A knife's place is a percentage of the way from the center to the front. Its steps are shorter
+// The knife slides by a percentage of the way from the center to the front. Its steps are shorter
 // than the thinnest wash line, or it could jump over what was done to the front or the back.
 pub const knife_limit = 99.0
 pub const knife_step = 0.25
 
-pub fn Knife.slid_to(self, place: F64) -> Knife { Knife { ..self, offset: F32(place / 100) } }
+pub fn Knife.slid_to(self, percent: F64) -> Knife { Knife { ..self, offset: F32(percent / 100) } }
 
 pub type Hit = rind(Vec3) | paste(Vec3) | nothing
 
@@ -191,4 +191,4 @@ pub fn Ray.hit(self, knife: Knife?) -> Hit {
   :rind(@meet_rind(start) else return :nothing)
 }
 
-pub fn Camera.spot_under(self, at: Vec2) -> Spot? { place_of(try @ray(at).meet_rind()).spot() }
+pub fn Camera.spot_under(self, at: Vec2) -> Spot? { face_point_of(try @ray(at).meet_rind()).spot() }

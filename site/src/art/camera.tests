@@ -8,7 +8,7 @@ test "the pointer finds the spot that's drawn under it, however the cheese lies"
   camera = Camera(pose, yaw: F32(spin) / 40)
   var seen = 0
   for index in 0..spot_count by 7 {
-    point = middle_of(spot_at(index)).point()
+    point = face_point_amid(spot_at(index)).point()
     if camera.facing(point) < 0.15 { continue }
     expect camera.spot_under(camera.project(point)) == spot_at(index)
     expect spot_at(index).face != pose.underside()

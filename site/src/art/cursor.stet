@@ -4,7 +4,7 @@ import math { tau }
 import shading { Vec2, direction }
 import ../rules/cube { Spot }
 import ../rules/kinds { Kind }
-import ./camera { Camera, Place, middle_of, place_of }
+import ./camera { Camera, FacePoint, face_point_amid }
 import ./colors { color_of }
 import ./easel { Pen }
 
@@ -51,7 +51,8 @@ pub fn outline(pen: Pen) {
 
 // Where a part of the ring is in the picture, unless it's out of sight.
 fn on_ring(camera: Camera, spot: Spot, radius: F32, part: F64) -> Vec2? {
-  (middle, offset) = (middle_of(spot), direction(F32(tau * part)) * radius)
-  point = Place { ..middle, column: middle.column + offset.x, row: middle.row + offset.y }.point()
+  (middle, offset) = (face_point_amid(spot), direction(F32(tau * part)) * radius)
+  point =
+    FacePoint { ..middle, column: middle.column + offset.x, row: middle.row + offset.y }.point()
   if camera.facing(point) > 0 { camera.project(point) } else { none }
 }

@@ -5,7 +5,7 @@ import shading { direction }
 import ../rules/cheese { Cheese }
 import ../rules/cube { Spot, spot_at, spot_count }
 import ../rules/kinds { full }
-import ./camera { Camera, Place, middle_of }
+import ./camera { Camera, FacePoint, face_point_amid }
 import ./easel { Pen }
 import ./microbes { draw_mite }
 import ./scenery { scatter }
@@ -30,10 +30,10 @@ pub fn herd_on(cheese: Cheese) -> List<Mite> {
 pub fn draw_herd(pen: Pen, camera: Camera, herd: [Mite], seconds: F64) {
   size = F64(pen.canvas.width)
   for mite in herd {
-    point = mite.place(seconds).point()
+    point = mite.whereabouts(seconds).point()
     if camera.facing(point) < 0.12 { continue }
     at = camera.project(point).to_f64() * size
-    ahead = camera.project(mite.place(seconds + 0.2).point()).to_f64() * size - at
+    ahead = camera.project(mite.whereabouts(seconds + 0.2).point()).to_f64() * size - at
     pen.save()
     pen.translate(at.x, at.y)
     pen.rotate(ahead.y.atan2(ahead.x))
@@ -43,12 +43,12 @@ pub fn draw_herd(pen: Pen, camera: Camera, herd: [Mite], seconds: F64) {
 }
 
 // It ambles in loops around the middle of its patch.
-fn Mite.place(self, seconds: F64) -> Place {
+fn Mite.whereabouts(self, seconds: F64) -> FacePoint {
   pace = (0.25 + 0.3 * scatter(@id, 21)) * if @id % 2 == 0 { 1.0 } else { -1.0 }
   angle = F32(tau * scatter(@id, 22) + pace * seconds)
   offset = direction(angle) * 0.5 + direction(angle * -0.37) * 0.3
-  middle = middle_of(@home)
-  Place { ..middle, column: middle.column + offset.x, row: middle.row + offset.y }
+  middle = face_point_amid(@home)
+  FacePoint { ..middle, column: middle.column + offset.x, row: middle.row + offset.y }
 }
 
 test "a mite is drawn only where mites live, and goes round with its cheese" {

@@ -5,7 +5,7 @@ import ../rules/cube { Face, spot_count }
 import ../rules/kinds { Kind, full }
 import ../rules/paste { Care }
 import ../rules/tools { Tool }
-import ./camera { Camera, place_of }
+import ./camera { Camera, face_point_of }
 import ./look { looks_of }
 import ./painter { Cut, Sitting, cut_of, portrait }
 import ./probe { paste_under }
@@ -102,7 +102,7 @@ fn marks_seen(
       middle = (vec2(F32(x), F32(y)) + 0.5) / F32(shown)
       point = paste_under(sitting.camera, cut, middle) else continue
       day = cut.strata.day_at(point) else continue
-      spot = place_of(point).spot()
+      spot = face_point_of(point).spot()
       third = (if spot.face is :top | :bottom { spot.column } else { spot.row }) / 5
       seen.get_or_insert((Stretch { day, face: spot.face, third }, tool), 0) += 1
     }
@@ -119,7 +119,8 @@ test "each tool of a day is plain to see all round its ring, whatever else was u
   // These are the page, in a window of 1280 by 800, and the saved picture.
   (painted, shown) = each((1100, 734), (1400, 1400))
 
-  // Each run has its own ruler or none, its own mix at both ends, and its own place for the knife.
+  // Each run has its own ruler or none, its own mix at both ends, and its own position of the
+  // knife.
   run = each(0..7)
   days = [mixes[run], []] + mixes.flat_map(mix => [mix, []]) + [mixes[run]]
   seen = marks_seen(cheese_with(days, Kind.all.get(run)), F64(run * 8 - 24), painted, shown)

@@ -1,10 +1,10 @@
 // What the painter needs to know of each patch, in a form that can be blended between patches.
 import ../rules/cheese { Cheese }
 import ../rules/cube { Face, Spot, SpotIndex, spots_across }
-import ../rules/kinds { Kind, Level, full }
+import ../rules/kinds { Level, full }
 import ../rules/paste { Care, last_day }
 import ../rules/patch { Patch }
-import ./camera { Place }
+import ./camera { FacePoint }
 
 // Each is from 0 to 1.
 pub data Look {
@@ -55,14 +55,14 @@ fn look_of(patch: Patch, care: Care, age: Int) -> Look {
 
 fn share(amount: Level) -> F32 { F32(amount) / F32(full) }
 
-// The four patches around a place, and how far it lies from the first toward the others.
+// The four patches around a point, and how far it lies from the first toward the others.
 pub data Quartet { corners: [SpotIndex; 4], across: F32, down: F32 }
 
 // Near an edge, two of the four are on the next face, so that colonies show no seam there.
-pub fn quartet_at(place: Place) -> Quartet {
-  (x, y) = (place.column + 0.5, place.row + 0.5)
+pub fn quartet_at(on_face: FacePoint) -> Quartet {
+  (x, y) = (on_face.column + 0.5, on_face.row + 0.5)
   (column, row) = (x.to_int_clamped(0, spots_across), y.to_int_clamped(0, spots_across))
-  at = (Int(place.face) * bordered + row) * bordered + column
+  at = (Int(on_face.face) * bordered + row) * bordered + column
   Quartet {
     corners: [
       bordered_faces[at],
@@ -79,8 +79,8 @@ pub fn Quartet.weights(self) -> [F32; 4] {
   [(1 - @across) * (1 - @down), @across * (1 - @down), (1 - @across) * @down, @across * @down]
 }
 
-pub fn look_at(looks: [Look], place: Place) -> Look {
-  quartet = quartet_at(place)
+pub fn look_at(looks: [Look], on_face: FacePoint) -> Look {
+  quartet = quartet_at(on_face)
   (corners, weights) = (quartet.corners, quartet.weights())
   looks[corners[0]] * weights[0]
     + looks[corners[1]] * weights[1]

@@ -5,7 +5,7 @@
 //           bottom
 import shading { Vec2, vec2 }
 import ../rules/cube { Face, spots_across }
-import ./camera { Place }
+import ./camera { FacePoint }
 
 pub const net_columns = 4
 pub const net_rows = 3
@@ -20,15 +20,15 @@ pub table corner_of(side: Face) -> Vec2 {
   :bottom => vec2(1, 2)
 }
 
-pub fn place_on_net(at: Vec2) -> Place? {
+pub fn face_point_on_net(at: Vec2) -> FacePoint? {
   corner = at.map(x => x.floor())
   side = try Face.all.first_where(face => corner_of(face) == corner)
   within = (at - corner) * F32(spots_across)
-  Place { face: side, column: within.x, row: within.y }
+  FacePoint { face: side, column: within.x, row: within.y }
 }
 
-pub fn position_on_net(place: Place) -> Vec2 {
-  corner_of(place.face) + vec2(place.column, place.row) / F32(spots_across)
+pub fn position_on_net(on_face: FacePoint) -> Vec2 {
+  corner_of(on_face.face) + vec2(on_face.column, on_face.row) / F32(spots_across)
 }
 
 test "patches that lie side by side on the net touch on the cube" {
@@ -36,9 +36,14 @@ test "patches that lie side by side on the net touch on the cube" {
   for y in 0..net_rows * spots_across {
     for x in 0..net_columns * spots_across {
       at = vec2(F32(x) + 0.5, F32(y) + 0.5) * patch
-      here = (place_on_net(at) else continue).spot()
-      if place_on_net(at + vec2(patch, 0)) is some(next) { expect here.step(:east) == next.spot() }
-      if place_on_net(at + vec2(0, patch)) is some(next) { expect here.step(:south) == next.spot() }
+      here = (face_point_on_net(at) else continue).spot()
+      if face_point_on_net(at + vec2(patch, 0)) is some(next) {
+        expect here.step(:east) == next.spot()
+      }
+
+      if face_point_on_net(at + vec2(0, patch)) is some(next) {
+        expect here.step(:south) == next.spot()
+      }
     }
   }
 }

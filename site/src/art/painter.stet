@@ -2,9 +2,11 @@
 import shading { Rgb, Rgba, Vec3, rgb, rgba, saturate, smoothstep, transparent, vec2, vec3 }
 import ../rules/cheese { Cheese }
 import ../rules/pose { Pose }
-import ./camera { Camera, Knife, Ray, frame_of, gap_to_rind, normal_at, place_of, unit, view_width }
+import ./camera {
+  Camera, Knife, Ray, face_point_of, frame_of, gap_to_rind, normal_at, unit, view_width,
+}
 import ./look { Look, look_at }
-import ./net { net_columns, net_rows, place_on_net }
+import ./net { face_point_on_net, net_columns, net_rows }
 import ./overlay { Overlay }
 import ./slice { Strata, rim_width, strata_of }
 import ./surface { Surface }
@@ -50,7 +52,7 @@ export fn portrait(sitting: Sitting, size: Size) -> List<u8> {
 }
 
 fn Sitting.rind_at(self, point: Vec3) -> Surface {
-  @overlay.surface(look_at(@looks, place_of(point)), point)
+  @overlay.surface(look_at(@looks, face_point_of(point)), point)
 }
 
 // The rind shows as a thin rim around the paste.
@@ -71,15 +73,16 @@ export fn unfolded(looks: [Look], overlay: Overlay, pose: Pose, face_size: Size)
   for y in 0..net_rows * face_size {
     for x in 0..net_columns * face_size {
       is_fold = x % face_size == 0 or y % face_size == 0
-      place = if is_fold { none } else { place_on_net(vec2(F32(x), F32(y)) / F32(face_size)) }
-      seen = place else {
+      on_net = vec2(F32(x), F32(y)) / F32(face_size)
+      on_face = if is_fold { none } else { face_point_on_net(on_net) }
+      seen = on_face else {
         relief.skip(x)
         pixels.put_le32(0)
         continue
       }
 
       point = frame.absolute(seen.point())
-      surface = overlay.surface(look_at(looks, place_of(point)), point)
+      surface = overlay.surface(look_at(looks, face_point_of(point)), point)
       pixels.put_le32(
         lit(surface, vec3(0, 0, 1) + relief.tilt(x, surface.height)).opaque().to_bytes()
       )

@@ -16,10 +16,11 @@ data Sighting { day: Size?, mark: Tool?, is_gray: Bool }
 
 // Slides the knife as near to a point of the cellar as it goes, and looks at the slice there.
 fn look_near(edit sitting: Sitting, point: Vec3) -> Sighting? {
-  place = ((F64(point.z) * 100 / knife_step).round() * knife_step).clamp(-knife_limit, knife_limit)
-  if edit sitting.cut is some(moved) { moved.knife = moved.knife.slid_to(place) }
+  percent =
+    ((F64(point.z) * 100 / knife_step).round() * knife_step).clamp(-knife_limit, knife_limit)
+  if edit sitting.cut is some(moved) { moved.knife = moved.knife.slid_to(percent) }
   cut = try sitting.cut
-  in_picture = Camera(Pose {}).project(vec3(point.x, point.y, F32(place) / 100))
+  in_picture = Camera(Pose {}).project(vec3(point.x, point.y, F32(percent) / 100))
   :paste(hit) = sitting.camera.ray(in_picture).hit(cut.knife) else return none
   color = sitting.cut_face_at(cut, hit).color
   is_gray = 0.6 < color.r < 0.8
@@ -62,15 +63,15 @@ test "each day's care is drawn under its own face, in every pose" {
 }
 
 // Every other point is near a side of the slice, where the rings are.
-fn point_on_slice(place: F64, seed: u32, tries: Int) -> Vec3 {
+fn point_on_slice(percent: F64, seed: u32, tries: Int) -> Vec3 {
   (along, across) = (luck.draw(seed, 2 * tries), luck.draw(seed, 2 * tries + 1))
   x = F32(along) / 500 - 1
   y = if tries % 2 == 0 { F32(across) / 500 - 1 } else { 1 - F32(across) / 10_000 }
-  z = F32(place / 100)
+  z = F32(percent / 100)
   [vec3(x, y, z), vec3(x, -y, z), vec3(y, x, z), vec3(-y, x, z)][tries / 2 % 4]
 }
 
-test "at every place of the knife, the slice shows nothing that didn't happen there on that day" {
+test "at every position of the knife, the slice shows nothing that didn't happen there on that day" {
   set_time_limit(120s)
   last_step = (knife_limit / knife_step).to_int_clamped(0, 1000)
   for number, pose in all_poses() {

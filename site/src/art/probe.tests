@@ -11,17 +11,17 @@ fn day_under(camera: Camera, cut: Cut, at: Vec2) -> Int {
   cut.strata.day_at(point) else cut.strata.days
 }
 
-test "from any knife place and angle, each arrow finds the slice and misses no day up to the rind" {
+test "from any knife position and angle, each arrow finds the slice and misses no day up to the rind" {
   set_time_limit(120s)
   for cheese in after_six_weeks().cheeses {
     var cut = painter.cut_of(Cheese { ..cheese, is_cut: true }) else panic("it's cut")
-    for place in -9..=9 {
-      cut.knife = cut.knife.slid_to(F64(place) * knife_limit / 9)
+    for notch in -9..=9 {
+      cut.knife = cut.knife.slid_to(F64(notch) * knife_limit / 9)
       for angle in -4..=4 {
         camera = Camera(cheese.pose, yaw: F32(angle) * quarter_turn / 8)
         for arrow in arrows {
           var at = nudged(camera, cut, vec2(0, 0), arrow), presses = 0
-          expect (place, angle, paste_under(camera, cut, at) is not none) == (place, angle, true)
+          expect (notch, angle, paste_under(camera, cut, at) is not none) == (notch, angle, true)
           loop {
             next = nudged(camera, cut, at, arrow)
             if next == at { break }

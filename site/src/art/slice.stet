@@ -5,7 +5,7 @@ import ../rules/cube { Face, across, down, spot_count }
 import ../rules/kinds { Kind, Level, full }
 import ../rules/paste { Layer, thinnest }
 import ../rules/rind { blurred }
-import ./camera { direction_of, place_of }
+import ./camera { direction_of, face_point_of }
 import ./look { Quartet, quartet_at }
 import ./noise { noise }
 import ./surface { Surface }
@@ -20,7 +20,7 @@ const washed: u8 = 2
 const brushed: u8 = 4
 
 pub fn strata_of(cheese: Cheese) -> Strata {
-  rings = cheese.history()
+  rings = cheese.rings_shown()
   var strata = Strata { days: rings.size, floors: [], tints: [], marks: [] }
   var depths = List<Level>.filled(spot_count, 0)
   for ring in rings {
@@ -71,7 +71,7 @@ pub fn depth_of(point: Vec3) -> F32 {
 
 // The day whose layer a point lies in, or none if ripening never got there.
 pub fn Strata.day_at(self, point: Vec3) -> Size? {
-  @day_under(quartet_at(place_of(point)), depth_of(point))
+  @day_under(quartet_at(face_point_of(point)), depth_of(point))
 }
 
 fn Strata.day_under(self, quartet: Quartet, depth: F32) -> Size? {
@@ -96,8 +96,8 @@ fn Strata.floor(self, quartet: Quartet, day: Int) -> F32 {
 }
 
 pub fn Strata.surface(self, point: Vec3) -> Surface {
-  place = place_of(point)
-  (quartet, depth) = (quartet_at(place), depth_of(point))
+  on_face = face_point_of(point)
+  (quartet, depth) = (quartet_at(on_face), depth_of(point))
   (crumb, grit) = (noise(point, 16), noise(point, 60))
   day = @day_under(quartet, depth) else return chalk(crumb, grit)
   (roof, floor) = (@floor(quartet, day - 1), @floor(quartet, day))
@@ -105,7 +105,7 @@ pub fn Strata.surface(self, point: Vec3) -> Surface {
 
   // A faint line ends each day, as one ends each year in a tree.
   plain = @tint(quartet, day) * (1.02 - 0.1 * smoothstep(0.55, 1, within) + 0.03 * (crumb - 0.5))
-  color = @marked(plain, quartet, day, depth - roof, beat_at(point, place.face, crumb), grit)
+  color = @marked(plain, quartet, day, depth - roof, beat_at(point, on_face.face, crumb), grit)
   Surface { color, height: 0.003 * crumb, gloss: 0.05 }
 }
 

@@ -71,7 +71,7 @@ test "a wash on the day of the cut is drawn too" {
 test "after six weeks, each layer under a patch is still drawn in its turn, with its own color" {
   set_time_limit(120s)
   for cheese in after_six_weeks().cheeses {
-    (strata, rings) = (strata_of(cheese), cheese.history())
+    (strata, rings) = (strata_of(cheese), cheese.rings_shown())
     for index in 0..spot_count by 7 {
       center = cube.spot_at(index).center()
       outward = vec3(F32(center.x), F32(center.y), F32(center.z)) / 15

@@ -52,7 +52,7 @@ pub fn Cheese.amount(self, kind: Kind, index: SpotIndex) -> Level {
 
 // The rings that a slice shows, by day. The painter and the core sample both read them from here.
 // Today's care has had no time to ripen, so if there's any, it gets the thinnest of rings.
-pub fn Cheese.history(self) -> List<Ring> {
+pub fn Cheese.rings_shown(self) -> List<Ring> {
   claim result.size == @age() + if every care in @care { care == Care {} } { 0 } else { 1 }
   claim every day in 0..@age() { result[day] == @paste.rings[day] }
   claim if result.size > @age() {

@@ -7,15 +7,15 @@ import ./places { Place }
 
 pub type Event = moved(Place) | turned | salted | washed | brushed | first_seen(Kind)
 
-pub data Entry { key day: Int, events: List<Event> }
+pub data DiaryDay { key day: Int, events: List<Event> }
 
 // Where and how the cheese lay at the end of one day's visit, and what had been done to each patch.
 data Visit { place: Place, underside: Face, care: List<Care> }
 
 // Days on which nothing happened are left out.
-pub fn diary(cheese: Cheese) -> List<Entry> {
+pub fn diary(cheese: Cheese) -> List<DiaryDay> {
   rings = cheese.paste.rings
-  var entries = List<Entry>(), known = List<Kind>(), underside = Face.bottom
+  var days = List<DiaryDay>(), known = List<Kind>(), underside = Face.bottom
   var place = Place.open_shelf
 
   // The latest visit has no ring yet.
@@ -32,10 +32,10 @@ pub fn diary(cheese: Cheese) -> List<Entry> {
     if visit.underside != underside { events.push(:turned) }
     underside = visit.underside
     events.extend(events_of(visit.care_anywhere()))
-    if not events.is_empty() { entries.push(Entry { day, events }) }
+    if not events.is_empty() { days.push(DiaryDay { day, events }) }
   }
 
-  entries
+  days
 }
 
 fn rulers_in(ring: Ring) -> List<Kind> {
@@ -78,7 +78,7 @@ pub fn story_of(layer: Layer, place: Place, is_day_of_cut: Bool = false) -> Text
   story
 }
 
-pub fn Entry.sentences(self) -> Text { @events.map(event => event.sentence()).join(" ") }
+pub fn DiaryDay.sentences(self) -> Text { @events.map(event => event.sentence()).join(" ") }
 
 fn Event.sentence(self) -> Text {
   match self {

@@ -20,13 +20,13 @@ test "the diary has each visit on its own day, and leaves out spins and other ch
     ]
     + days(1)
     + [Deed.turn(:indigo, :tip), :tend(:indigo, :salt, :all_over), :wait_a_day]
-  expect diary(after(deeds).cheese(:indigo)).map(entry => "{entry.day}: {entry.sentences()}")
+  expect diary(after(deeds).cheese(:indigo)).map(dated => "{dated.day}: {dated.sentences()}")
     == ["0: Turned.", "1: Yeast appeared.", "2: Washed. Brushed.", "3: Turned. Salted."]
 }
 
 test "the diary has the visit on which the cheese was cut" {
   deeds = [Deed.turn(:indigo, :flip), :tend(:indigo, :salt, :all_over), :cut(:indigo)]
-  expect diary(after(deeds).cheese(:indigo)).map(entry => entry.sentences()) == ["Turned. Salted."]
+  expect diary(after(deeds).cheese(:indigo)).map(dated => dated.sentences()) == ["Turned. Salted."]
 }
 
 // The diary is Indigo's, and Blanche is there to be left out of it.
@@ -48,7 +48,7 @@ fn recipe_of(whose: Whose) -> Recipe {
 // A diary that's written as things happen, and never looks at the paste.
 data Diarist {
   cellar: Cellar,
-  entries: List<Entry> = [],
+  days: List<DiaryDay> = [],
   known: List<Kind> = [],
   newcomers: List<Kind> = [],
   tools_used: List<Tool> = [],
@@ -66,7 +66,7 @@ fn Diarist.end_visit(edit self) {
     if @tools_used.has(tool) { events.push(event) }
   }
 
-  if not events.is_empty() { @entries.push(Entry { day: @cellar.day, events }) }
+  if not events.is_empty() { @days.push(DiaryDay { day: @cellar.day, events }) }
   @lay_on = underside
   @began_in = place
   @tools_used = []
@@ -110,7 +110,7 @@ test "the diary agrees with one that's written as things happen" (steps: Steps) 
 
   diarist.end_visit()
   diarist.cellar.apply(:cut(:indigo))
-  expect diary(diarist.cellar.cheese(:indigo)) == diarist.entries
+  expect diary(diarist.cellar.cheese(:indigo)) == diarist.days
 }
 
 test "the diary is the same in every pose, but for the turn before the cut" {
@@ -118,7 +118,7 @@ test "the diary is the same in every pose, but for the turn before the cut" {
   for pose in all_poses() {
     cellar = after(specimen_deeds(pose))
     care = diary(cellar.cheese(:blanche))
-      .map(entry => (entry.day, entry.events.filter(event => event is not :first_seen(_))))
+      .map(dated => (dated.day, dated.events.filter(event => event is not :first_seen(_))))
     busy_day: List<Event> = [:turned, :salted, :washed, :brushed]
     var expected = List.filled_by(6, day => (day, busy_day))
     if pose.underside() != :top { expected.push((6, [:turned])) }

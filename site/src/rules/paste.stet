@@ -36,7 +36,7 @@ pub fn Paste.fresh() -> Paste { Paste { rings: [] } }
 pub fn Paste.ripen(edit self, rind: Rind, care: [Care], underside: Face, place: Place) {
   require @rings.size < last_day and care.size == spot_count
 
-  // History is only ever added to.
+  // The rings are only ever added to.
   claim @rings.size == old @rings.size + 1
   claim every day in 0..old @rings.size { @rings[day] == old @rings[day] }
   claim @rings[old @rings.size].place == place

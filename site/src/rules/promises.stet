@@ -236,7 +236,7 @@ pub proof fn the_paste_has_the_whole_history(seed: u32, deeds: [Deed], mark: Mar
 // So whenever a cheese is cut, its slice has each tool that ever reached a patch in that day's
 // layer, and no other.
 pub proof fn the_slice_has_the_whole_history(seed: u32, deeds: [Deed], mark: Mark) {
-  spec rings = grown(seed, deeds).cheese(mark.recipe).history()
+  spec rings = grown(seed, deeds).cheese(mark.recipe).rings_shown()
   claim (mark.day < rings.size and names(rings[mark.day].layers[mark.index].care, mark.tool))
     == any at in 0..deeds.size { is_made_at(seed, deeds, at, mark) }
 
@@ -349,8 +349,11 @@ pub proof fn an_unmoved_cheese_stays_on_the_shelf(seed: u32, deeds: [Deed], reci
 // The ring that a wait adds has the place where she spent it, and keeps it after any deed.
 pub proof fn a_ring_remembers_its_place(cellar: Cellar, recipe: Recipe, deed: Deed) {
   spec (before, after) = (cellar.cheese(recipe), applied(cellar, deed).cheese(recipe))
-  claim every day in 0..before.age() { after.history()[day].place == before.history()[day].place }
+  claim every day in 0..before.age() {
+    after.rings_shown()[day].place == before.rings_shown()[day].place
+  }
+
   claim if deed == :wait_a_day and is_ripening(cellar, recipe) {
-    after.history()[cellar.day].place == before.place
+    after.rings_shown()[cellar.day].place == before.place
   }
 }

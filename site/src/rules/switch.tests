@@ -16,7 +16,7 @@ import ./tools { Tool }
 fn switch_on(recipe: Recipe) -> List<Deed> { [:keep_turned(recipe, true)] }
 
 fn days_turned(cheese: Cheese) -> List<Int> {
-  diary(cheese).filter(entry => entry.events.has(:turned)).map(entry => entry.day)
+  diary(cheese).filter(dated => dated.events.has(:turned)).map(dated => dated.day)
 }
 
 // The face that was on the board, by day.
@@ -109,11 +109,11 @@ test "the tip comes after the day's salt" {
   )
   blanche = cellar.cheese(:blanche)
   stories = [Face.front, :bottom].map(
-    face => diary.story_of(blanche.history()[3].layers[middle_of(face).index()], :open_shelf)
+    face => diary.story_of(blanche.rings_shown()[3].layers[middle_of(face).index()], :open_shelf)
   )
   expect stories[0] == "Ripened against the board. Salted." and not stories[1].contains("Salted")
   expect diary(blanche)
-    .any(entry => entry.day == 3 and entry.sentences().ends_with("Turned. Salted."))
+    .any(dated => dated.day == 3 and dated.sentences().ends_with("Turned. Salted."))
 }
 
 test "a switch is saved in these words" {

@@ -1,9 +1,9 @@
 // All six faces at once, including the one that the board hides.
 import browser
 import shading { vec2 }
-import ../art/camera { middle_of }
+import ../art/camera { face_point_amid }
 import ../art/easel { Pen, paint_net }
-import ../art/net { net_columns, net_rows, place_on_net, position_on_net }
+import ../art/net { face_point_on_net, net_columns, net_rows, position_on_net }
 import ../art/overlay { Overlay, shades }
 import ../bench
 import ../gaze
@@ -35,13 +35,13 @@ fn aim_at(event: PointerEvent) {
     F32(event.x / event.width * F64(net_columns)),
     F32(event.y / event.height * F64(net_rows)),
   )
-  gaze.point_at_rind((place_on_net(at) else return).spot())
+  gaze.point_at_rind((face_point_on_net(at) else return).spot())
 }
 
 view Net() {
   var pen: Pen? = none
   live pose = bench.cheese.pose
-  live pin = position_on_net(middle_of(gaze.spot))
+  live pin = position_on_net(face_point_amid(gaze.spot))
 
   task keep_painted {
     restart on @pen, bench.looks_today, bench.overlay, @pose

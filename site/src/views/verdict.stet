@@ -1,7 +1,7 @@
 // What a cut cheese turned out to be, and how it got that way.
 import browser
 import icons { Icon }
-import ../art/camera { place_of }
+import ../art/camera { face_point_of }
 import ../art/easel { paint_png }
 import ../art/slice { tint_of }
 import ../bench
@@ -40,12 +40,12 @@ fn save_picture() {
 
 // The layers on the line from the rind to the heart, through the point that the lens is on.
 view CoreSample() {
-  live rings = bench.cheese.history()
+  live rings = bench.cheese.rings_shown()
 
   <section class="core">
     <h2>"From rind to heart"</h2>
     if (bench.probed, bench.cut) is (some(point), some(cut)) {
-      index = place_of(point).spot().index()
+      index = face_point_of(point).spot().index()
       layers = @rings.map(ring => ring.layers[index])
       day = cut.strata.day_at(point)
       <div class="bands" aria-hidden="true">
@@ -93,13 +93,13 @@ view Strip(index: SpotIndex) {
 }
 
 view Diary() {
-  live entries = diary(bench.cheese)
+  live days = diary(bench.cheese)
 
   <section class="diary">
     <h2>"Her diary"</h2>
-    if @entries.is_empty() { <p>"Nothing had time to leave a mark."</p> }
+    if @days.is_empty() { <p>"Nothing had time to leave a mark."</p> }
     <ol>
-      for entry in @entries { <li><b>"Day {entry.day} "</b>{entry.sentences()}</li> }
+      for dated in @days { <li><b>"Day {dated.day} "</b>{dated.sentences()}</li> }
     </ol>
   </section>
 }

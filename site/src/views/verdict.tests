@@ -111,9 +111,9 @@ fn point_under(tab: BrowserTab, strata: Strata, pose: Pose, face: Face, day: Siz
   top = shares.first_where(share => strata.day_at(target_in_cellar(Pose {}, face) * share) == day)
     else panic("day {day} has no layer")
   point = target_in_cellar(pose, face) * (top - 0.0013)
-  place = (F64(point.z) * 100 / knife_step).round() * knife_step
-  tab.type("Where to slice", "{place}")
-  at = Camera(Pose {}).project(vec3(point.x, point.y, F32(place / 100)))
+  percent = (F64(point.z) * 100 / knife_step).round() * knife_step
+  tab.type("Where to slice", "{percent}")
+  at = Camera(Pose {}).project(vec3(point.x, point.y, F32(percent / 100)))
   point_at(tab, F64(at.x), F64(at.y))
   (F64(at.x), F64(at.y))
 }
