@@ -2,14 +2,15 @@
 import browser
 import math { tau }
 import ./easel { Pen }
-import ./scenery { scatter, scene_height, scene_width, table_top }
+import ./scatter { scatter }
+import ./scene { draw_lighting, scene_height, scene_width, table_top }
 
 pub fn draw_damp_box(pen: Pen) {
   draw_glass(pen)
   for trickle in 0..30 { draw_trickle(pen, trickle) }
   for drop in 0..620 {
     radius = 1.5 + 7 * scatter(drop, 40).powi(4)
-    draw_drop(pen, 1200 * scatter(drop, 41), table_top * scatter(drop, 42), radius)
+    draw_drop(pen, F64(scene_width) * scatter(drop, 41), table_top * scatter(drop, 42), radius)
   }
 
   draw_frame(pen)
@@ -20,11 +21,10 @@ pub fn draw_damp_box(pen: Pen) {
     draw_glow(pen, x, y, 110 + 90 * scatter(wisp, 44), "rgb(200 236 230 / 0.09)")
   }
 
-  shade = pen.create_radial_gradient(600, 400, 180, 600, 440, 760)
-  shade.add_color_stop(0, "rgb(4 14 16 / 0)")
-  shade.add_color_stop(1, "rgb(4 12 14 / 0.8)")
-  pen.fill_style = shade
-  pen.fill_rect(0, 0, scene_width, scene_height)
+  draw_lighting(pen, (600, 400, 180), (600, 440, 760), [
+    (0, "rgb(4 14 16 / 0)"),
+    (1, "rgb(4 12 14 / 0.8)"),
+  ])
 }
 
 // The cellar's lamps show through it as blurs.
@@ -88,9 +88,9 @@ fn draw_frame(pen: Pen) {
 
   pen.move_to(0, 255)
   pen.line_to(600, 0)
-  pen.line_to(1200, 255)
+  pen.line_to(scene_width, 255)
   pen.move_to(0, 470)
-  pen.line_to(1200, 470)
+  pen.line_to(scene_width, 470)
   for (color, width) in [
     ("rgb(4 18 18 / 0.4)", 22), ("#35695a", 16), ("#5c3f24", 10), ("#8f6638", 3),
   ] {
@@ -123,7 +123,7 @@ fn draw_slate(pen: Pen) {
 
   for gleam in 0..220 {
     pen.fill_style = "rgb(190 232 228 / {0.08 * scatter(gleam, 53)})"
-    (x, depth) = (1200 * scatter(gleam, 54), 370 * scatter(gleam, 55))
+    (x, depth) = (F64(scene_width) * scatter(gleam, 54), 370 * scatter(gleam, 55))
     fill_oval(pen, x, table_top + depth, 14 + 60 * scatter(gleam, 56), 1 + depth / 150)
   }
 

@@ -2,7 +2,8 @@
 import browser
 import math { tau }
 import ./easel { Pen }
-import ./scenery { scatter, scene_height, scene_width, table_top }
+import ./scatter { scatter }
+import ./scene { draw_lighting, scene_height, scene_width, table_top }
 
 pub fn draw_drying_room(pen: Pen) {
   draw_plaster(pen)
@@ -12,11 +13,10 @@ pub fn draw_drying_room(pen: Pen) {
   draw_rack(pen)
   draw_sunbeams(pen)
 
-  shade = pen.create_radial_gradient(600, 400, 200, 600, 440, 780)
-  shade.add_color_stop(0, "rgb(30 18 8 / 0)")
-  shade.add_color_stop(1, "rgb(24 14 6 / 0.72)")
-  pen.fill_style = shade
-  pen.fill_rect(0, 0, scene_width, scene_height)
+  draw_lighting(pen, (600, 400, 200), (600, 440, 780), [
+    (0, "rgb(30 18 8 / 0)"),
+    (1, "rgb(24 14 6 / 0.72)"),
+  ])
 }
 
 // It darkens toward the roof, where her name is written.
@@ -29,7 +29,7 @@ fn draw_plaster(pen: Pen) {
   pen.fill_rect(0, 0, scene_width, table_top)
   for daub in 0..900 {
     pen.fill_style = if daub % 2 == 0 { "rgb(40 24 8 / 0.035)" } else { "rgb(255 236 190 / 0.025)" }
-    (x, y) = (1200 * scatter(daub, 20), table_top * scatter(daub, 21))
+    (x, y) = (F64(scene_width) * scatter(daub, 20), table_top * scatter(daub, 21))
     pen.begin_path()
     pen.ellipse(x, y, 8 + 40 * scatter(daub, 22), 4 + 10 * scatter(daub, 23), -0.4, 0, tau)
     pen.fill()
@@ -41,8 +41,8 @@ fn draw_frame(pen: Pen) {
   draw_timber(pen, (335, 250), (530, 50), 26)
   draw_timber(pen, (865, 250), (670, 50), 26)
   for x in [40.0, 335.0, 865.0, 1160.0] { draw_timber(pen, (x, 0), (x, table_top), 38) }
-  draw_timber(pen, (0, 40), (1200, 40), 56)
-  draw_timber(pen, (0, table_top - 12), (1200, table_top - 12), 26)
+  draw_timber(pen, (0, 40), (scene_width, 40), 56)
+  draw_timber(pen, (0, table_top - 12), (scene_width, table_top - 12), 26)
 }
 
 fn draw_timber(pen: Pen, from: (F64, F64), to: (F64, F64), width: F64) {

@@ -8,7 +8,7 @@ import ../rules/kinds { full }
 import ./camera { Camera, FacePoint, face_point_amid }
 import ./easel { Pen }
 import ./microbes { draw_mite }
-import ./scenery { scatter }
+import ./scatter { scatter }
 
 // `home` is named by the side that it's on now. `id` stays the same when the cheese is turned.
 pub data Mite { id: Int, home: Spot }

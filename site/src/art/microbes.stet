@@ -4,7 +4,7 @@ import math { pi, tau }
 import ../rules/kinds { Kind, Level, full }
 import ../rules/patch { Patch }
 import ./easel { Pen }
-import ./scenery { scatter }
+import ./scatter { scatter }
 
 pub const lens_size = 280
 

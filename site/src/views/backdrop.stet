@@ -1,6 +1,7 @@
 // A place's scenery, on a canvas that's this many pixels wide.
 import browser
-import ../art/scenery { draw_scenery, scene_height, scene_width }
+import ../art/scene { scene_height, scene_width }
+import ../art/scenery { draw_scenery }
 import ../rules/places { Place }
 
 pub view Backdrop(place: Place, width: Int) {

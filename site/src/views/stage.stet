@@ -2,8 +2,9 @@
 import browser
 import icons { Icon }
 import widgets/dialog
+import ../art/board { draw_board }
 import ../art/easel { Pen, paint_aside, paint_now }
-import ../art/scenery { scene_width }
+import ../art/scene { scene_width }
 import ../bench
 import ../commands
 import ../gaze
@@ -43,7 +44,7 @@ pub view Stage() {
         width={fine_size}
         height={fine_size}
         aria-hidden="true"
-        on.mount={scenery.draw_board(element.get_context("2d") else return)}
+        on.mount={draw_board(element.get_context("2d") else return)}
       ></canvas>
       <Portrait/>
       if not bench.cheese.is_cut { <Marks/> }
