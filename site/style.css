@@ -45,14 +45,22 @@ aside { display: flex; flex-direction: column; gap: 0.6rem; overflow-y: auto; fo
 aside > section { padding: 0.7rem 0.8rem; border-radius: var(--radius); background: var(--panel) }
 aside h2 { margin: 0; color: var(--parchment); font-size: 1.1rem; font-weight: normal }
 
-/* A slip of paper. */
-aside > .note { background: var(--parchment); color: #35220f; font: 1rem / 1.3 var(--font-heading) }
+/* Ink on parchment: a slip of paper, and the place, the tool and the cheese that are chosen. */
+aside > .note,
+.toast,
+:is(.mover, .tools) button[aria-pressed="true"],
+.berth[aria-pressed="true"] .tag {
+  background: var(--parchment);
+  color: #35220f;
+}
+
+aside > .note { font: 1rem / 1.3 var(--font-heading) }
 aside > .note h2 { color: inherit }
 aside > .advice { display: grid; flex: none; align-items: center; min-height: 4.1rem }
 
 /* Only the newest toast shows, and at the top, or they'd cover the cheese's buttons. */
 .toasts { --toasts-inset: 0 0 auto; margin-inline: auto }
-.toast { background: var(--parchment); color: #35220f; font: 1rem var(--font-heading) }
+.toast { font: 1rem var(--font-heading) }
 .toast button { color: inherit }
 .toast ~ .toast { display: none }
 

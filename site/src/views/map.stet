@@ -2,6 +2,7 @@
 import browser
 import shading { vec2 }
 import ../art/camera { face_point_amid }
+import ../art/colors { css_color }
 import ../art/easel { Pen, paint_net }
 import ../art/net { face_point_on_net, net_columns, net_rows, position_on_net }
 import ../art/overlay { Overlay, shades }
@@ -83,8 +84,7 @@ view Scale(overlay: Overlay) {
     {overlay.least}
     <span class="shades">
       for step in 0..shades {
-        color = overlay.shade(F32(step) / F32(shades)) * 255
-        <i style.background-color="rgb({color.r} {color.g} {color.b})"></i>
+        <i style.background-color="{css_color(overlay.shade(F32(step) / F32(shades)))}"></i>
       }
     </span>
     {overlay.most}

@@ -1,6 +1,5 @@
 /* They lie in the stage's corner if there's room beside her name, and otherwise under it. */
 .mover { position: absolute; top: 0.6rem; right: 0.6rem; display: flex; gap: 0.3rem }
-.mover button[aria-pressed="true"] { background: var(--parchment); color: #35220f }
 
 @container bench (width < 44rem) {
   .mover { position: static }

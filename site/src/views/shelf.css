@@ -50,8 +50,6 @@ canvas {
 .tag:has(small) { padding-bottom: 0.1rem; background: #2b1a0c; line-height: 1rem; text-align: center }
 .tag small { display: block; color: inherit; font-size: 0.85em; line-height: 0.8rem }
 
-[aria-pressed="true"] .tag { background: #f5e8cd; color: #35220f }
-
 @media (width < 62rem) {
   .shelf { grid-template: 6.5rem / repeat(4, minmax(0, 1fr)) }
   .tag { padding: 0 0.3rem; font-size: 0.8rem }

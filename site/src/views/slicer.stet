@@ -1,6 +1,7 @@
 // What takes the place of the tools once a cheese is cut: the knife, and a key to the slice.
 import shading { Rgb }
 import ../art/camera { knife_limit, knife_step }
+import ../art/colors { css_color }
 import ../art/slice { board_tint, tint_under }
 import ../bench
 import ../rules/kinds { Kind }
@@ -32,7 +33,5 @@ pub view Slicer() {
 }
 
 view Key(name: Str, color: Rgb) {
-  <li>
-    <i style.background-color="rgb({color.r * 255} {color.g * 255} {color.b * 255})"></i>{name}
-  </li>
+  <li><i style.background-color="{css_color(color)}"></i>{name}</li>
 }

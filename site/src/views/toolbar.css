@@ -18,8 +18,6 @@
   padding: 0.5rem 0;
 }
 
-.tools button[aria-pressed="true"] { background: var(--parchment); color: #35220f }
-
 /* Each line has room for two rows of text, so that the cheese doesn't move as they change. */
 .line { display: flex; align-items: center; gap: 0.5rem; min-height: 2.3rem }
 .line p { flex: 1; margin: 0; font-size: 0.82rem; line-height: 1.1rem }

@@ -2,6 +2,7 @@
 import browser
 import icons { Icon }
 import ../art/camera { face_point_of }
+import ../art/colors { css_color }
 import ../art/easel { paint_png }
 import ../art/slice { tint_of }
 import ../bench
@@ -67,12 +68,10 @@ view CoreSample() {
 }
 
 view Band(layer: Layer, is_current: Bool) {
-  live color = tint_of(layer) * 255
-
   <span
     class.is-current={is_current}
     style.width="{F64(layer.thickness) / 10}%"
-    style.background-color="rgb({@color.r} {@color.g} {@color.b})"
+    style.background-color="{css_color(tint_of(layer))}"
   >
     if layer.care.was_salted { <i class="salted"></i> }
     if layer.care.was_washed { <i class="washed"></i> }
