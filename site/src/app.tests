@@ -1,8 +1,51 @@
-import test_tabs { css, open_tab, wait }
-import ./helpers { cut_open, day_shown, leave_for, open_after, open_cellar }
+import test_tabs { BrowserTab, css, open_tab, wait }
+import ./helpers {
+  clear_the_shelf, cut_open, day_shown, gauges, is_orange, leave_for, open_after, open_cellar,
+  point_at,
+}
 import ./rules/samples { days }
 
 with test_tabs
+
+test "the README's cheese goes from curd to slice as shown, on one fresh batch after another" {
+  set_time_limit(120s)
+  tab = open_cellar()
+  for _ in 0..4 {
+    point_at(tab, 0.4, 0.42)
+    expect tab.texts(css(".stage h2")) == ["Blanche"] and gauges(tab)[2] == 900
+    expect tab.texts(css(".outlook"))
+      == ["likes it here", "too sour", "too sour", "too sour", "too sour", "too sour"]
+    leave_for(tab, "3 days")
+    for button in ["Tip", "Wash", "Wash all over"] { tab.click(button) }
+    leave_for(tab, "A week")
+    expect tab.has_text(
+      css(".advice"),
+      "One face has lain damp and airless on the board for 7 days.",
+    )
+
+    cut_open(tab)
+    expect tab.has_text(css(".facts"), "Cut after 10 days")
+    expect tab.has_text(css(".notes"), "lopsided, since one face lay on the board for 7 of its 10")
+    expect tab.texts(css(".diary li"))
+      .any(line => line.starts_with("Day 3 ") and line.ends_with("Turned. Washed."))
+
+    point_at(tab, 0.5, russet_line(tab))
+    reading = tab.texts(css(".reading"))[0]
+    expect reading.starts_with("Day 3.") and reading.ends_with("Washed.")
+    clear_the_shelf(tab)
+    wait(100ms)
+  }
+}
+
+// How far down the picture the middle of the slice's upper wash line is. It's two pixels thick.
+fn russet_line(tab: BrowserTab) -> F64 {
+  wait(1s)
+  size = tab.bounding_box(css("#portrait")).width
+  russet = List
+    .filled_by(60, step => 0.21 + F64(step) * 0.0005)
+    .filter(y => is_orange(tab.color_at(css("#portrait"), 0.5 * size, y * size)))
+  russet[russet.size / 2]
+}
 
 test "each button leaves the cellar for as long as it says" {
   set_time_limit(120s)
